@@ -1,0 +1,14 @@
+# Notes
+
+## Open questions
+- **What is "the rival without it" for a tied clue?** One half of a tied pair can be spare on its own, and so have no such rival. Since a tie is dropped as a whole, each of its clues is given a rival that slips through when the whole tie is dropped.
+- **Is a false clue in the pool a mistake?** It's taken to be allowed, so that one pool can serve many answers. It's set aside along with the clues that are tied to it, and the result lists them.
+- **How small is "small"?** No clue or tie can be spared, and cheap ones are preferred, but the set isn't always the cheapest possible.
+
+## Rules that must always hold
+1. When I'm told that my puzzle has one answer, no other answer fits its rules and the chosen clues.
+2. Every chosen clue is true of my answer.
+3. Tied clues are kept or dropped together.
+4. No chosen clue is spare: each comes with a real rival, which fits the rules and all the other chosen clues, apart from those tied to it.
+5. When I'm told that my pool isn't enough, the rival that I'm shown fits the rules and every clue that could have been chosen.
+6. A search that's cut short says so, and claims nothing.

@@ -1,0 +1,3 @@
+// Chooses a small set of clues that leaves a puzzle with exactly one solution.
+
+pub module
