@@ -1,0 +1,72 @@
+// What a rule or a clue can say about a puzzle's variables.
+
+pub module
+
+import ./span { Span }
+
+// A variable's position in its puzzle, and in each of that puzzle's solutions.
+pub data Variable { index: Size }
+
+// One part of a sum: a variable's value times a factor.
+pub data Term { factor: Int, variable: Variable }
+
+// The functions below are the easiest way to make one.
+pub type Condition = within(Variable, Span) | sum(List<Term>, Span) | count(List<Condition>, Span)
+
+pub fn has_value(variable: Variable, value: Int) -> Condition {
+  :within(variable, span.exactly(value))
+}
+
+pub fn within(variable: Variable, values: Span) -> Condition { :within(variable, values) }
+
+// The variables add up to a number in the span.
+pub fn sum(variables: [Variable], total: Span) -> Condition {
+  :sum(variables.map(variable => Term { factor: 1, variable }), total)
+}
+
+// The same, with each variable multiplied by the number that's paired with it.
+pub fn weighted_sum(terms: [(Int, Variable)], total: Span) -> Condition {
+  :sum(terms.map(((factor, variable)) => Term { factor, variable }), total)
+}
+
+// a - b is in the span.
+pub fn difference(a: Variable, b: Variable, amount: Span) -> Condition {
+  weighted_sum([(1, a), (-1, b)], amount)
+}
+
+pub fn same(a: Variable, b: Variable) -> Condition { difference(a, b, span.exactly(0)) }
+pub fn less(a: Variable, b: Variable) -> Condition { difference(a, b, span.at_most(-1)) }
+
+// One of the two is larger than the other by exactly this much.
+pub fn apart(a: Variable, b: Variable, distance: Int) -> Condition {
+  any_of([difference(a, b, span.exactly(distance)), difference(b, a, span.exactly(distance))])
+}
+
+// The number of parts that hold is in the span.
+pub fn count(take parts: List<Condition>, number: Span) -> Condition { :count(parts, number) }
+
+pub fn all_of(take parts: List<Condition>) -> Condition {
+  number = span.exactly(parts.size)
+  count(parts, number)
+}
+
+pub fn any_of(take parts: List<Condition>) -> Condition { count(parts, span.at_least(1)) }
+pub fn negation(take part: Condition) -> Condition { count([part], span.exactly(0)) }
+
+pub fn implies(take premise: Condition, take conclusion: Condition) -> Condition {
+  any_of([negation(premise), conclusion])
+}
+
+// Both hold, or neither does.
+pub fn equivalent(take a: Condition, take b: Condition) -> Condition {
+  negation(count([a, b], span.exactly(1)))
+}
+
+// Whether the condition is true when each variable has the value at its index.
+pub fn Condition.holds(self, values: [Int]) -> Bool {
+  match self {
+    :within(variable, allowed) => allowed.has(values[variable.index])
+    :sum(terms, total) => total.has(terms.sum(term => term.factor * values[term.variable.index]))
+    :count(parts, number) => number.has(parts.count(part => part.holds(values)))
+  }
+}
