@@ -1,0 +1,125 @@
+// What the user gives: variables with their intended values, base rules and a pool of clues.
+
+import ./condition { Condition, Variable }
+import ./span { Span }
+
+// How far from 0 a variable or a sum may get. It leaves the search room to add and subtract such
+// numbers in 64 bits.
+pub const max_magnitude = 1_000_000_000_000_000_000
+
+// A variable's declaration. `answer` is its value in the intended solution.
+pub data Unknown { name: Text, range: Span, answer: Int }
+
+// Clues that have the same `tie` are kept or dropped together. The text is for the caller's use.
+pub data Clue { text: Text, condition: Condition, cost: u32 = 1, tie: Int? = none }
+
+pub data Puzzle { unknowns: List<Unknown> = [], rules: List<Condition> = [], pool: List<Clue> = [] }
+
+// A value for each of a puzzle's variables.
+pub data Solution { values: List<Int> }
+
+pub fn Solution.value(self, variable: Variable) -> Int { @values[variable.index] }
+
+// Adds a variable that can be anything from low to high, including both.
+pub fn Puzzle.add_variable(edit self, name: Str, low: Int, high: Int, answer: Int) -> Variable {
+  @unknowns.push(Unknown { name, range: Span { low, high }, answer })
+  Variable { index: @unknowns.size - 1 }
+}
+
+pub fn Puzzle.add_rule(edit self, take rule: Condition) { @rules.push(rule) }
+
+pub fn Puzzle.add_clue(
+  edit self,
+  text: Str,
+  take condition: Condition,
+  cost: u32 = 1,
+  tie: Int? = none,
+) {
+  @pool.push(Clue { text, condition, cost, tie })
+}
+
+pub fn Puzzle.answer(self) -> Solution {
+  Solution { values: @unknowns.map(unknown => unknown.answer) }
+}
+
+// Says how a rival differs from the intended answer, as in "x is 3, not 4; y is 2, not 1".
+pub fn Puzzle.describe(self, rival: Solution) -> Text {
+  require rival.values.size == @unknowns.size
+
+  var differences = List<Text>()
+  for index, unknown in @unknowns {
+    value = rival.values[index]
+    if value != unknown.answer {
+      differences.push("{unknown.name} is {value}, not {unknown.answer}")
+    }
+  }
+
+  differences.join("; ")
+}
+
+// Each Size is a position in the puzzle's unknowns, rules or pool, counting from 0.
+pub type InvalidPuzzle =
+  | range_too_large(Size)
+  | answer_out_of_range(Size)
+  | bad_rule(Size, Flaw)
+  | bad_clue(Size, Flaw)
+  | answer_breaks_rule(Size)
+
+pub table Flaw     | description: Str {
+  unknown_variable | "names a variable that the puzzle doesn't have"
+  sum_too_large    | "has a sum that could go beyond 10^18"
+}
+
+InvalidPuzzle is Shown {
+  fn text(self) -> Text {
+    match self {
+      :range_too_large(index) => "the range of variable {index} goes beyond 10^18"
+      :answer_out_of_range(index) => "the answer for variable {index} is outside its range"
+      :bad_rule(index, flaw) => "rule {index} {flaw.description}"
+      :bad_clue(index, flaw) => "clue {index} {flaw.description}"
+      :answer_breaks_rule(index) => "the intended answer breaks rule {index}"
+    }
+  }
+}
+
+// Fails with the puzzle's first mistake, if it has one.
+pub fn Puzzle.validate(self) fails InvalidPuzzle {
+  for index, unknown in @unknowns {
+    if not unknown.range.has(unknown.answer) { fail :answer_out_of_range(index) }
+    if magnitude(unknown.range) > max_magnitude { fail :range_too_large(index) }
+  }
+
+  answer = @answer()
+  for index, rule in @rules {
+    if find_flaw(rule, @unknowns) is some(flaw) { fail :bad_rule(index, flaw) }
+    if not rule.holds(answer.values) { fail :answer_breaks_rule(index) }
+  }
+
+  for index, clue in @pool {
+    if find_flaw(clue.condition, @unknowns) is some(flaw) { fail :bad_clue(index, flaw) }
+  }
+}
+
+fn find_flaw(checked: Condition, unknowns: [Unknown]) -> Flaw? {
+  match checked {
+    :within(variable, _) => if variable.index >= unknowns.size { return :unknown_variable }
+    :sum(terms, _) => {
+      var reach: i128 = 0
+      for term in terms {
+        unknown = unknowns.get(term.variable.index) else return :unknown_variable
+
+        // A factor counts even if its variable can only be 0, since the search may negate it.
+        reach += magnitude(span.exactly(term.factor)) * max(magnitude(unknown.range), 1)
+        if reach > max_magnitude { return :sum_too_large }
+      }
+    }
+    :count(parts, _) => for part in parts {
+      if find_flaw(part, unknowns) is some(flaw) { return flaw }
+    }
+  }
+
+  none
+}
+
+// How far from 0 a span that isn't empty reaches.
+fn magnitude(range: Span) -> i128 { max(-i128(range.low), i128(range.high)) }

@@ -1,0 +1,76 @@
+const x = Variable { index: 0 }
+const y = Variable { index: 1 }
+const stranger = Variable { index: 2 }
+
+fn two_digits() -> Puzzle {
+  var puzzle = Puzzle {}
+  _ = puzzle.add_variable("x", 1, 9, 4)
+  _ = puzzle.add_variable("y", 1, 9, 7)
+  puzzle.add_rule(condition.less(x, y))
+  puzzle
+}
+
+test "a rival is described by its differences" {
+  puzzle = two_digits()
+  expect puzzle.answer().value(y) == 7
+  expect puzzle.describe(Solution { values: [4, 8] }) == "y is 8, not 7"
+  expect puzzle.describe(Solution { values: [1, 2] }) == "x is 1, not 4; y is 2, not 7"
+}
+
+test "a false clue is allowed, but a false rule isn't" {
+  var puzzle = two_digits()
+  puzzle.add_clue("x is 5", condition.has_value(x, 5))
+  expect puzzle.validate() succeeds
+  puzzle.add_rule(condition.has_value(x, 5))
+  expect puzzle.validate() fails :answer_breaks_rule(1)
+}
+
+test "an answer has to be in its range" {
+  var puzzle = two_digits()
+  (low, high, answer) = each((1, 9, 0), (1, 9, 10), (9, 1, 5))
+  _ = puzzle.add_variable("z", low, high, answer)
+  expect puzzle.validate() fails :answer_out_of_range(2)
+}
+
+test "a range can reach 10^18, and no further" {
+  var puzzle = Puzzle {}
+  _ = puzzle.add_variable("x", -max_magnitude, max_magnitude, 0)
+  expect puzzle.validate() succeeds
+  (low, high) = each((-max_magnitude - 1, 0), (0, max_magnitude + 1), (Int.min_value(), 0))
+  _ = puzzle.add_variable("y", low, high, 0)
+  expect puzzle.validate() fails :range_too_large(1)
+}
+
+test "a flaw is found in a rule or a clue, however deep it is" {
+  (flawed, flaw) = each(
+    (condition.has_value(stranger, 1), Flaw.unknown_variable),
+    (condition.less(x, stranger), Flaw.unknown_variable),
+    (condition.weighted_sum([(Int.min_value(), x)], span.exactly(0)), Flaw.sum_too_large),
+    (
+      condition.weighted_sum([(max_magnitude / 9, x), (-1, y)], span.exactly(0)),
+      Flaw.sum_too_large,
+    ),
+  )
+
+  nested = condition.implies(condition.has_value(x, 1), flawed)
+  var with_rule = two_digits(), with_clue = two_digits()
+  with_rule.add_rule(nested)
+  with_clue.add_clue("flawed", nested)
+  expect with_rule.validate() fails :bad_rule(1, found) and found == flaw
+  expect with_clue.validate() fails :bad_clue(0, found) and found == flaw
+}
+
+test "each mistake has a message" {
+  (mistake, message) = each(
+    (InvalidPuzzle.range_too_large(1), "the range of variable 1 goes beyond 10^18"),
+    (InvalidPuzzle.answer_out_of_range(0), "the answer for variable 0 is outside its range"),
+    (InvalidPuzzle.bad_rule(2, :sum_too_large), "rule 2 has a sum that could go beyond 10^18"),
+    (
+      InvalidPuzzle.bad_clue(3, :unknown_variable),
+      "clue 3 names a variable that the puzzle doesn't have",
+    ),
+    (InvalidPuzzle.answer_breaks_rule(4), "the intended answer breaks rule 4"),
+  )
+
+  expect "{mistake}" == message
+}
