@@ -1,0 +1,103 @@
+// The values that a variable may still take.
+
+import ../span { Span }
+
+// How many values, counting up from the lowest, can be ruled out one by one.
+pub const window = 64
+
+// A range with holes in it: bit k of `holes` rules out low + k. Values beyond the window can only
+// be ruled out by moving an end, so a domain takes the same room however wide it is.
+pub data Domain { low: Int, high: Int, holes: u64 = 0 }
+
+pub fn Domain.of(range: Span) -> Domain { Domain { low: range.low, high: range.high } }
+
+pub fn Domain.is_fixed(self) -> Bool { @low == @high }
+pub fn Domain.fits_window(self) -> Bool { @high - @low < window }
+
+// This is exact for a domain that has no holes beyond its ends, as `intersection` leaves it.
+pub fn Domain.size(self) -> Int { @high - @low + 1 - @holes.count_ones() }
+
+pub fn Domain.has(self, value: Int) -> Bool {
+  @low <= value <= @high and (@holes_from(value) & 1) == 0
+}
+
+// The holes, shifted so that bit 0 stands for `start`.
+fn Domain.holes_from(self, start: Int) -> u64 {
+  require start >= @low
+
+  // Testing for holes first keeps the subtraction away from the ends of an unbounded span.
+  if @holes != 0 and start - @low < window { @holes >> (start - @low) } else { 0 }
+}
+
+// The values that are in both, or none if there aren't any. The result has both of its ends.
+pub fn Domain.intersection(self, other: Domain) -> Domain? {
+  low = max(@low, other.low)
+  high = min(@high, other.high)
+  if low > high { return none }
+  Domain { low, high, holes: @holes_from(low) | other.holes_from(low) }.trimmed()
+}
+
+// Moves both ends inward past any holes.
+fn Domain.trimmed(self) -> Domain? {
+  low = @low + (~@holes).trailing_zeros()
+  if low > @high { return none }
+  holes = @holes_from(low)
+  if @high - low >= window { return Domain { low, high: @high, holes } }
+
+  width = (~holes & lowest_bits(@high - low + 1)).bit_width()
+  Domain { low, high: low + width - 1, holes: holes & lowest_bits(width) }
+}
+
+// A domain that has all of this one's values outside the span. Intersecting the two removes as much
+// of the span as a domain can.
+pub fn Domain.outside(self, removed: Span) -> Domain {
+  first = max(removed.low, @low)
+  last = min(removed.high, @high)
+  if first > last { return self }
+  if first == @low { return Domain { low: last + 1, high: @high } }
+  if last == @high { return Domain { low: @low, high: first - 1 } }
+  Domain {
+    low: @low,
+    high: @high,
+    holes: lowest_bits(last - @low + 1) & ~lowest_bits(first - @low),
+  }
+}
+
+// Divides a domain that isn't fixed in two, with the preferred value in the first part. A narrow
+// domain gives up just that value, and a wide one is halved.
+pub fn Domain.split(self, preferred: Int) -> (Domain, Domain) {
+  require not @is_fixed(), @has(preferred)
+
+  middle = @low + (@high - @low) / 2
+  chosen = if @fits_window() {
+    span.exactly(preferred)
+  } else if preferred <= middle {
+    span.at_most(middle)
+  } else {
+    span.at_least(middle + 1)
+  }
+
+  first = @intersection(Domain.of(chosen)) else panic("the preferred value is in the first part")
+  second = @intersection(@outside(chosen)) else panic("one of the ends is in the second part")
+  (first, second)
+}
+
+// The value that has this many smaller ones in the domain.
+pub fn Domain.value_at(self, rank: Int) -> Int {
+  require 0 <= rank < @size()
+
+  var offset = rank, holes = @holes
+  while holes != 0 and holes.trailing_zeros() <= offset {
+    offset += 1
+    holes &= holes - 1
+  }
+
+  @low + offset
+}
+
+// A word with its lowest `count` bits set, or all of them if it has fewer.
+fn lowest_bits(count: Int) -> u64 {
+  require count >= 0
+
+  if count >= window { u64.max_value() } else { (u64(1) << count) - 1 }
+}
