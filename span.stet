@@ -10,3 +10,11 @@ pub fn at_least(low: Int) -> Span { Span { low, high: Int.max_value() } }
 pub fn at_most(high: Int) -> Span { Span { low: Int.min_value(), high } }
 
 pub fn Span.has(self, number: Int) -> Bool { @low <= number <= @high }
+pub fn Span.is_empty(self) -> Bool { @low > @high }
+
+// Whether this span reaches both ends of the other.
+pub fn Span.covers(self, other: Span) -> Bool { @low <= other.low and other.high <= @high }
+
+pub fn Span.overlap(self, other: Span) -> Span {
+  Span { low: max(@low, other.low), high: min(@high, other.high) }
+}

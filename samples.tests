@@ -1,0 +1,66 @@
+// Small random puzzles, and a plain way to solve them, for the other tests.
+
+import random { Rng }
+
+import ./condition { Condition, Term, Variable }
+import ./span { Span }
+
+// Between one and four ranges. Now and then one is wider than a domain's window.
+pub fn random_ranges(edit rng: Rng) -> List<Span> {
+  var ranges = List<Span>()
+  has_wide = rng.chance(0.15)
+  for index in 0..1 + rng.below(if has_wide { 2 } else { 4 }) {
+    low = rng.below(5) - 2
+    ranges.push(Span { low, high: low + if has_wide and index == 0 { 70 } else { rng.below(4) } })
+  }
+
+  rng.shuffle(edit ranges)
+  ranges
+}
+
+// A condition on variables that have these ranges. It may name one of them several times.
+pub fn random_condition(edit rng: Rng, ranges: [Span], depth: Int = 2) -> Condition {
+  variables = List.filled_by(rng.below(5), _ => Variable { index: rng.below(ranges.size) })
+  match rng.below(if depth == 0 { 2 } else { 3 }) {
+    0 => {
+      variable = Variable { index: rng.below(ranges.size) }
+      :within(variable, span_near(edit rng, random_value(edit rng, ranges[variable.index])))
+    }
+    1 => {
+      terms = variables.map(variable => Term { factor: rng.below(7) - 3, variable })
+      total = terms.sum(term => term.factor * random_value(edit rng, ranges[term.variable.index]))
+      :sum(terms, span_near(edit rng, total))
+    }
+    else => {
+      parts = List.filled_by(rng.below(4), _ => random_condition(edit rng, ranges, depth - 1))
+      number = rng.below(parts.size + 1)
+      :count(parts, span_near(edit rng, number))
+    }
+  }
+}
+
+pub fn random_value(edit rng: Rng, range: Span) -> Int {
+  range.low + rng.below(range.high - range.low + 1)
+}
+
+// It may be empty, or unbounded on one side.
+fn span_near(edit rng: Rng, number: Int) -> Span {
+  match rng.below(5) {
+    0 => span.at_least(number)
+    1 => span.at_most(number)
+    2 => Span { low: number - rng.below(2), high: number + rng.below(3) - 1 }
+    else => span.exactly(number)
+  }
+}
+
+// Every way to give each variable a value from its range.
+pub fn assignments(ranges: [Span]) -> List<List<Int>> {
+  var all: List<List<Int>> = [[]]
+  for range in ranges {
+    all = all.flat_map(
+      start => List.filled_by(range.high - range.low + 1, k => start + [range.low + k])
+    )
+  }
+
+  all
+}

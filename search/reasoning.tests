@@ -1,0 +1,67 @@
+import random
+
+import ../samples
+
+const x = Variable { index: 0 }
+const y = Variable { index: 1 }
+const digit = Domain { low: 1, high: 9 }
+
+// What's left of the domains after one round of deductions, or none after a contradiction.
+fn narrowed(goal: Condition, domains: [Domain]) -> List<Domain>? {
+  var found = List<Deduction>(), left = copy domains
+  if not deduce(goal, true, domains, edit found) { return none }
+  for Deduction { variable, allowed } in found {
+    left[variable.index] = try left[variable.index].intersection(allowed)
+  }
+
+  left
+}
+
+fn between(low: Int, high: Int) -> Domain { Domain { low, high } }
+
+test "a sum moves the ends of its variables" {
+  expect narrowed(condition.sum([x, y], span.exactly(16)), [digit, digit])
+    == [between(7, 9), between(7, 9)]
+  expect narrowed(condition.less(x, y), [digit, digit]) == [between(1, 8), between(2, 9)]
+  expect narrowed(condition.negation(condition.less(x, y)), [between(1, 4), digit])
+    == [between(1, 4), between(1, 4)]
+  expect narrowed(condition.sum([x, y], span.at_least(19)), [digit, digit]) is none
+}
+
+test "a total that has to be missed leaves a hole" {
+  expect narrowed(condition.negation(condition.same(x, y)), [between(3, 3), digit])
+    == [between(3, 3), Domain { ..digit, holes: 0b100 }]
+}
+
+test "a count decides its last open parts" {
+  rule = condition.implies(condition.has_value(x, 1), condition.has_value(y, 5))
+  expect narrowed(rule, [digit, digit]) == [digit, digit]
+  expect narrowed(rule, [between(1, 1), digit]) == [between(1, 1), between(5, 5)]
+  expect narrowed(rule, [digit, between(6, 9)]) == [between(2, 9), between(6, 9)]
+}
+
+test "reasoning never loses an assignment that fits" (seed: Int) {
+  var rng = random.new(seed)
+  ranges = samples.random_ranges(edit rng)
+  domains = ranges.map(range => {
+    holed = Domain { low: range.low, high: range.high, holes: rng.next() & rng.next() & ~1 }
+    Domain.of(range).intersection(holed) else panic("the lowest value is left")
+  })
+
+  goal = samples.random_condition(edit rng, ranges)
+  verdict = judge(goal, domains)
+  if domains.all(current => current.is_fixed()) { expect verdict is not none }
+
+  wanted = rng.chance(0.5)
+  var found = List<Deduction>()
+  is_possible = deduce(goal, wanted, domains, edit found)
+  for values in samples.assignments(ranges) {
+    if not indexes(values).all(index => domains[index].has(values[index])) { continue }
+    expect verdict is none or verdict == goal.holds(values)
+    if goal.holds(values) == wanted {
+      expect is_possible and found.all(step => step.allowed.has(values[step.variable.index]))
+    }
+  }
+}
+
+fn indexes(values: [Int]) -> List<Int> { List.filled_by(values.size, index => index) }
