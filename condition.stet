@@ -70,3 +70,12 @@ pub fn Condition.holds(self, values: [Int]) -> Bool {
     :count(parts, number) => number.has(parts.count(part => part.holds(values)))
   }
 }
+
+// The variables that the condition names, each as often as it's named.
+pub fn Condition.variables(self) -> List<Variable> {
+  match self {
+    :within(variable, _) => [variable]
+    :sum(terms, _) => terms.map(term => term.variable)
+    :count(parts, _) => parts.flat_map(part => part.variables())
+  }
+}

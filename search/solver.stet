@@ -1,0 +1,162 @@
+// Searches for a rival: a solution other than the intended answer.
+//
+// It reasons until nothing more follows, splits a variable, and backtracks at a dead end. Variables
+// that were in many dead ends are split first, and it starts over now and then to act on that.
+
+import random { Rng }
+
+import ../condition { Condition }
+import ../span { Span }
+import ./board { Board }
+import ./reasoning { Deduction }
+
+// How many dead ends the first try may meet. Each later try may meet twice as many.
+const first_patience = 32
+
+// How often, on average, each condition may be looked at before the next split. Conditions such as
+// x < y and y < x can take turns shaving a wide range, and the board would fill memory with that.
+const looks_per_split = 64
+
+// What all the searches for one puzzle share.
+pub data Effort { rng: Rng }
+
+// Which values to try first. Random ones find varied rivals, and the answer's find a rival sooner.
+pub type Aim = anywhere | near_answer
+
+pub type Solver {
+  ranges: List<Span>,
+  answer: List<Int>,
+  conditions: List<Condition>,
+  scopes: List<List<Size>>,    // The variables of each condition.
+  watchers: List<List<Size>>,  // The conditions on each variable.
+}
+
+type Try = found(List<Int>) | exhausted | out_of_patience
+
+// The conditions to look at, because one of their variables has changed.
+type Agenda { queue: Deque<Size>, is_queued: List<Bool> }
+
+pub fn Solver.new(ranges: [Span], answer: [Int], take conditions: List<Condition>) -> Solver {
+  var scopes = List<List<Size>>(), watchers = List.filled(ranges.size, List<Size>())
+  for position, each_condition in conditions {
+    var scope: List<Size> = each_condition.variables().map(variable => variable.index).sorted()
+    scope.dedup()
+    for index in scope { watchers[index].push(position) }
+    scopes.push(scope)
+  }
+
+  Solver { ranges, answer, conditions, scopes, watchers }
+}
+
+// Returns values within the ranges that meet every condition and aren't the answer, or none if
+// there aren't any.
+pub fn Solver.find_rival(self, aim: Aim, edit effort: Effort) -> List<Int>? {
+  var weights = @watchers.map(watching => 1 + watching.size)
+  var patience = first_patience, next_aim = aim
+  loop {
+    match @try_search(next_aim, patience, edit weights, edit effort) {
+      :found(values) => return values
+      :exhausted => return none
+      :out_of_patience => {
+        patience *= 2
+        next_aim = :near_answer
+      }
+    }
+  }
+}
+
+fn Solver.try_search(
+  self,
+  aim: Aim,
+  patience: Int,
+  edit weights: List<Int>,
+  edit effort: Effort,
+) -> Try {
+  var state = Board.new(@ranges), agenda = Agenda.full(@conditions.size), dead_ends = 0
+  loop {
+    if @settle(edit state, edit agenda) is some(broken) {
+      for index in @scopes[broken] { weights[index] += 1 }
+    } else if next_to_split(state, weights, edit effort.rng) is some(index) {
+      state.fork(index, @preferred_value(state, index, aim, edit effort.rng))
+      agenda.add_all(@watchers[index])
+      continue
+    } else {
+      values = state.domains.map(fixed => fixed.low)
+      if values != @answer and @conditions.all(rule => rule.holds(values)) { return :found(values) }
+    }
+
+    index = state.backtrack() else return :exhausted
+    dead_ends += 1
+    if dead_ends > patience { return :out_of_patience }
+    agenda.clear()
+    agenda.add_all(@watchers[index])
+  }
+}
+
+// Applies what follows from the conditions on the agenda. Returns the position of one that can't
+// be met, if it comes to one.
+fn Solver.settle(self, edit state: Board, edit agenda: Agenda) -> Size? {
+  var found = List<Deduction>()
+  for _ in 0..looks_per_split * @conditions.size {
+    position = agenda.next() else break
+    found.clear()
+    if not reasoning.deduce(@conditions[position], true, state.domains, edit found) {
+      return position
+    }
+
+    for Deduction { variable, allowed } in found {
+      match state.narrow(variable.index, allowed) {
+        :unchanged => {}
+        :narrowed => agenda.add_all(@watchers[variable.index])
+        :emptied => return position
+      }
+    }
+  }
+
+  none
+}
+
+// The variable with the fewest values for its weight, or none if they're all fixed. Starting at a
+// random one varies how ties are broken.
+fn next_to_split(state: Board, weights: [Int], edit rng: Rng) -> Size? {
+  count = state.domains.size
+  start = rng.below(count + 1)
+  var best: Size? = none, best_score = 0.0
+  for offset in 0..count {
+    index = if start + offset < count { start + offset } else { start + offset - count }
+    open = state.domains[index]
+    if open.is_fixed() { continue }
+    score = F64(weights[index]) / F64(open.size())
+    if best is none or score > best_score { (best, best_score) = (index, score) }
+  }
+
+  best
+}
+
+fn Solver.preferred_value(self, state: Board, index: Size, aim: Aim, edit rng: Rng) -> Int {
+  open = state.domains[index]
+  if aim == :near_answer and open.has(@answer[index]) { return @answer[index] }
+  open.value_at(rng.below(open.size()))
+}
+
+fn Agenda.full(count: Size) -> Agenda {
+  var agenda = Agenda { queue: Deque(), is_queued: List.filled(count, true) }
+  for position in 0..count { agenda.queue.push_back(position) }
+  agenda
+}
+
+fn Agenda.add_all(edit self, positions: [Size]) {
+  for position in positions {
+    if not replace(edit @is_queued[position], true) { @queue.push_back(position) }
+  }
+}
+
+fn Agenda.next(edit self) -> Size? {
+  position = try @queue.pop_front()
+  @is_queued[position] = false
+  position
+}
+
+fn Agenda.clear(edit self) {
+  while @next() is not none {}
+}
