@@ -1,0 +1,141 @@
+import ./condition { Variable }
+import ./samples
+import ./span
+
+const x = Variable { index: 0 }
+
+// A number from 1 to 9, which is meant to be 5.
+fn guess_five() -> Puzzle {
+  var given = Puzzle {}
+  _ = given.add_variable("x", 1, 9, 5)
+  given
+}
+
+fn selection_for(given: Puzzle, seed: Int = 0) -> Selection {
+  :unique(selection) = choose(given, Options { seed }) else panic("the pool is enough")
+  selection
+}
+
+fn texts(given: Puzzle) -> List<Text> { selection_for(given).clues.map(clue => clue.text) }
+
+test "rules that already leave one answer need no clues" {
+  var given = guess_five()
+  given.add_rule(condition.has_value(x, 5))
+  given.add_clue("five", condition.has_value(x, 5))
+  expect selection_for(given) == Selection { clues: [], cost: 0, set_aside: [] }
+  expect selection_for(Puzzle {}).clues.is_empty()
+}
+
+test "a clue that rules out many rivals beats several that rule out few" {
+  var given = guess_five()
+  for wrong in 1..=9 {
+    given.add_clue("not {wrong}", condition.negation(condition.has_value(x, wrong)))
+  }
+
+  given.add_clue("five", condition.has_value(x, 5))
+  expect texts(given) == ["five"]
+}
+
+test "two cheap clues beat one dear one, and one cheap clue beats two dear ones" {
+  (cost, expected) = each((30, "at least 5, at most 5"), (5, "five"))
+  var given = guess_five()
+  given.add_clue("five", condition.has_value(x, 5), cost: u32(cost))
+  given.add_clue("at least 5", condition.within(x, span.at_least(5)), cost: 5)
+  given.add_clue("at most 5", condition.within(x, span.at_most(5)), cost: 5)
+  expect texts(given).join(", ") == expected
+}
+
+test "a free clue that turns out to be spare is dropped" {
+  var given = guess_five()
+  given.add_clue("anything", condition.all_of([]), cost: 0)
+  given.add_clue("at least 5", condition.within(x, span.at_least(5)), cost: 0)
+  given.add_clue("five", condition.has_value(x, 5), cost: u32.max_value())
+  expect texts(given) == ["five"]
+}
+
+test "a clue that isn't needed is kept if it's tied to one that is" {
+  var given = guess_five()
+  given.add_clue("at least 1", condition.within(x, span.at_least(1)), tie: 1)
+  given.add_clue("five", condition.has_value(x, 5), tie: 1)
+  expect texts(given) == ["at least 1", "five"]
+}
+
+test "a pool falls short if the clue that it needs is tied to a false one" {
+  var given = guess_five()
+  given.add_clue("at least 5", condition.within(x, span.at_least(5)))
+  given.add_clue("at most 6", condition.within(x, span.at_most(6)))
+  given.add_clue("five", condition.has_value(x, 5), tie: 1)
+  given.add_clue("four", condition.has_value(x, 4), tie: 1)
+  expect choose(given)
+    == :insufficient(Shortfall { rival: Solution { values: [6] }, set_aside: [2, 3] })
+}
+
+test "a puzzle with a mistake is refused" {
+  var given = guess_five()
+  given.add_rule(condition.has_value(x, 4))
+  expect choose(given) fails InvalidPuzzle.answer_breaks_rule(0)
+}
+
+fn random_puzzle(seed: Int) -> Puzzle {
+  var rng = random.new(seed), given = Puzzle {}
+  ranges = samples.random_ranges(edit rng)
+  for range in ranges {
+    _ = given.add_variable("", range.low, range.high, samples.random_value(edit rng, range))
+  }
+
+  answer = given.answer().values
+  for _ in 0..rng.below(4) {
+    rule = samples.random_condition(edit rng, ranges)
+    if rule.holds(answer) { given.add_rule(rule) }
+  }
+
+  for _ in 0..rng.below(30) {
+    said = samples.random_condition(edit rng, ranges)
+    clue = if said.holds(answer) or rng.chance(0.2) { said } else { condition.negation(said) }
+    tie = if rng.chance(0.4) { some(rng.below(5)) } else { none }
+    given.add_clue("clue {given.pool.size}", clue, u32(rng.below(4)), tie)
+  }
+
+  given
+}
+
+// Every solution that the rules and these clues allow, found by trying everything.
+fn solutions(given: Puzzle, positions: [Int]) -> List<List<Int>> {
+  samples.assignments(given.unknowns.map(unknown => unknown.range)).filter(values => {
+    given.rules.all(rule => rule.holds(values))
+      and positions.all(position => given.pool[position].condition.holds(values))
+  })
+}
+
+fn go_together(given: Puzzle, a: Int, b: Int) -> Bool {
+  a == b or given.pool[a].tie is not none and given.pool[a].tie == given.pool[b].tie
+}
+
+test "the outcome stands up to trying every assignment" (seed: Int) {
+  given = random_puzzle(seed)
+  answer = given.answer().values
+  everything = List.filled_by(given.pool.size, position => position)
+  usable = everything.filter(a => {
+    everything.all(b => not go_together(given, a, b) or given.pool[b].condition.holds(answer))
+  })
+
+  unusable = everything.filter(position => not usable.has(position))
+  match choose(given, Options { seed }) {
+    :insufficient(Shortfall { rival, set_aside }) => {
+      expect rival.values != answer and solutions(given, usable).has(rival.values)
+      expect set_aside.map(position => Int(position)) == unusable
+    }
+    :unique(Selection { clues, cost, set_aside }) => {
+      chosen = clues.map(clue => Int(clue.position))
+      expect solutions(given, chosen) == [answer]
+      expect chosen == usable.filter(a => chosen.any(b => go_together(given, a, b)))
+      expect cost == chosen.sum(position => Int(given.pool[position].cost))
+      expect set_aside.map(position => Int(position)) == unusable
+      for ChosenClue { position, text, rival } in clues {
+        others = chosen.filter(other => not go_together(given, other, position))
+        expect rival.values != answer and solutions(given, others).has(rival.values)
+        expect text == "clue {position}"
+      }
+    }
+  }
+}
