@@ -11,7 +11,11 @@ pub data Variable { index: Size }
 pub data Term { factor: Int, variable: Variable }
 
 // The functions below are the easiest way to make one.
-pub type Condition = within(Variable, Span) | sum(List<Term>, Span) | count(List<Condition>, Span)
+pub type Condition =
+  | within(Variable, Span)
+  | sum(List<Term>, Span)
+  | count(List<Condition>, Span)
+  | all_different(List<Variable>)
 
 pub fn has_value(variable: Variable, value: Int) -> Condition {
   :within(variable, span.exactly(value))
@@ -42,6 +46,8 @@ pub fn apart(a: Variable, b: Variable, distance: Int) -> Condition {
   any_of([difference(a, b, span.exactly(distance)), difference(b, a, span.exactly(distance))])
 }
 
+pub fn all_different(variables: [Variable]) -> Condition { :all_different(copy variables) }
+
 // The number of parts that hold is in the span.
 pub fn count(take parts: List<Condition>, number: Span) -> Condition { :count(parts, number) }
 
@@ -68,7 +74,18 @@ pub fn Condition.holds(self, values: [Int]) -> Bool {
     :within(variable, allowed) => allowed.has(values[variable.index])
     :sum(terms, total) => total.has(terms.sum(term => term.factor * values[term.variable.index]))
     :count(parts, number) => number.has(parts.count(part => part.holds(values)))
+    :all_different(variables) => are_distinct(variables, values)
   }
+}
+
+fn are_distinct(variables: [Variable], values: [Int]) -> Bool {
+  for at, variable in variables {
+    if variables[..at].any(earlier => values[earlier.index] == values[variable.index]) {
+      return false
+    }
+  }
+
+  true
 }
 
 // The variables that the condition names, each as often as it's named.
@@ -77,5 +94,6 @@ pub fn Condition.variables(self) -> List<Variable> {
     :within(variable, _) => [variable]
     :sum(terms, _) => terms.map(term => term.variable)
     :count(parts, _) => parts.flat_map(part => part.variables())
+    :all_different(variables) => variables
   }
 }

@@ -6,6 +6,8 @@ test "comparisons mean what they say" {
   expect has_value(x, 2).holds([a, b]) == (a == 2)
   expect within(y, Span { low: -1, high: 1 }).holds([a, b]) == (b.abs() <= 1)
   expect same(x, y).holds([a, b]) == (a == b)
+  expect all_different([x, y]).holds([a, b]) == (a != b)
+  expect not all_different([x, y, x]).holds([a, b])
   expect less(x, y).holds([a, b]) == (a < b)
   expect apart(x, y, 2).holds([a, b]) == ((a - b).abs() == 2)
   expect difference(x, y, span.at_least(1)).holds([a, b]) == (a - b >= 1)

@@ -116,6 +116,9 @@ fn find_flaw(checked: Condition, unknowns: [Unknown]) -> Flaw? {
     :count(parts, _) => for part in parts {
       if find_flaw(part, unknowns) is some(flaw) { return flaw }
     }
+    :all_different(variables) => if variables.any(variable => variable.index >= unknowns.size) {
+      return :unknown_variable
+    }
   }
 
   none

@@ -45,6 +45,7 @@ test "a flaw is found in a rule or a clue, however deep it is" {
   (flawed, flaw) = each(
     (condition.has_value(stranger, 1), Flaw.unknown_variable),
     (condition.less(x, stranger), Flaw.unknown_variable),
+    (condition.all_different([x, stranger]), Flaw.unknown_variable),
     (condition.weighted_sum([(Int.min_value(), x)], span.exactly(0)), Flaw.sum_too_large),
     (
       condition.weighted_sum([(max_magnitude / 9, x), (-1, y)], span.exactly(0)),

@@ -21,7 +21,8 @@ pub fn random_ranges(edit rng: Rng) -> List<Span> {
 // A condition on variables that have these ranges. It may name one of them several times.
 pub fn random_condition(edit rng: Rng, ranges: [Span], depth: Int = 2) -> Condition {
   variables = List.filled_by(rng.below(5), _ => Variable { index: rng.below(ranges.size) })
-  match rng.below(if depth == 0 { 2 } else { 3 }) {
+  every_variable = List.filled_by(ranges.size, index => Variable { index })
+  match rng.below(if depth == 0 { 3 } else { 4 }) {
     0 => {
       variable = Variable { index: rng.below(ranges.size) }
       :within(variable, span_near(edit rng, random_value(edit rng, ranges[variable.index])))
@@ -31,6 +32,7 @@ pub fn random_condition(edit rng: Rng, ranges: [Span], depth: Int = 2) -> Condit
       total = terms.sum(term => term.factor * random_value(edit rng, ranges[term.variable.index]))
       :sum(terms, span_near(edit rng, total))
     }
+    2 => :all_different(if rng.chance(0.3) { variables } else { every_variable })
     else => {
       parts = List.filled_by(rng.below(4), _ => random_condition(edit rng, ranges, depth - 1))
       number = rng.below(parts.size + 1)

@@ -29,6 +29,13 @@ fn Domain.holes_from(self, start: Int) -> u64 {
   if @holes != 0 and start - @low < window { @holes >> (start - @low) } else { 0 }
 }
 
+// The values as a set of bits, where bit 0 stands for `start`. They all have to fit.
+pub fn Domain.bits_from(self, start: Int) -> u64 {
+  require start <= @low <= @high, @high - start < window
+
+  (~@holes & lowest_bits(@high - @low + 1)) <<% (@low - start)
+}
+
 // The values that are in both, or none if there aren't any. The result has both of its ends.
 pub fn Domain.intersection(self, other: Domain) -> Domain? {
   low = max(@low, other.low)

@@ -5,10 +5,9 @@
 
 import ../condition { Condition, Term, Variable }
 import ../span { Span }
+import ./deduction { Deduction, rule_out }
+import ./distinct
 import ./domain { Domain }
-
-// The variable's value has to be one of those allowed.
-pub data Deduction { variable: Variable, allowed: Domain }
 
 // Says whether the condition holds, or returns none if that may depend on which values are taken.
 pub fn judge(judged: Condition, domains: [Domain]) -> Bool? {
@@ -16,6 +15,7 @@ pub fn judge(judged: Condition, domains: [Domain]) -> Bool? {
     :within(variable, allowed) => judge_within(domains[variable.index], allowed)
     :sum(terms, total) => judge_reach(sum_reach(terms, domains), total)
     :count(parts, number) => judge_reach(count_reach(parts, domains), number)
+    :all_different(variables) => distinct.judge(variables, domains)
   }
 }
 
@@ -51,6 +51,10 @@ pub fn deduce(
       needed = needed_reach(reach, number, wanted)
       if needed.low == reach.high { return decide_open_parts(parts, true, domains, edit found) }
       if needed.high == reach.low { return decide_open_parts(parts, false, domains, edit found) }
+    }
+    :all_different(variables) => {
+      if wanted { return distinct.deduce(variables, domains, edit found) }
+      return distinct.judge(variables, domains) != true
     }
   }
 
@@ -166,12 +170,5 @@ fn avoid_total(
         rule_out(term.variable, value, domains, edit found)
       }
     }
-  }
-}
-
-fn rule_out(variable: Variable, value: Int, domains: [Domain], edit found: List<Deduction>) {
-  current = domains[variable.index]
-  if current.has(value) {
-    found.push(Deduction { variable, allowed: current.outside(span.exactly(value)) })
   }
 }

@@ -4,6 +4,7 @@ import ../samples
 
 const x = Variable { index: 0 }
 const y = Variable { index: 1 }
+const z = Variable { index: 2 }
 const digit = Domain { low: 1, high: 9 }
 
 // What's left of the domains after one round of deductions, or none after a contradiction.
@@ -38,6 +39,20 @@ test "a count decides its last open parts" {
   expect narrowed(rule, [digit, digit]) == [digit, digit]
   expect narrowed(rule, [between(1, 1), digit]) == [between(1, 1), between(5, 5)]
   expect narrowed(rule, [digit, between(6, 9)]) == [between(2, 9), between(6, 9)]
+}
+
+test "variables that differ lose each other's values, and take those with no other place" {
+  rule = condition.all_different([x, y, z])
+  shift = each(0, -40, 1990)
+  (low, high) = (between(shift + 1, shift + 2), between(shift + 1, shift + 3))
+  first = between(shift + 1, shift + 1)
+  expect narrowed(rule, [low, high, low]) == [low, between(shift + 3, shift + 3), low]
+  expect narrowed(rule, [low, low, low]) is none
+  expect narrowed(rule, [first, first, between(shift, shift + 9)]) is none
+
+  last = shift + each(9, 900)
+  (before, after) = (between(shift + 1, last), between(shift + 2, last))
+  expect narrowed(rule, [before, first, before]) == [after, first, after]
 }
 
 test "reasoning never loses an assignment that fits" (seed: Int) {

@@ -8,7 +8,8 @@ import random { Rng }
 import ../condition { Condition }
 import ../span { Span }
 import ./board { Board }
-import ./reasoning { Deduction }
+import ./deduction { Deduction }
+import ./reasoning
 
 // How many dead ends the first try may meet. Each later try may meet twice as many.
 const first_patience = 32
