@@ -16,6 +16,7 @@ pub type Condition =
   | sum(List<Term>, Span)
   | count(List<Condition>, Span)
   | all_different(List<Variable>)
+  | one_of_rows(List<Variable>, List<List<Int>>)
 
 pub fn has_value(variable: Variable, value: Int) -> Condition {
   :within(variable, span.exactly(value))
@@ -48,6 +49,15 @@ pub fn apart(a: Variable, b: Variable, distance: Int) -> Condition {
 
 pub fn all_different(variables: [Variable]) -> Condition { :all_different(copy variables) }
 
+// The variables' values, in order, are one of the rows.
+pub fn one_of_rows(variables: [Variable], take rows: List<List<Int>>) -> Condition {
+  :one_of_rows(copy variables, rows)
+}
+
+pub fn one_of(variable: Variable, values: [Int]) -> Condition {
+  one_of_rows([variable], values.map(value => List.filled(1, value)))
+}
+
 // The number of parts that hold is in the span.
 pub fn count(take parts: List<Condition>, number: Span) -> Condition { :count(parts, number) }
 
@@ -75,7 +85,12 @@ pub fn Condition.holds(self, values: [Int]) -> Bool {
     :sum(terms, total) => total.has(terms.sum(term => term.factor * values[term.variable.index]))
     :count(parts, number) => number.has(parts.count(part => part.holds(values)))
     :all_different(variables) => are_distinct(variables, values)
+    :one_of_rows(variables, rows) => rows.has(values_of(variables, values))
   }
+}
+
+fn values_of(variables: [Variable], values: [Int]) -> List<Int> {
+  variables.map(variable => values[variable.index])
 }
 
 fn are_distinct(variables: [Variable], values: [Int]) -> Bool {
@@ -94,6 +109,6 @@ pub fn Condition.variables(self) -> List<Variable> {
     :within(variable, _) => [variable]
     :sum(terms, _) => terms.map(term => term.variable)
     :count(parts, _) => parts.flat_map(part => part.variables())
-    :all_different(variables) => variables
+    :all_different(variables) | :one_of_rows(variables, _) => variables
   }
 }

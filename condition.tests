@@ -8,6 +8,9 @@ test "comparisons mean what they say" {
   expect same(x, y).holds([a, b]) == (a == b)
   expect all_different([x, y]).holds([a, b]) == (a != b)
   expect not all_different([x, y, x]).holds([a, b])
+  expect one_of(y, [-2, 3]).holds([a, b]) == (b == -2 or b == 3)
+  expect one_of_rows([y, x], [[0, 1], [2, 2]]).holds([a, b])
+    == ((a, b) == (1, 0) or (a, b) == (2, 2))
   expect less(x, y).holds([a, b]) == (a < b)
   expect apart(x, y, 2).holds([a, b]) == ((a - b).abs() == 2)
   expect difference(x, y, span.at_least(1)).holds([a, b]) == (a - b >= 1)

@@ -68,6 +68,7 @@ pub type InvalidPuzzle =
 pub table Flaw     | description: Str {
   unknown_variable | "names a variable that the puzzle doesn't have"
   sum_too_large    | "has a sum that could go beyond 10^18"
+  wrong_row_size   | "has a row without exactly one value for each of its variables"
 }
 
 InvalidPuzzle is Shown {
@@ -116,12 +117,18 @@ fn find_flaw(checked: Condition, unknowns: [Unknown]) -> Flaw? {
     :count(parts, _) => for part in parts {
       if find_flaw(part, unknowns) is some(flaw) { return flaw }
     }
-    :all_different(variables) => if variables.any(variable => variable.index >= unknowns.size) {
-      return :unknown_variable
+    :all_different(variables) => if has_stranger(variables, unknowns) { return :unknown_variable }
+    :one_of_rows(variables, rows) => {
+      if has_stranger(variables, unknowns) { return :unknown_variable }
+      if rows.any(row => row.size != variables.size) { return :wrong_row_size }
     }
   }
 
   none
+}
+
+fn has_stranger(variables: [Variable], unknowns: [Unknown]) -> Bool {
+  variables.any(variable => variable.index >= unknowns.size)
 }
 
 // How far from 0 a span that isn't empty reaches.

@@ -45,6 +45,8 @@ test "a flaw is found in a rule or a clue, however deep it is" {
   (flawed, flaw) = each(
     (condition.has_value(stranger, 1), Flaw.unknown_variable),
     (condition.less(x, stranger), Flaw.unknown_variable),
+    (condition.one_of(stranger, [1]), Flaw.unknown_variable),
+    (condition.one_of_rows([x, y], [[4, 7], [4]]), Flaw.wrong_row_size),
     (condition.all_different([x, stranger]), Flaw.unknown_variable),
     (condition.weighted_sum([(Int.min_value(), x)], span.exactly(0)), Flaw.sum_too_large),
     (

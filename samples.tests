@@ -22,7 +22,7 @@ pub fn random_ranges(edit rng: Rng) -> List<Span> {
 pub fn random_condition(edit rng: Rng, ranges: [Span], depth: Int = 2) -> Condition {
   variables = List.filled_by(rng.below(5), _ => Variable { index: rng.below(ranges.size) })
   every_variable = List.filled_by(ranges.size, index => Variable { index })
-  match rng.below(if depth == 0 { 3 } else { 4 }) {
+  match rng.below(if depth == 0 { 4 } else { 5 }) {
     0 => {
       variable = Variable { index: rng.below(ranges.size) }
       :within(variable, span_near(edit rng, random_value(edit rng, ranges[variable.index])))
@@ -33,6 +33,14 @@ pub fn random_condition(edit rng: Rng, ranges: [Span], depth: Int = 2) -> Condit
       :sum(terms, span_near(edit rng, total))
     }
     2 => :all_different(if rng.chance(0.3) { variables } else { every_variable })
+    3 => {
+      // Some of the values are just outside their variable's range.
+      rows = List.filled_by(rng.below(9), _ => {
+        variables.map(variable => random_value(edit rng, ranges[variable.index]) + rng.below(9) / 8)
+      })
+
+      :one_of_rows(variables, rows)
+    }
     else => {
       parts = List.filled_by(rng.below(4), _ => random_condition(edit rng, ranges, depth - 1))
       number = rng.below(parts.size + 1)

@@ -1,4 +1,4 @@
-// One thing that reasoning has found out.
+// What the reasoning about each kind of condition has in common.
 
 import ../condition { Variable }
 import ../span
@@ -12,4 +12,18 @@ pub fn rule_out(variable: Variable, value: Int, domains: [Domain], edit found: L
   if current.has(value) {
     found.push(Deduction { variable, allowed: current.outside(span.exactly(value)) })
   }
+}
+
+// `one_open` has the position in the list of the only variable that isn't fixed.
+pub type Openness = all_fixed | one_open(Size) | several_open
+
+pub fn openness(variables: [Variable], domains: [Domain]) -> Openness {
+  var found = Openness.all_fixed
+  for at, variable in variables {
+    if domains[variable.index].is_fixed() { continue }
+    if found != :all_fixed { return :several_open }
+    found = :one_open(at)
+  }
+
+  found
 }

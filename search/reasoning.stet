@@ -8,6 +8,7 @@ import ../span { Span }
 import ./deduction { Deduction, rule_out }
 import ./distinct
 import ./domain { Domain }
+import ./rows
 
 // Says whether the condition holds, or returns none if that may depend on which values are taken.
 pub fn judge(judged: Condition, domains: [Domain]) -> Bool? {
@@ -16,6 +17,7 @@ pub fn judge(judged: Condition, domains: [Domain]) -> Bool? {
     :sum(terms, total) => judge_reach(sum_reach(terms, domains), total)
     :count(parts, number) => judge_reach(count_reach(parts, domains), number)
     :all_different(variables) => distinct.judge(variables, domains)
+    :one_of_rows(variables, listed) => rows.judge(variables, listed, domains)
   }
 }
 
@@ -55,6 +57,13 @@ pub fn deduce(
     :all_different(variables) => {
       if wanted { return distinct.deduce(variables, domains, edit found) }
       return distinct.judge(variables, domains) != true
+    }
+    :one_of_rows(variables, listed) => {
+      if wanted {
+        return rows.deduce_listed(variables, listed, domains, edit found)
+      }
+
+      return rows.deduce_unlisted(variables, listed, domains, edit found)
     }
   }
 

@@ -55,6 +55,15 @@ test "variables that differ lose each other's values, and take those with no oth
   expect narrowed(rule, [before, first, before]) == [after, first, after]
 }
 
+test "rows leave only the values that a possible row has" {
+  rule = condition.one_of_rows([x, y], [[2, 6], [3, 4], [4, 3], [6, 2], [Int.min_value(), 5]])
+  expect narrowed(rule, [between(3, 9), digit])
+    == [Domain { low: 3, high: 6, holes: 0b100 }, between(2, 4)]
+  expect narrowed(rule, [between(7, 9), digit]) is none
+  expect narrowed(condition.negation(rule), [between(3, 3), between(4, 9)])
+    == [between(3, 3), between(5, 9)]
+}
+
 test "reasoning never loses an assignment that fits" (seed: Int) {
   var rng = random.new(seed)
   ranges = samples.random_ranges(edit rng)
