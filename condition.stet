@@ -17,6 +17,7 @@ pub type Condition =
   | count(List<Condition>, Span)
   | all_different(List<Variable>)
   | one_of_rows(List<Variable>, List<List<Int>>)
+  | satisfies(List<Variable>, fn([Int]) -> Bool)
 
 pub fn has_value(variable: Variable, value: Int) -> Condition {
   :within(variable, span.exactly(value))
@@ -58,6 +59,14 @@ pub fn one_of(variable: Variable, values: [Int]) -> Condition {
   one_of_rows([variable], values.map(value => List.filled(1, value)))
 }
 
+// The variables' values, in order, pass a test of your own. That's a named function, which may have
+// some arguments given, as in `has_product(_, 36)`. It may be called with any values in the
+// variables' ranges, even those that the rules forbid. The search can't see inside it, so over many
+// variables it's much slower than the other conditions.
+pub fn satisfies(variables: [Variable], take passes: fn([Int]) -> Bool) -> Condition {
+  :satisfies(copy variables, passes)
+}
+
 // The number of parts that hold is in the span.
 pub fn count(take parts: List<Condition>, number: Span) -> Condition { :count(parts, number) }
 
@@ -86,6 +95,7 @@ pub fn Condition.holds(self, values: [Int]) -> Bool {
     :count(parts, number) => number.has(parts.count(part => part.holds(values)))
     :all_different(variables) => are_distinct(variables, values)
     :one_of_rows(variables, rows) => rows.has(values_of(variables, values))
+    :satisfies(variables, passes) => passes(values_of(variables, values))
   }
 }
 
@@ -109,6 +119,6 @@ pub fn Condition.variables(self) -> List<Variable> {
     :within(variable, _) => [variable]
     :sum(terms, _) => terms.map(term => term.variable)
     :count(parts, _) => parts.flat_map(part => part.variables())
-    :all_different(variables) | :one_of_rows(variables, _) => variables
+    :all_different(variables) | :one_of_rows(variables, _) | :satisfies(variables, _) => variables
   }
 }

@@ -1,6 +1,8 @@
 const x = Variable { index: 0 }
 const y = Variable { index: 1 }
 
+fn is_above(pair: [Int], margin: Int) -> Bool { pair[0] > pair[1] + margin }
+
 test "comparisons mean what they say" {
   (a, b) = (each(-2..=3), each(-2..=3))
   expect has_value(x, 2).holds([a, b]) == (a == 2)
@@ -11,6 +13,7 @@ test "comparisons mean what they say" {
   expect one_of(y, [-2, 3]).holds([a, b]) == (b == -2 or b == 3)
   expect one_of_rows([y, x], [[0, 1], [2, 2]]).holds([a, b])
     == ((a, b) == (1, 0) or (a, b) == (2, 2))
+  expect satisfies([y, x], is_above(_, 1)).holds([a, b]) == (b > a + 1)
   expect less(x, y).holds([a, b]) == (a < b)
   expect apart(x, y, 2).holds([a, b]) == ((a - b).abs() == 2)
   expect difference(x, y, span.at_least(1)).holds([a, b]) == (a - b >= 1)

@@ -117,7 +117,9 @@ fn find_flaw(checked: Condition, unknowns: [Unknown]) -> Flaw? {
     :count(parts, _) => for part in parts {
       if find_flaw(part, unknowns) is some(flaw) { return flaw }
     }
-    :all_different(variables) => if has_stranger(variables, unknowns) { return :unknown_variable }
+    :all_different(variables) | :satisfies(variables, _) => if has_stranger(variables, unknowns) {
+      return :unknown_variable
+    }
     :one_of_rows(variables, rows) => {
       if has_stranger(variables, unknowns) { return :unknown_variable }
       if rows.any(row => row.size != variables.size) { return :wrong_row_size }

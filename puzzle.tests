@@ -1,3 +1,5 @@
+import ./samples
+
 const x = Variable { index: 0 }
 const y = Variable { index: 1 }
 const stranger = Variable { index: 2 }
@@ -45,6 +47,7 @@ test "a flaw is found in a rule or a clue, however deep it is" {
   (flawed, flaw) = each(
     (condition.has_value(stranger, 1), Flaw.unknown_variable),
     (condition.less(x, stranger), Flaw.unknown_variable),
+    (condition.satisfies([stranger], samples.is_multiple(_, 2)), Flaw.unknown_variable),
     (condition.one_of(stranger, [1]), Flaw.unknown_variable),
     (condition.one_of_rows([x, y], [[4, 7], [4]]), Flaw.wrong_row_size),
     (condition.all_different([x, stranger]), Flaw.unknown_variable),

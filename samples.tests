@@ -22,7 +22,7 @@ pub fn random_ranges(edit rng: Rng) -> List<Span> {
 pub fn random_condition(edit rng: Rng, ranges: [Span], depth: Int = 2) -> Condition {
   variables = List.filled_by(rng.below(5), _ => Variable { index: rng.below(ranges.size) })
   every_variable = List.filled_by(ranges.size, index => Variable { index })
-  match rng.below(if depth == 0 { 4 } else { 5 }) {
+  match rng.below(if depth == 0 { 5 } else { 6 }) {
     0 => {
       variable = Variable { index: rng.below(ranges.size) }
       :within(variable, span_near(edit rng, random_value(edit rng, ranges[variable.index])))
@@ -41,12 +41,20 @@ pub fn random_condition(edit rng: Rng, ranges: [Span], depth: Int = 2) -> Condit
 
       :one_of_rows(variables, rows)
     }
+    4 => condition.satisfies(variables, is_multiple(_, 2 + rng.below(2)))
     else => {
       parts = List.filled_by(rng.below(4), _ => random_condition(edit rng, ranges, depth - 1))
       number = rng.below(parts.size + 1)
       :count(parts, span_near(edit rng, number))
     }
   }
+}
+
+// Whether the values, read as the digits of a number in base 5, make a multiple of the divisor.
+pub fn is_multiple(values: [Int], divisor: Int) -> Bool {
+  var number = 0
+  for value in values { number = 5 * number + value }
+  number % divisor == 0
 }
 
 pub fn random_value(edit rng: Rng, range: Span) -> Int {

@@ -64,6 +64,17 @@ test "rows leave only the values that a possible row has" {
     == [between(3, 3), between(5, 9)]
 }
 
+fn has_product(pair: [Int], product: Int) -> Bool { pair[0] * pair[1] == product }
+
+test "a user's test narrows its last open variable" {
+  rule = condition.satisfies([x, y], has_product(_, 36))
+  expect narrowed(rule, [digit, digit]) == [digit, digit]
+  expect narrowed(rule, [between(4, 4), digit]) == [between(4, 4), between(9, 9)]
+  expect narrowed(condition.negation(rule), [digit, between(4, 4)])
+    == [between(1, 8), between(4, 4)]
+  expect narrowed(rule, [between(5, 5), digit]) is none
+}
+
 test "reasoning never loses an assignment that fits" (seed: Int) {
   var rng = random.new(seed)
   ranges = samples.random_ranges(edit rng)
