@@ -5,12 +5,10 @@
 
 pub module
 
-import random
-
 import ./bundle
 import ./picking
 import ./puzzle
-import ./search/solver { Effort }
+import ./search/effort { Effort }
 
 pub type Puzzle = puzzle.Puzzle
 pub type Unknown = puzzle.Unknown
@@ -18,10 +16,15 @@ pub type Clue = puzzle.Clue
 pub type Solution = puzzle.Solution
 pub type InvalidPuzzle = puzzle.InvalidPuzzle
 pub type Flaw = puzzle.Flaw
+pub type OutOfSteps = effort.OutOfSteps
 
 pub data Options {
   // The same puzzle and seed always give the same outcome. Another seed may give other clues.
   seed: Int = 0,
+
+  // The most steps that all the searches may take together. A step is a branch, or a look at one
+  // rule or clue. By default there's no limit.
+  max_steps: Size? = none,
 }
 
 pub type Outcome = unique(Selection) | insufficient(Shortfall)
@@ -37,18 +40,19 @@ pub data ChosenClue { position: Size, text: Text, rival: Solution }
 // The rival fits the rules, and every clue in the pool that wasn't set aside.
 pub data Shortfall { rival: Solution, set_aside: List<Size> }
 
-pub fn choose(given: Puzzle, options: Options = Options {}) -> Outcome fails puzzle.InvalidPuzzle {
+pub fn choose(given: Puzzle, options: Options = Options {}) -> Outcome
+    fails InvalidPuzzle | OutOfSteps {
   given.validate()
   bundles = bundle.usable_bundles(given.pool, given.answer().values)
   set_aside = bundle.left_out(bundles, given.pool.size)
-  var effort = Effort { rng: random.new(options.seed) }
-  picked = match picking.pick(given, bundles, edit effort) {
+  var work = Effort.new(options.seed, options.max_steps)
+  picked = match picking.pick(given, bundles, edit work) {
     :enough(positions) => positions
     :survivor(values) => return :insufficient(Shortfall { rival: Solution { values }, set_aside })
   }
 
   var chosen = List<ChosenClue>()
-  for needed in picking.prune(given, bundles, picked, edit effort) {
+  for needed in picking.prune(given, bundles, picked, edit work) {
     for position in bundles[needed.bundle].members {
       rival = Solution { values: needed.rival }
       chosen.push(ChosenClue { position, text: given.pool[position].text, rival })

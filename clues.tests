@@ -1,3 +1,5 @@
+import random
+
 import ./condition { Variable }
 import ./samples
 import ./span
@@ -138,4 +140,26 @@ test "the outcome stands up to trying every assignment" (seed: Int) {
       }
     }
   }
+}
+
+test "a limit on steps gives the same outcome or none at all" (seed: Int, limit: u16) {
+  given = random_puzzle(seed)
+  limited = choose(given, Options { seed, max_steps: limit }) catch OutOfSteps(e) {
+    expect e.max_steps == limit
+    return
+  }
+
+  expect limited == choose(given, Options { seed })
+}
+
+test "a search that's cut short doesn't pass for one that found nothing" {
+  // The answer is unique, since 2a - 2b is never 1, but the search can only learn that by counting.
+  var given = Puzzle {}
+  large = given.add_variable("large", 0, 1_000_000_000_000, 0)
+  other = given.add_variable("other", 0, 1_000_000_000_000, 0)
+  is_odd = condition.weighted_sum([(2, large), (-2, other)], span.exactly(1))
+  given.add_rule(condition.any_of([is_odd, condition.sum([large, other], span.exactly(0))]))
+  expect choose(given, Options { max_steps: 10_000 }) fails OutOfSteps { max_steps: 10_000 }
+  expect choose(Puzzle {}, Options { max_steps: 0 }) fails OutOfSteps { max_steps: 0 }
+  expect "{OutOfSteps { max_steps: 7 }}" == "the search didn't finish within max_steps, which is 7"
 }

@@ -3,7 +3,8 @@
 import ./bundle { Bundle }
 import ./condition { Condition }
 import ./puzzle { Puzzle }
-import ./search/solver { Effort, Solver }
+import ./search/effort { Effort }
+import ./search/solver { Solver }
 
 // How many rivals each pick is judged on.
 const sample_size = 32

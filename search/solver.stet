@@ -9,6 +9,7 @@ import ../condition { Condition }
 import ../span { Span }
 import ./board { Board }
 import ./deduction { Deduction }
+import ./effort { Effort }
 import ./reasoning
 
 // How many dead ends the first try may meet. Each later try may meet twice as many.
@@ -17,9 +18,6 @@ const first_patience = 32
 // How often, on average, each condition may be looked at before the next split. Conditions such as
 // x < y and y < x can take turns shaving a wide range, and the board would fill memory with that.
 const looks_per_split = 64
-
-// What all the searches for one puzzle share.
-pub data Effort { rng: Rng }
 
 // Which values to try first. Random ones find varied rivals, and the answer's find a rival sooner.
 pub type Aim = anywhere | near_answer
@@ -75,7 +73,8 @@ fn Solver.try_search(
 ) -> Try {
   var state = Board.new(@ranges), agenda = Agenda.full(@conditions.size), dead_ends = 0
   loop {
-    if @settle(edit state, edit agenda) is some(broken) {
+    effort.take_step()
+    if @settle(edit state, edit agenda, edit effort) is some(broken) {
       for index in @scopes[broken] { weights[index] += 1 }
     } else if next_to_split(state, weights, edit effort.rng) is some(index) {
       state.fork(index, @preferred_value(state, index, aim, edit effort.rng))
@@ -96,10 +95,11 @@ fn Solver.try_search(
 
 // Applies what follows from the conditions on the agenda. Returns the position of one that can't
 // be met, if it comes to one.
-fn Solver.settle(self, edit state: Board, edit agenda: Agenda) -> Size? {
+fn Solver.settle(self, edit state: Board, edit agenda: Agenda, edit effort: Effort) -> Size? {
   var found = List<Deduction>()
   for _ in 0..looks_per_split * @conditions.size {
     position = agenda.next() else break
+    effort.take_step()
     found.clear()
     if not reasoning.deduce(@conditions[position], true, state.domains, edit found) {
       return position

@@ -4,7 +4,7 @@ import ../condition { Variable }
 import ../samples
 
 fn rival_of(ranges: [Span], answer: [Int], conditions: [Condition], aim: Aim) -> List<Int>? {
-  var effort = Effort { rng: random.new(0) }
+  var effort = Effort.new(0, none)
   Solver.new(ranges, answer, copy conditions).find_rival(aim, edit effort)
 }
 
