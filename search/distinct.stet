@@ -87,10 +87,7 @@ fn deduce_by_bits(
     bits = current.bits_from(base)
     left = if (bits & forced) != 0 { bits & forced } else { bits & ~census.taken }
     if left != bits {
-      found.push(Deduction {
-        variable,
-        allowed: Domain { low: base, high: current.high, holes: ~left },
-      })
+      found.push(Deduction { variable, allowed: Domain.of_bits(base, left) })
     }
   }
 

@@ -11,6 +11,11 @@ pub data Domain { low: Int, high: Int, holes: u64 = 0 }
 
 pub fn Domain.of(range: Span) -> Domain { Domain { low: range.low, high: range.high } }
 
+// Bit k stands for start + k.
+pub fn Domain.of_bits(start: Int, bits: u64) -> Domain {
+  Domain { low: start, high: start + window - 1, holes: ~bits }
+}
+
 pub fn Domain.is_fixed(self) -> Bool { @low == @high }
 pub fn Domain.fits_window(self) -> Bool { @high - @low < window }
 

@@ -10,6 +10,7 @@ import ../span { Span }
 import ./board { Board }
 import ./deduction { Deduction }
 import ./effort { Effort }
+import ./pair { Pair }
 import ./reasoning
 
 // How many dead ends the first try may meet. Each later try may meet twice as many.
@@ -26,6 +27,7 @@ pub type Solver {
   ranges: List<Span>,
   answer: List<Int>,
   conditions: List<Condition>,
+  pairs: List<Pair?>,          // A sharper form of each condition that has one.
   scopes: List<List<Size>>,    // The variables of each condition.
   watchers: List<List<Size>>,  // The conditions on each variable.
 }
@@ -44,7 +46,8 @@ pub fn Solver.new(ranges: [Span], answer: [Int], take conditions: List<Condition
     scopes.push(scope)
   }
 
-  Solver { ranges, answer, conditions, scopes, watchers }
+  pairs = List.filled_by(conditions.size, at => Pair.of(conditions[at], scopes[at], ranges))
+  Solver { ranges, answer, conditions, pairs, scopes, watchers }
 }
 
 // Returns values within the ranges that meet every condition and aren't the answer, or none if
@@ -101,10 +104,12 @@ fn Solver.settle(self, edit state: Board, edit agenda: Agenda, edit effort: Effo
     position = agenda.next() else break
     effort.take_step()
     found.clear()
-    if not reasoning.deduce(@conditions[position], true, state.domains, edit found) {
-      return position
+    is_possible = match @pairs[position] {
+      some(both) => both.deduce(state.domains, edit found)
+      none => reasoning.deduce(@conditions[position], true, state.domains, edit found)
     }
 
+    if not is_possible { return position }
     for Deduction { variable, allowed } in found {
       match state.narrow(variable.index, allowed) {
         :unchanged => {}
