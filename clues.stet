@@ -22,8 +22,8 @@ pub data Options {
   // The same puzzle and seed always give the same outcome. Another seed may give other clues.
   seed: Int = 0,
 
-  // The most steps that all the searches may take together. A step is a branch, or a look at one
-  // rule or clue. By default there's no limit.
+  // The most steps that all the searches may take together. A step is about the work of
+  // looking at one rule or clue. By default there's no limit.
   max_steps: Size? = none,
 }
 

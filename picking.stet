@@ -9,6 +9,9 @@ import ./search/solver { Solver }
 // How many rivals each pick is judged on.
 const sample_size = 32
 
+// Once the search for one pick's rivals has taken this many steps, it makes do with those it has.
+const sampling_steps = 300_000
+
 // `enough` has the positions of the bundles that were picked. `survivor` has a rival that fits
 // every bundle.
 pub type Picks = enough(List<Size>) | survivor(List<Int>)
@@ -23,7 +26,8 @@ pub fn pick(given: Puzzle, bundles: [Bundle], edit effort: Effort) -> Picks {
   var sample = List<List<Size>>()
   loop {
     search = solver_for(given, conditions_with(given, bundles, picked))
-    while sample.size < sample_size {
+    deadline = effort.steps + sampling_steps
+    while sample.is_empty() or sample.size < sample_size and effort.steps < deadline {
       rival = search.find_rival(:anywhere, edit effort) else return :enough(picked)
       against = bundles_against(rival, given, bundles)
       if against.is_empty() { return :survivor(rival) }

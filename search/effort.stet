@@ -17,7 +17,7 @@ pub fn Effort.new(seed: Int, max_steps: Size?) -> Effort {
   Effort { rng: random.new(seed), steps: 0, max_steps }
 }
 
-pub fn Effort.take_step(edit self) {
-  if @max_steps is some(max_steps) and @steps >= max_steps { fail OutOfSteps { max_steps } }
-  @steps += 1
+pub fn Effort.take_steps(edit self, count: Size) {
+  if @max_steps is some(max_steps) and @steps + count > max_steps { fail OutOfSteps { max_steps } }
+  @steps += count
 }

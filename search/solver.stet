@@ -20,6 +20,9 @@ const first_patience = 32
 // x < y and y < x can take turns shaving a wide range, and the board would fill memory with that.
 const looks_per_split = 64
 
+// Each branch scans all the variables, and this many take about as long as a look at a condition.
+const variables_per_step = 32
+
 // Which values to try first. Random ones find varied rivals, and the answer's find a rival sooner.
 pub type Aim = anywhere | near_answer
 
@@ -76,7 +79,7 @@ fn Solver.try_search(
 ) -> Try {
   var state = Board.new(@ranges), agenda = Agenda.full(@conditions.size), dead_ends = 0
   loop {
-    effort.take_step()
+    effort.take_steps(1 + @ranges.size / variables_per_step)
     if @settle(edit state, edit agenda, edit effort) is some(broken) {
       for index in @scopes[broken] { weights[index] += 1 }
     } else if next_to_split(state, weights, edit effort.rng) is some(index) {
@@ -102,7 +105,7 @@ fn Solver.settle(self, edit state: Board, edit agenda: Agenda, edit effort: Effo
   var found = List<Deduction>()
   for _ in 0..looks_per_split * @conditions.size {
     position = agenda.next() else break
-    effort.take_step()
+    effort.take_steps(1)
     found.clear()
     is_possible = match @pairs[position] {
       some(both) => both.deduce(state.domains, edit found)
