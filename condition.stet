@@ -89,10 +89,21 @@ pub fn equivalent(take a: Condition, take b: Condition) -> Condition {
 
 // Whether the condition is true when each variable has the value at its index.
 pub fn Condition.holds(self, values: [Int]) -> Bool {
+  claim result == @is_true(values)
+
   match self {
     :within(variable, allowed) => allowed.has(values[variable.index])
     :sum(terms, total) => total.has(terms.sum(term => term.factor * values[term.variable.index]))
-    :count(parts, number) => number.has(parts.count(part => part.holds(values)))
+    :count(parts, number) => {
+      var holding = 0
+      for at, part in parts {
+        invariant holding == parts[..at].count(earlier => earlier.is_true(values))
+
+        if part.holds(values) { holding += 1 }
+      }
+
+      number.has(holding)
+    }
     :all_different(variables) => are_distinct(variables, values)
     :one_of_rows(variables, rows) => rows.has(values_of(variables, values))
     :satisfies(variables, passes) => passes(values_of(variables, values))
@@ -121,4 +132,35 @@ pub fn Condition.variables(self) -> List<Variable> {
     :count(parts, _) => parts.flat_map(part => part.variables())
     :all_different(variables) | :one_of_rows(variables, _) | :satisfies(variables, _) => variables
   }
+}
+
+// What a condition means. The package's proofs are stated in terms of this.
+pub spec fn Condition.is_true(self, values: [Int]) -> Bool {
+  match self {
+    :within(variable, allowed) => allowed.includes(value_of(variable, values))
+    :sum(terms, total) => total.includes(terms.sum(term => term.amount(values)))
+    :count(parts, number) => number.includes(parts.count(part => part.is_true(values)))
+    :all_different(variables) => variables.all_distinct(variable => value_of(variable, values))
+    :one_of_rows(variables, rows) => any row in rows { is_row_of(row, variables, values) }
+    :satisfies(variables, passes) => {
+      arguments = variables.map(variable => value_of(variable, values))
+      fits_in_memory(arguments) and passes(arguments)
+    }
+  }
+}
+
+// A puzzle that names a missing variable is refused, so the 0 is only there to give this a value.
+pub spec fn value_of(variable: Variable, values: [Int]) -> Int { values.get(variable.index) else 0 }
+
+pub spec fn Term.amount(self, values: [Int]) -> Int { @factor * value_of(@variable, values) }
+
+pub spec fn is_row_of(row: [Int], variables: [Variable], values: [Int]) -> Bool {
+  row.size == variables.size
+    and every at, variable in variables { row[at] == value_of(variable, values) }
+}
+
+// A proof's lists and numbers have no limit, so it has to say this before it passes one to code.
+pub spec fn fits_in_memory(numbers: [Int]) -> Bool {
+  numbers.size <= 1 << 48
+    and every number in numbers { Int.min_value() <= number <= Int.max_value() }
 }

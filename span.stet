@@ -18,3 +18,6 @@ pub fn Span.covers(self, other: Span) -> Bool { @low <= other.low and other.high
 pub fn Span.overlap(self, other: Span) -> Span {
   Span { low: max(@low, other.low), high: min(@high, other.high) }
 }
+
+// `has` for proofs, whose numbers have no limit.
+pub spec fn Span.includes(self, number: Int) -> Bool { @low <= number <= @high }

@@ -9,10 +9,17 @@ pub const window = 64
 // be ruled out by moving an end, so a domain takes the same room however wide it is.
 pub data Domain { low: Int, high: Int, holes: u64 = 0 }
 
+// What a domain means, for proofs.
+pub spec fn Domain.allows(self, value: Int) -> Bool {
+  @low <= value <= @high and not has_bit(@holes, value - @low)
+}
+
 pub fn Domain.of(range: Span) -> Domain { Domain { low: range.low, high: range.high } }
 
 // Bit k stands for start + k.
 pub fn Domain.of_bits(start: Int, bits: u64) -> Domain {
+  claim every value: Int { result.allows(value) == has_bit(bits, value - start) }
+
   Domain { low: start, high: start + window - 1, holes: ~bits }
 }
 
@@ -23,12 +30,19 @@ pub fn Domain.fits_window(self) -> Bool { @high - @low < window }
 pub fn Domain.size(self) -> Int { @high - @low + 1 - @holes.count_ones() }
 
 pub fn Domain.has(self, value: Int) -> Bool {
+  claim result == @allows(value)
+
   @low <= value <= @high and (@holes_from(value) & 1) == 0
 }
 
 // The holes, shifted so that bit 0 stands for `start`.
 fn Domain.holes_from(self, start: Int) -> u64 {
   require start >= @low
+  claim every value: Int {
+    if value >= start {
+      has_bit(result, value - start) == has_bit(@holes, value - @low)
+    }
+  }
 
   // Testing for holes first keeps the subtraction away from the ends of an unbounded span.
   if @holes != 0 and start - @low < window { @holes >> (start - @low) } else { 0 }
@@ -37,12 +51,17 @@ fn Domain.holes_from(self, start: Int) -> u64 {
 // The values as a set of bits, where bit 0 stands for `start`. They all have to fit.
 pub fn Domain.bits_from(self, start: Int) -> u64 {
   require start <= @low <= @high, @high - start < window
+  claim every value: Int { has_bit(result, value - start) == @allows(value) }
 
   (~@holes & lowest_bits(@high - @low + 1)) <<% (@low - start)
 }
 
 // The values that are in both, or none if there aren't any. The result has both of its ends.
 pub fn Domain.intersection(self, other: Domain) -> Domain? {
+  claim every value: Int {
+    (result is some(both) and both.allows(value)) == (@allows(value) and other.allows(value))
+  }
+
   low = max(@low, other.low)
   high = min(@high, other.high)
   if low > high { return none }
@@ -51,18 +70,32 @@ pub fn Domain.intersection(self, other: Domain) -> Domain? {
 
 // Moves both ends inward past any holes.
 fn Domain.trimmed(self) -> Domain? {
+  claim every value: Int {
+    (result is some(inner) and inner.allows(value)) == @allows(value)
+  }
+
   low = @low + (~@holes).trailing_zeros()
+  prove every k in 0..low - @low { has_bit(@holes, k) }
   if low > @high { return none }
   holes = @holes_from(low)
   if @high - low >= window { return Domain { low, high: @high, holes } }
 
-  width = (~holes & lowest_bits(@high - low + 1)).bit_width()
+  present = ~holes & lowest_bits(@high - low + 1)
+  width = present.bit_width()
+  prove every k in width..64 { not has_bit(present, k) } by { none_beyond_width(present, k) }
+  prove every k in width..@high - low + 1 { has_bit(holes, k) }
+  prove 0 <= width <= @high - low + 1
+  prove every k in 0..width { has_bit(holes & lowest_bits(width), k) == has_bit(holes, k) }
   Domain { low, high: low + width - 1, holes: holes & lowest_bits(width) }
 }
 
 // A domain that has all of this one's values outside the span. Intersecting the two removes as much
 // of the span as a domain can.
 pub fn Domain.outside(self, removed: Span) -> Domain {
+  claim every value: Int {
+    if @allows(value) and not removed.includes(value) { result.allows(value) }
+  }
+
   first = max(removed.low, @low)
   last = min(removed.high, @high)
   if first > last { return self }
@@ -79,6 +112,9 @@ pub fn Domain.outside(self, removed: Span) -> Domain {
 // domain gives up just that value, and a wide one is halved.
 pub fn Domain.split(self, preferred: Int) -> (Domain, Domain) {
   require not @is_fixed(), @has(preferred)
+  claim every value: Int {
+    @allows(value) == (result.0.allows(value) or result.1.allows(value))
+  }
 
   middle = @low + (@high - @low) / 2
   chosen = if @fits_window() {
@@ -110,6 +146,11 @@ pub fn Domain.value_at(self, rank: Int) -> Int {
 // A word with its lowest `count` bits set, or all of them if it has fewer.
 fn lowest_bits(count: Int) -> u64 {
   require count >= 0
+  claim every k in 0..64 { has_bit(result, k) == (k < count) }
 
   if count >= window { u64.max_value() } else { (u64(1) << count) - 1 }
+}
+
+proof fn none_beyond_width(word: u64, k: Int) {
+  claim if k >= word.bit_width() { not has_bit(word, k) }
 }
