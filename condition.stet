@@ -10,6 +10,9 @@ pub data Variable { index: Size }
 // One part of a sum: a variable's value times a factor.
 pub data Term { factor: Int, variable: Variable }
 
+// A test that the user wrote.
+pub data Check { passes: fn([Int]) -> Bool }
+
 // The functions below are the easiest way to make one.
 pub type Condition =
   | within(Variable, Span)
@@ -17,7 +20,7 @@ pub type Condition =
   | count(List<Condition>, Span)
   | all_different(List<Variable>)
   | one_of_rows(List<Variable>, List<List<Int>>)
-  | satisfies(List<Variable>, fn([Int]) -> Bool)
+  | satisfies(List<Variable>, Check)
 
 pub fn has_value(variable: Variable, value: Int) -> Condition {
   :within(variable, span.exactly(value))
@@ -64,7 +67,7 @@ pub fn one_of(variable: Variable, values: [Int]) -> Condition {
 // variables' ranges, even those that the rules forbid. The search can't see inside it, so over many
 // variables it's much slower than the other conditions.
 pub fn satisfies(variables: [Variable], take passes: fn([Int]) -> Bool) -> Condition {
-  :satisfies(copy variables, passes)
+  :satisfies(copy variables, Check { passes })
 }
 
 // The number of parts that hold is in the span.
@@ -106,7 +109,7 @@ pub fn Condition.holds(self, values: [Int]) -> Bool {
     }
     :all_different(variables) => are_distinct(variables, values)
     :one_of_rows(variables, rows) => rows.has(values_of(variables, values))
-    :satisfies(variables, passes) => passes(values_of(variables, values))
+    :satisfies(variables, custom) => custom.passes(values_of(variables, values))
   }
 }
 
@@ -142,10 +145,7 @@ pub spec fn Condition.is_true(self, values: [Int]) -> Bool {
     :count(parts, number) => number.includes(parts.count(part => part.is_true(values)))
     :all_different(variables) => variables.all_distinct(variable => value_of(variable, values))
     :one_of_rows(variables, rows) => any row in rows { is_row_of(row, variables, values) }
-    :satisfies(variables, passes) => {
-      arguments = variables.map(variable => value_of(variable, values))
-      fits_in_memory(arguments) and passes(arguments)
-    }
+    :satisfies(variables, custom) => custom.accepts(variables, values)
   }
 }
 
@@ -159,8 +159,10 @@ pub spec fn is_row_of(row: [Int], variables: [Variable], values: [Int]) -> Bool 
     and every at, variable in variables { row[at] == value_of(variable, values) }
 }
 
-// A proof's lists and numbers have no limit, so it has to say this before it passes one to code.
-pub spec fn fits_in_memory(numbers: [Int]) -> Bool {
-  numbers.size <= 1 << 48
-    and every number in numbers { Int.min_value() <= number <= Int.max_value() }
+// A proof's lists and numbers have no limit, so it has to say that they fit before it calls code.
+pub spec fn Check.accepts(self, variables: [Variable], values: [Int]) -> Bool {
+  arguments = variables.map(variable => value_of(variable, values))
+  arguments.size <= 1 << 48
+    and (every number in arguments { Int.min_value() <= number <= Int.max_value() })
+    and @passes(arguments)
 }

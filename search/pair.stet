@@ -3,9 +3,9 @@
 // Clues such as "next to" and "in the same house" are common, and reasoning on their sums would
 // only see the ends of each domain. This sees the holes too.
 
-import ../condition { Condition, Variable }
+import ../condition { Condition, Variable, value_of }
 import ../span { Span }
-import ./deduction { Deduction }
+import ./deduction { Deduction, fits, survives }
 import ./domain { Domain, window }
 
 // Bit k of partners[n] is set if the condition holds when the first variable is n above its base
@@ -16,6 +16,12 @@ pub type Pair {
   first_base: Int,
   second_base: Int,
   partners: List<u64>,
+}
+
+pub spec fn Pair.allows(self, values: [Int]) -> Bool {
+  offset = value_of(@first, values) - @first_base
+  0 <= offset < @partners.size
+    and has_bit(@partners[offset], value_of(@second, values) - @second_base)
 }
 
 // Returns none unless the condition names just two variables, and both are narrow. `scope` has
@@ -48,10 +54,24 @@ pub fn Pair.of(rule: Condition, scope: [Size], ranges: [Span]) -> Pair? {
 
 // Limits both variables to the values that still have a partner, or returns false if none has.
 pub fn Pair.deduce(self, domains: [Domain], edit found: List<Deduction>) -> Bool {
+  claim every values: List<Int> {
+    if fits(values, domains) and survives(values, old found) and @allows(values) {
+      result and survives(values, found)
+    }
+  }
+
   firsts = domains[@first.index].bits_from(@first_base)
   seconds = domains[@second.index].bits_from(@second_base)
   var firsts_left: u64 = 0, seconds_left: u64 = 0
   for offset, partners in @partners {
+    invariant every k in 0..offset {
+      every j in 0..64 {
+        if has_bit(firsts, k) and has_bit(seconds, j) and has_bit(@partners[k], j) {
+          has_bit(firsts_left, k) and has_bit(seconds_left, j)
+        }
+      }
+    }
+
     fitting = if (firsts >> offset) & 1 == 1 { partners & seconds } else { 0 }
     firsts_left |= u64(Int(fitting != 0)) << offset
     seconds_left |= fitting

@@ -19,7 +19,7 @@ pub fn judge(judged: Condition, domains: [Domain]) -> Bool? {
     :count(parts, number) => judge_reach(count_reach(parts, domains), number)
     :all_different(variables) => distinct.judge(variables, domains)
     :one_of_rows(variables, listed) => rows.judge(variables, listed, domains)
-    :satisfies(variables, passes) => custom.judge(variables, passes, domains)
+    :satisfies(variables, written) => custom.judge(variables, written, domains)
   }
 }
 
@@ -67,8 +67,8 @@ pub fn deduce(
 
       return rows.deduce_unlisted(variables, listed, domains, edit found)
     }
-    :satisfies(variables, passes) =>
-      return custom.deduce(variables, passes, wanted, domains, edit found)
+    :satisfies(variables, written) =>
+      return custom.deduce(variables, written, wanted, domains, edit found)
   }
 
   true
