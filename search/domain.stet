@@ -24,6 +24,7 @@ pub fn Domain.of_bits(start: Int, bits: u64) -> Domain {
 }
 
 pub fn Domain.is_fixed(self) -> Bool { @low == @high }
+pub fn Domain.is_only(self, value: Int) -> Bool { @low == value and @high == value }
 pub fn Domain.fits_window(self) -> Bool { @high - @low < window }
 
 // This is exact for a domain that has no holes beyond its ends, as `intersection` leaves it.

@@ -3,20 +3,24 @@
 // Reasoning may miss something, since the search then just has to branch. But it must never rule
 // out a value that a solution uses, or a puzzle would be called unique when it isn't.
 
-import ../condition { Condition, Term, Variable }
+import ../condition { Condition, Term, Variable, value_of }
 import ../span { Span }
 import ./custom
-import ./deduction { Deduction, rule_out }
+import ./deduction { Deduction, fits, rule_out, survives }
 import ./distinct
 import ./domain { Domain }
 import ./rows
 
 // Says whether the condition holds, or returns none if that may depend on which values are taken.
 pub fn judge(judged: Condition, domains: [Domain]) -> Bool? {
+  claim every values: List<Int> {
+    if fits(values, domains) and result is some(verdict) { verdict == judged.is_true(values) }
+  }
+
   match judged {
     :within(variable, allowed) => judge_within(domains[variable.index], allowed)
     :sum(terms, total) => judge_reach(sum_reach(terms, domains), total)
-    :count(parts, number) => judge_reach(count_reach(parts, domains), number)
+    :count(parts, number) => judge_reach(count_reach(judge_each(parts, domains)), number)
     :all_different(variables) => distinct.judge(variables, domains)
     :one_of_rows(variables, listed) => rows.judge(variables, listed, domains)
     :satisfies(variables, written) => custom.judge(variables, written, domains)
@@ -30,6 +34,12 @@ pub fn deduce(
   domains: [Domain],
   edit found: List<Deduction>,
 ) -> Bool {
+  claim every values: List<Int> {
+    if fits(values, domains) and survives(values, old found) and goal.is_true(values) == wanted {
+      result and survives(values, found)
+    }
+  }
+
   match goal {
     :within(variable, allowed) => {
       current = domains[variable.index]
@@ -50,11 +60,17 @@ pub fn deduce(
       }
     }
     :count(parts, number) => {
-      reach = count_reach(parts, domains)
+      verdicts = judge_each(parts, domains)
+      reach = count_reach(verdicts)
       if judge_reach(reach, number) is some(verdict) { return verdict == wanted }
       needed = needed_reach(reach, number, wanted)
-      if needed.low == reach.high { return decide_open_parts(parts, true, domains, edit found) }
-      if needed.high == reach.low { return decide_open_parts(parts, false, domains, edit found) }
+      if needed.low == reach.high {
+        return decide_open_parts(parts, verdicts, true, domains, edit found)
+      }
+
+      if needed.high == reach.low {
+        return decide_open_parts(parts, verdicts, false, domains, edit found)
+      }
     }
     :all_different(variables) => {
       if wanted { return distinct.deduce(variables, domains, edit found) }
@@ -93,34 +109,68 @@ fn needed_reach(reach: Span, target: Span, wanted: Bool) -> Span {
   reach
 }
 
-fn count_reach(parts: [Condition], domains: [Domain]) -> Span {
-  var sure = 0, possible = 0
-  for part in parts {
-    verdict = judge(part, domains)
-    if verdict == true { sure += 1 }
-    if verdict != false { possible += 1 }
+fn judge_each(parts: [Condition], domains: [Domain]) -> List<Bool?> {
+  claim every values: List<Int> {
+    if fits(values, domains) { is_count_reach(result, parts, values) }
   }
 
-  Span { low: sure, high: possible }
+  var verdicts = List<Bool?>()
+  for at, part in parts {
+    invariant verdicts.size == at
+    invariant every values: List<Int> {
+      if fits(values, domains) { are_right(verdicts, parts[..at], values) }
+    }
+
+    verdicts.push(judge(part, domains))
+  }
+
+  prove every values: List<Int> {
+    if fits(values, domains) { is_count_reach(verdicts, parts, values) }
+  } by {
+    right_verdicts_bound_the_count(verdicts, parts, values)
+  }
+
+  verdicts
+}
+
+fn count_reach(verdicts: [Bool?]) -> Span {
+  claim result.low == sure(verdicts) and result.high == possible(verdicts)
+
+  Span {
+    low: verdicts.count(verdict => verdict == true),
+    high: verdicts.count(verdict => verdict != false),
+  }
 }
 
 // Makes each part that could still go either way go the wanted way.
 fn decide_open_parts(
   parts: [Condition],
+  verdicts: [Bool?],
   wanted: Bool,
   domains: [Domain],
   edit found: List<Deduction>,
 ) -> Bool {
-  for part in parts {
-    if judge(part, domains) is none and not deduce(part, wanted, domains, edit found) {
-      return false
+  claim every values: List<Int> {
+    if fits(values, domains)
+        and survives(values, old found)
+        and open_parts_are(wanted, verdicts, parts, values) {
+      result and survives(values, found)
     }
+  }
+
+  for at, part in parts {
+    if verdicts[at] is none and not deduce(part, wanted, domains, edit found) { return false }
   }
 
   true
 }
 
 fn term_reach(term: Term, domains: [Domain]) -> Span {
+  claim result.low == least(term, domains) and result.high == most(term, domains)
+  claim every values: List<Int> {
+    if fits(values, domains) { result.includes(term.amount(values)) }
+  }
+
   current = domains[term.variable.index]
   (at_low, at_high) = (term.factor * current.low, term.factor * current.high)
   if term.factor >= 0 {
@@ -131,8 +181,16 @@ fn term_reach(term: Term, domains: [Domain]) -> Span {
 }
 
 fn sum_reach(terms: [Term], domains: [Domain]) -> Span {
+  claim every values: List<Int> {
+    if fits(values, domains) { is_reach(result.low, result.high, terms, domains, values) }
+  }
+
   var low = 0, high = 0
-  for term in terms {
+  for at, term in terms {
+    invariant every values: List<Int> {
+      if fits(values, domains) { is_reach(low, high, terms[..at], domains, values) }
+    }
+
     reach = term_reach(term, domains)
     low += reach.low
     high += reach.high
@@ -149,14 +207,53 @@ fn bound_terms(
   domains: [Domain],
   edit found: List<Deduction>,
 ) {
+  claim every values: List<Int> {
+    if fits(values, domains)
+        and survives(values, old found)
+        and is_reach(reach.low, reach.high, terms, domains, values)
+        and needed.includes(total_of(terms, values)) {
+      survives(values, found)
+    }
+  }
+
   (rise, fall) = (needed.high - reach.low, reach.high - needed.low)
   for term in terms {
+    invariant every values: List<Int> {
+      if fits(values, domains)
+          and survives(values, old found)
+          and is_reach(reach.low, reach.high, terms, domains, values)
+          and needed.includes(total_of(terms, values)) {
+        survives(values, found)
+      }
+    }
+
     current = domains[term.variable.index]
     step = term.factor.abs()
     if step * (current.high - current.low) <= min(rise, fall) { continue }
 
     (up, down) = if term.factor > 0 { (rise, fall) } else { (fall, rise) }
+    prove every value: Int {
+      if step > 0 and step * (value - current.low) <= up { value - current.low <= up / step }
+    }
+
+    prove every value: Int {
+      if step > 0 and step * (current.high - value) <= down { current.high - value <= down / step }
+    }
+
     allowed = Domain { low: current.high - down / step, high: current.low + up / step }
+    prove every values: List<Int> {
+      if fits(values, domains)
+          and is_reach(reach.low, reach.high, terms, domains, values)
+          and needed.includes(total_of(terms, values)) {
+        allowed.allows(value_of(term.variable, values))
+      }
+    } by {
+      prove term.amount(values) - least(term, domains) <= rise
+      prove most(term, domains) - term.amount(values) <= fall
+      prove step * (value_of(term.variable, values) - current.low) <= up
+      prove step * (current.high - value_of(term.variable, values)) <= down
+    }
+
     found.push(Deduction { variable: term.variable, allowed })
   }
 }
@@ -169,6 +266,15 @@ fn avoid_total(
   domains: [Domain],
   edit found: List<Deduction>,
 ) {
+  claim every values: List<Int> {
+    if fits(values, domains)
+        and survives(values, old found)
+        and is_reach(reach.low, reach.high, terms, domains, values)
+        and not avoided.includes(total_of(terms, values)) {
+      survives(values, found)
+    }
+  }
+
   for term in terms {
     current = domains[term.variable.index]
     own = term_reach(term, domains)
@@ -183,5 +289,55 @@ fn avoid_total(
         rule_out(term.variable, value, domains, edit found)
       }
     }
+  }
+}
+
+spec fn least(term: Term, domains: [Domain]) -> Int {
+  current = domains.get(term.variable.index) else return 0
+  term.factor * if term.factor >= 0 { current.low } else { current.high }
+}
+
+spec fn most(term: Term, domains: [Domain]) -> Int {
+  current = domains.get(term.variable.index) else return 0
+  term.factor * if term.factor >= 0 { current.high } else { current.low }
+}
+
+spec fn total_of(terms: [Term], values: [Int]) -> Int { terms.sum(term => term.amount(values)) }
+
+// The sum is between low and high, and so is what's left if any one term is taken from all three.
+spec fn is_reach(low: Int, high: Int, terms: [Term], domains: [Domain], values: [Int]) -> Bool {
+  total = total_of(terms, values)
+  low <= total <= high and every term in terms {
+    low - least(term, domains) <= total - term.amount(values) <= high - most(term, domains)
+  }
+}
+
+spec fn sure(verdicts: [Bool?]) -> Int { verdicts.count(verdict => verdict == true) }
+spec fn possible(verdicts: [Bool?]) -> Int { verdicts.count(verdict => verdict != false) }
+
+spec fn are_right(verdicts: [Bool?], parts: [Condition], values: [Int]) -> Bool {
+  verdicts.size == parts.size
+    and every at, part in parts { verdicts[at] is none or verdicts[at] == part.is_true(values) }
+}
+
+spec fn open_parts_are(wanted: Bool, verdicts: [Bool?], parts: [Condition], values: [Int]) -> Bool {
+  verdicts.size == parts.size
+    and every at, part in parts { verdicts[at] is not none or part.is_true(values) == wanted }
+}
+
+// The count is within its reach, and it's only at an end if the open parts all go that way.
+spec fn is_count_reach(verdicts: [Bool?], parts: [Condition], values: [Int]) -> Bool {
+  holding = parts.count(part => part.is_true(values))
+  sure(verdicts) <= holding <= possible(verdicts)
+    and (holding > sure(verdicts) or open_parts_are(false, verdicts, parts, values))
+    and (holding < possible(verdicts) or open_parts_are(true, verdicts, parts, values))
+}
+
+proof fn right_verdicts_bound_the_count(verdicts: [Bool?], parts: [Condition], values: [Int]) {
+  require are_right(verdicts, parts, values)
+  claim is_count_reach(verdicts, parts, values)
+
+  if parts.size > 0 {
+    right_verdicts_bound_the_count(verdicts[..parts.size - 1], parts[..parts.size - 1], values)
   }
 }
