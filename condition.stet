@@ -129,6 +129,10 @@ fn are_distinct(variables: [Variable], values: [Int]) -> Bool {
 
 // The variables that the condition names, each as often as it's named.
 pub fn Condition.variables(self) -> List<Variable> {
+  claim every variable: Variable {
+    if @names(variable) { result.has(variable) }
+  }
+
   match self {
     :within(variable, _) => [variable]
     :sum(terms, _) => terms.map(term => term.variable)
@@ -147,6 +151,43 @@ pub spec fn Condition.is_true(self, values: [Int]) -> Bool {
     :one_of_rows(variables, rows) => any row in rows { is_row_of(row, variables, values) }
     :satisfies(variables, custom) => custom.accepts(variables, values)
   }
+}
+
+pub spec fn Condition.names(self, named: Variable) -> Bool {
+  match self {
+    :within(variable, _) => variable == named
+    :sum(terms, _) => any term in terms { term.variable == named }
+    :count(parts, _) => parts.count(part => part.names(named)) > 0
+    :all_different(variables) | :one_of_rows(variables, _) | :satisfies(variables, _) =>
+      variables.has(named)
+  }
+}
+
+// Whether a condition is true depends only on the variables that it names.
+pub proof fn ignores_the_unnamed(judged: Condition, a: [Int], b: [Int]) {
+  require every variable: Variable {
+    if judged.names(variable) { value_of(variable, a) == value_of(variable, b) }
+  }
+
+  claim judged.is_true(a) == judged.is_true(b)
+
+  match judged {
+    :count(parts, _) => {
+      prove every part in parts { part.is_true(a) == part.is_true(b) } by {
+        ignores_the_unnamed(part, a, b)
+      }
+
+      count_same(parts, part => part.is_true(a), part => part.is_true(b))
+    }
+    :sum(terms, _) => sum_same(terms, term => term.amount(a), term => term.amount(b))
+    :satisfies(variables, _) =>
+      map_same(variables, variable => value_of(variable, a), variable => value_of(variable, b))
+    else => {}
+  }
+}
+
+pub spec fn all_true(conditions: [Condition], values: [Int]) -> Bool {
+  every part in conditions { part.is_true(values) }
 }
 
 // A puzzle that names a missing variable is refused, so the 0 is only there to give this a value.

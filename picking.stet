@@ -20,6 +20,8 @@ pub type Picks = enough(List<Size>) | survivor(List<Int>)
 pub data Needed { bundle: Size, rival: List<Int> }
 
 pub fn pick(given: Puzzle, bundles: [Bundle], edit effort: Effort) -> Picks {
+  proved require given.has_answer_in_range()
+
   var picked = List<Size>()
 
   // For each rival that has been found and is still standing, the bundles that would rule it out.
@@ -75,6 +77,8 @@ pub fn prune(
   picked: [Size],
   edit effort: Effort,
 ) -> List<Needed> {
+  proved require given.has_answer_in_range()
+
   var kept = copy picked, needed = List<Needed>()
   for doubted in picked.sorted_by(position => -bundles[position].cost) {
     others = kept.filter(position => position != doubted)
@@ -103,5 +107,7 @@ fn clues_of(given: Puzzle, tied: Bundle) -> List<Condition> {
 }
 
 fn solver_for(given: Puzzle, take conditions: List<Condition>) -> Solver {
+  proved require given.has_answer_in_range()
+
   Solver.new(given.unknowns.map(unknown => unknown.range), given.answer().values, conditions)
 }

@@ -85,6 +85,8 @@ InvalidPuzzle is Shown {
 
 // Fails with the puzzle's first mistake, if it has one.
 pub fn Puzzle.validate(self) fails InvalidPuzzle {
+  claim if succeeds { @has_answer_in_range() }
+
   for index, unknown in @unknowns {
     if not unknown.range.has(unknown.answer) { fail :answer_out_of_range(index) }
     if magnitude(unknown.range) > max_magnitude { fail :range_too_large(index) }
@@ -135,3 +137,7 @@ fn has_stranger(variables: [Variable], unknowns: [Unknown]) -> Bool {
 
 // How far from 0 a span that isn't empty reaches.
 fn magnitude(range: Span) -> i128 { max(-i128(range.low), i128(range.high)) }
+
+pub spec fn Puzzle.has_answer_in_range(self) -> Bool {
+  every unknown in @unknowns { unknown.range.includes(unknown.answer) }
+}

@@ -21,3 +21,8 @@ pub fn Span.overlap(self, other: Span) -> Span {
 
 // `has` for proofs, whose numbers have no limit.
 pub spec fn Span.includes(self, number: Int) -> Bool { @low <= number <= @high }
+
+// There's a value for each range, and it's in that range.
+pub spec fn are_in(values: [Int], ranges: [Span]) -> Bool {
+  values.size == ranges.size and every index, range in ranges { range.includes(values[index]) }
+}

@@ -14,6 +14,9 @@ pub spec fn Domain.allows(self, value: Int) -> Bool {
   @low <= value <= @high and not has_bit(@holes, value - @low)
 }
 
+// Its ends are in order, and both are in the range.
+pub spec fn Domain.is_inside(self, range: Span) -> Bool { range.low <= @low <= @high <= range.high }
+
 pub fn Domain.of(range: Span) -> Domain { Domain { low: range.low, high: range.high } }
 
 // Bit k stands for start + k.
@@ -59,6 +62,7 @@ pub fn Domain.bits_from(self, start: Int) -> u64 {
 
 // The values that are in both, or none if there aren't any. The result has both of its ends.
 pub fn Domain.intersection(self, other: Domain) -> Domain? {
+  claim if result is some(both) { @low <= both.low <= both.high <= @high }
   claim every value: Int {
     (result is some(both) and both.allows(value)) == (@allows(value) and other.allows(value))
   }
@@ -71,6 +75,7 @@ pub fn Domain.intersection(self, other: Domain) -> Domain? {
 
 // Moves both ends inward past any holes.
 fn Domain.trimmed(self) -> Domain? {
+  claim if result is some(inner) { @low <= inner.low <= inner.high <= @high }
   claim every value: Int {
     (result is some(inner) and inner.allows(value)) == @allows(value)
   }
@@ -113,6 +118,8 @@ pub fn Domain.outside(self, removed: Span) -> Domain {
 // domain gives up just that value, and a wide one is halved.
 pub fn Domain.split(self, preferred: Int) -> (Domain, Domain) {
   require not @is_fixed(), @has(preferred)
+  claim @low <= result.0.low <= result.0.high <= @high
+  claim @low <= result.1.low <= result.1.high <= @high
   claim every value: Int {
     @allows(value) == (result.0.allows(value) or result.1.allows(value))
   }

@@ -3,8 +3,8 @@
 // Clues such as "next to" and "in the same house" are common, and reasoning on their sums would
 // only see the ends of each domain. This sees the holes too.
 
-import ../condition { Condition, Variable, value_of }
-import ../span { Span }
+import ../condition { Condition, Variable, ignores_the_unnamed, value_of }
+import ../span { Span, are_in }
 import ./deduction { Deduction, fits, survives }
 import ./domain { Domain, window }
 
@@ -27,17 +27,55 @@ pub spec fn Pair.allows(self, values: [Int]) -> Bool {
 // Returns none unless the condition names just two variables, and both are narrow. `scope` has
 // their indexes.
 pub fn Pair.of(rule: Condition, scope: [Size], ranges: [Span]) -> Pair? {
+  proved require every variable: Variable {
+    if rule.names(variable) { scope.has(variable.index) }
+  }
+
+  claim every values: List<Int> {
+    if result is some(both) and are_in(values, ranges) and rule.is_true(values) {
+      both.allows(values)
+    }
+  }
+
   [first, second] = scope else return none
+  if first == second { return none }
   (down, across) = (ranges[first], ranges[second])
   if down.high - down.low >= window or across.high - across.low >= window { return none }
 
-  var values = ranges.map(range => range.low), partners = List<u64>()
+  var trial = ranges.map(range => range.low), partners = List<u64>()
   for value in down.low..down.high + 1 {
-    values[first] = value
+    invariant partners.size == value - down.low and trial.size == ranges.size
+    invariant every values: List<Int> {
+      if are_in(values, ranges) and rule.is_true(values) and values[first] < value {
+        has_bit(partners[values[first] - down.low], values[second] - across.low)
+      }
+    }
+
+    trial[first] = value
     var fitting: u64 = 0
     for offset in 0..across.high - across.low + 1 {
-      values[second] = across.low + offset
-      if rule.holds(values) { fitting |= u64(1) << offset }
+      invariant trial.size == ranges.size and trial[first] == value
+      invariant every values: List<Int> {
+        if are_in(values, ranges)
+            and rule.is_true(values)
+            and values[first] == value
+            and values[second] < across.low + offset {
+          has_bit(fitting, values[second] - across.low)
+        }
+      }
+
+      trial[second] = across.low + offset
+      prove every values: List<Int> {
+        if are_in(values, ranges)
+            and values[first] == trial[first]
+            and values[second] == trial[second] {
+          rule.is_true(values) == rule.is_true(trial)
+        }
+      } by {
+        ignores_the_unnamed(rule, values, trial)
+      }
+
+      if rule.holds(trial) { fitting |= u64(1) << offset }
     }
 
     partners.push(fitting)

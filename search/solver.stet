@@ -5,10 +5,10 @@
 
 import random { Rng }
 
-import ../condition { Condition }
-import ../span { Span }
+import ../condition { Condition, Variable, all_true }
+import ../span { Span, are_in }
 import ./board { Board }
-import ./deduction { Deduction }
+import ./deduction { Deduction, fits, survives }
 import ./effort { Effort }
 import ./pair { Pair }
 import ./reasoning
@@ -27,13 +27,15 @@ const variables_per_step = 32
 pub type Aim = anywhere | near_answer
 
 pub type Solver {
-  ranges: List<Span>,
-  answer: List<Int>,
-  conditions: List<Condition>,
+  pub readonly ranges: List<Span>,
+  pub readonly answer: List<Int>,
+  pub readonly conditions: List<Condition>,
   pairs: List<Pair?>,          // A sharper form of each condition that has one.
   scopes: List<List<Size>>,    // The variables of each condition.
   watchers: List<List<Size>>,  // The conditions on each variable.
 }
+  claim are_in(@answer, @ranges)
+  claim are_faithful(@pairs, @conditions, @ranges)
 
 type Try = found(List<Int>) | exhausted | out_of_patience
 
@@ -41,21 +43,46 @@ type Try = found(List<Int>) | exhausted | out_of_patience
 type Agenda { queue: Deque<Size>, is_queued: List<Bool> }
 
 pub fn Solver.new(ranges: [Span], answer: [Int], take conditions: List<Condition>) -> Solver {
-  var scopes = List<List<Size>>(), watchers = List.filled(ranges.size, List<Size>())
-  for position, each_condition in conditions {
-    var scope: List<Size> = each_condition.variables().map(variable => variable.index).sorted()
-    scope.dedup()
+  proved require are_in(answer, ranges)
+  claim result.ranges == ranges and result.answer == answer
+  claim identical(result.conditions, old conditions)
+
+  var pairs = List<Pair?>(), scopes = List<List<Size>>()
+  var watchers = List.filled(ranges.size, List<Size>())
+  for position, rule in conditions {
+    invariant are_faithful(pairs, conditions[..position], ranges)
+
+    scope = scope_of(rule)
     for index in scope { watchers[index].push(position) }
+    pairs.push(Pair.of(rule, scope, ranges))
     scopes.push(scope)
   }
 
-  pairs = List.filled_by(conditions.size, at => Pair.of(conditions[at], scopes[at], ranges))
   Solver { ranges, answer, conditions, pairs, scopes, watchers }
+}
+
+// The indexes of a condition's variables, each once.
+fn scope_of(rule: Condition) -> List<Size> {
+  claim every variable: Variable {
+    if rule.names(variable) { result.has(variable.index) }
+  }
+
+  var scope: List<Size> = rule.variables().map(variable => variable.index)
+  scope.sort()
+  scope.dedup()
+  scope
 }
 
 // Returns values within the ranges that meet every condition and aren't the answer, or none if
 // there aren't any.
 pub fn Solver.find_rival(self, aim: Aim, edit effort: Effort) -> List<Int>? {
+  claim if succeeds and result is some(rival) { @is_rival(rival) }
+  claim if succeeds and result is none {
+    every values: List<Int> { not @is_rival(values) }
+  }
+
+  claim effort.max_steps == old effort.max_steps and (succeeds or effort.max_steps is not none)
+
   var weights = @watchers.map(watching => 1 + watching.size)
   var patience = first_patience, next_aim = aim
   loop {
@@ -77,8 +104,22 @@ fn Solver.try_search(
   edit weights: List<Int>,
   edit effort: Effort,
 ) -> Try {
+  claim if succeeds and result is :found(rival) { @is_rival(rival) }
+  claim if succeeds and result is :exhausted {
+    every values: List<Int> { not @is_rival(values) }
+  }
+
+  claim effort.max_steps == old effort.max_steps and (succeeds or effort.max_steps is not none)
+
   var state = Board.new(@ranges), agenda = Agenda.full(@conditions.size), dead_ends = 0
   loop {
+    invariant state.is_inside(@ranges)
+
+    // No rival has been passed over.
+    invariant every values: List<Int> {
+      if @is_rival(values) { state.has_ahead(values) }
+    }
+
     effort.take_steps(1 + @ranges.size / variables_per_step)
     if @settle(edit state, edit agenda, edit effort) is some(broken) {
       for index in @scopes[broken] { weights[index] += 1 }
@@ -87,8 +128,12 @@ fn Solver.try_search(
       agenda.add_all(@watchers[index])
       continue
     } else {
-      values = state.domains.map(fixed => fixed.low)
-      if values != @answer and @conditions.all(rule => rule.holds(values)) { return :found(values) }
+      leaf = state.domains.map(fixed => fixed.low)
+      prove every values: List<Int> {
+        if fits(values, state.domains) { values == leaf }
+      }
+
+      if leaf != @answer and @conditions.all(rule => rule.holds(leaf)) { return :found(leaf) }
     }
 
     index = state.backtrack() else return :exhausted
@@ -102,6 +147,19 @@ fn Solver.try_search(
 // Applies what follows from the conditions on the agenda. Returns the position of one that can't
 // be met, if it comes to one.
 fn Solver.settle(self, edit state: Board, edit agenda: Agenda, edit effort: Effort) -> Size? {
+  claim every values: List<Int> {
+    if succeeds and @is_rival(values) and fits(values, old state.domains) {
+      result is none and fits(values, state.domains)
+    }
+  }
+
+  claim every values: List<Int> {
+    if (old state).has_waiting(values) { state.has_waiting(values) }
+  }
+
+  claim if (old state).is_inside(@ranges) { state.is_inside(@ranges) }
+  claim effort.max_steps == old effort.max_steps and (succeeds or effort.max_steps is not none)
+
   var found = List<Deduction>()
   for _ in 0..looks_per_split * @conditions.size {
     position = agenda.next() else break
@@ -128,10 +186,18 @@ fn Solver.settle(self, edit state: Board, edit agenda: Agenda, edit effort: Effo
 // The variable with the fewest values for its weight, or none if they're all fixed. Starting at a
 // random one varies how ties are broken.
 fn next_to_split(state: Board, weights: [Int], edit rng: Rng) -> Size? {
+  claim if result is none {
+    every open in state.domains { open.is_fixed() }
+  }
+
   count = state.domains.size
   start = rng.below(count + 1)
   var best: Size? = none, best_score = 0.0
   for offset in 0..count {
+    invariant best is not none or every at, passed in state.domains {
+      passed.is_fixed() or (if at >= start { at - start } else { at + count - start }) >= offset
+    }
+
     index = if start + offset < count { start + offset } else { start + offset - count }
     open = state.domains[index]
     if open.is_fixed() { continue }
@@ -168,4 +234,19 @@ fn Agenda.next(edit self) -> Size? {
 
 fn Agenda.clear(edit self) {
   while @next() is not none {}
+}
+
+pub spec fn Solver.is_rival(self, values: [Int]) -> Bool {
+  are_in(values, @ranges) and values != @answer and all_true(@conditions, values)
+}
+
+// Each pair allows all that its condition does.
+spec fn are_faithful(pairs: [Pair?], conditions: [Condition], ranges: [Span]) -> Bool {
+  pairs.size == conditions.size and every at, rule in conditions {
+    every values: List<Int> {
+      if pairs[at] is some(both) and are_in(values, ranges) and rule.is_true(values) {
+        both.allows(values)
+      }
+    }
+  }
 }
