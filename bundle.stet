@@ -1,18 +1,52 @@
 // Sorts a pool into bundles, which are what's kept or dropped: a clue with all those tied to it.
 
-import ./puzzle { Clue }
+import ./puzzle { Clue, are_tied, is_true_at, is_usable }
 
 // The members are positions in the pool.
 pub data Bundle { members: List<Size>, cost: Int }
 
 // Returns the bundles whose clues are all true of the answer, in the pool's order.
 pub fn usable_bundles(pool: [Clue], answer: [Int]) -> List<Bundle> {
-  all_bundles(pool).filter(bundle => bundle.holds(pool, answer))
+  claim every bundle in result {
+    bundle.is_whole_tie(pool, pool.size) and bundle.is_true(pool, answer)
+  }
+
+  claim every position in 0..pool.size {
+    if is_usable(pool, position, answer) { is_bundled(position, result) }
+  }
+
+  var bundles = all_bundles(pool)
+  bundles.retain(bundle => bundle.holds(pool, answer))
+  bundles
 }
 
 fn all_bundles(pool: [Clue]) -> List<Bundle> {
+  claim every bundle in result { bundle.is_whole_tie(pool, pool.size) }
+  claim every position in 0..pool.size { is_bundled(position, result) }
+
   var bundles = List<Bundle>(), bundle_of_tie = Map<Int, Size>()
   for position, clue in pool {
+    invariant every bundle in bundles { bundle.is_whole_tie(pool, position) }
+    invariant every seen in 0..position { is_bundled(seen, bundles) }
+    invariant every seen in 0..position {
+      if pool[seen].tie is some(tie) { bundle_of_tie.has(tie) }
+    }
+
+    invariant every tie: Int {
+      if bundle_of_tie.get(tie) is some(home) {
+        home < bundles.size
+          and bundles[home].members.first() is some(leader)
+          and leader < position
+          and pool[leader].tie == tie
+      }
+    }
+
+    invariant every at, bundle in bundles {
+      every member in bundle.members {
+        if pool[member].tie is some(tie) { bundle_of_tie.get(tie) is some(home) and home == at }
+      }
+    }
+
     if clue.tie is some(tie) and bundle_of_tie.get(tie) is some(earlier) {
       bundles[earlier].members.push(position)
       bundles[earlier].cost += clue.cost
@@ -26,19 +60,58 @@ fn all_bundles(pool: [Clue]) -> List<Bundle> {
 }
 
 pub fn Bundle.holds(self, pool: [Clue], values: [Int]) -> Bool {
+  claim result == @is_true(pool, values)
+
   @members.all(member => pool[member].condition.holds(values))
 }
 
 // Returns the positions in the pool that none of the bundles has.
 pub fn left_out(bundles: [Bundle], pool_size: Size) -> List<Size> {
-  var is_bundled = List.filled(pool_size, false), positions = List<Size>()
-  for bundle in bundles {
-    for member in bundle.members { is_bundled[member] = true }
+  claim every position: Size {
+    result.has(position) == (position < pool_size and not is_bundled(position, bundles))
+  }
+
+  var is_member = List.filled(pool_size, false), positions = List<Size>()
+  for at, bundle in bundles {
+    invariant is_member.size == pool_size
+    invariant every p in 0..pool_size { is_member[p] == is_bundled(p, bundles[..at]) }
+
+    for done, member in bundle.members {
+      invariant is_member.size == pool_size
+      invariant every p in 0..pool_size {
+        is_member[p]
+          == (is_bundled(p, bundles[..at])
+            or any earlier in bundle.members[..done] { earlier == p })
+      }
+
+      is_member[member] = true
+    }
   }
 
   for position in 0..pool_size {
-    if not is_bundled[position] { positions.push(position) }
+    invariant every p: Size { positions.has(p) == (p < position and not is_member[p]) }
+
+    if not is_member[position] { positions.push(position) }
   }
 
   positions
+}
+
+pub spec fn Bundle.is_true(self, pool: [Clue], values: [Int]) -> Bool {
+  every member in @members { is_true_at(pool, member, values) }
+}
+
+// Of the pool's first `count` clues, it has just those that are tied to any one of its members.
+pub spec fn Bundle.is_whole_tie(self, pool: [Clue], count: Int) -> Bool {
+  every member in @members {
+    member < count and every other in 0..count { are_tied(pool, member, other) == @has(other) }
+  }
+}
+
+pub spec fn Bundle.has(self, position: Int) -> Bool {
+  any member in @members { member == position }
+}
+
+pub spec fn is_bundled(position: Int, bundles: [Bundle]) -> Bool {
+  any bundle in bundles { bundle.has(position) }
 }

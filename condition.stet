@@ -74,12 +74,19 @@ pub fn satisfies(variables: [Variable], take passes: fn([Int]) -> Bool) -> Condi
 pub fn count(take parts: List<Condition>, number: Span) -> Condition { :count(parts, number) }
 
 pub fn all_of(take parts: List<Condition>) -> Condition {
+  claim every values: List<Int> { result.is_true(values) == all_true(old parts, values) }
+
   number = span.exactly(parts.size)
   count(parts, number)
 }
 
 pub fn any_of(take parts: List<Condition>) -> Condition { count(parts, span.at_least(1)) }
-pub fn negation(take part: Condition) -> Condition { count([part], span.exactly(0)) }
+
+pub fn negation(take part: Condition) -> Condition {
+  claim every values: List<Int> { result.is_true(values) == not (old part).is_true(values) }
+
+  count([part], span.exactly(0))
+}
 
 pub fn implies(take premise: Condition, take conclusion: Condition) -> Condition {
   any_of([negation(premise), conclusion])

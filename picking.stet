@@ -1,7 +1,7 @@
 // Picks bundles of clues until no rival is left, and then drops those that turn out to be spare.
 
 import ./bundle { Bundle }
-import ./condition { Condition }
+import ./condition { Condition, all_true }
 import ./puzzle { Puzzle }
 import ./search/effort { Effort }
 import ./search/solver { Solver }
@@ -21,6 +21,12 @@ pub data Needed { bundle: Size, rival: List<Int> }
 
 pub fn pick(given: Puzzle, bundles: [Bundle], edit effort: Effort) -> Picks {
   proved require given.has_answer_in_range()
+  claim if succeeds and result is :enough(positions) { leaves_no_rival(given, bundles, positions) }
+  claim if succeeds and result is :survivor(values) {
+    given.is_rival(values) and every offered in bundles { offered.is_true(given.pool, values) }
+  }
+
+  claim effort.max_steps == old effort.max_steps and (succeeds or effort.max_steps is not none)
 
   var picked = List<Size>()
 
@@ -43,6 +49,8 @@ pub fn pick(given: Puzzle, bundles: [Bundle], edit effort: Effort) -> Picks {
 }
 
 fn bundles_against(rival: [Int], given: Puzzle, bundles: [Bundle]) -> List<Size> {
+  claim result.is_empty() == every offered in bundles { offered.is_true(given.pool, rival) }
+
   var against = List<Size>()
   for position, candidate in bundles {
     if not candidate.holds(given.pool, rival) { against.push(position) }
@@ -54,6 +62,9 @@ fn bundles_against(rival: [Int], given: Puzzle, bundles: [Bundle]) -> List<Size>
 // The bundle that rules out the most rivals for its cost. Of two that are level, it's the one that
 // rules out more, and then the earlier.
 fn best_buy(bundles: [Bundle], sample: [List<Size>]) -> Size {
+  require not bundles.is_empty()
+  claim result < bundles.size
+
   var hits = List.filled(bundles.size, 0)
   for against in sample {
     for position in against { hits[position] += 1 }
@@ -77,37 +88,108 @@ pub fn prune(
   picked: [Size],
   edit effort: Effort,
 ) -> List<Needed> {
-  proved require given.has_answer_in_range()
+  proved require given.has_answer_in_range(), leaves_no_rival(given, bundles, picked)
+  claim if succeeds { leaves_no_rival(given, bundles, positions_of(result)) }
+  claim if succeeds {
+    every entry in result { entry.is_shown(given, bundles, positions_of(result)) }
+  }
 
-  var kept = copy picked, needed = List<Needed>()
-  for doubted in picked.sorted_by(position => -bundles[position].cost) {
-    others = kept.filter(position => position != doubted)
+  claim effort.max_steps == old effort.max_steps and (succeeds or effort.max_steps is not none)
 
-    // Any rival has to break the doubted bundle, and saying so shortens the search.
-    var conditions = conditions_with(given, bundles, others)
-    conditions.push(condition.negation(condition.all_of(clues_of(given, bundles[doubted]))))
-    match solver_for(given, conditions).find_rival(:near_answer, edit effort) {
-      some(rival) => needed.push(Needed { bundle: doubted, rival })
-      none => kept = others
+  var doubted = picked.sorted_by(position => -bundles[position].cost), needed = List<Needed>()
+  doubted.reverse()
+  while doubted.last() is some(tried) {
+    invariant leaves_no_rival(given, bundles, positions_of(needed) + doubted)
+    invariant every entry in needed {
+      entry.is_shown(given, bundles, positions_of(needed) + doubted)
+    }
+
+    doubted.pop()
+    var others = needed.map(entry => entry.bundle)
+    others.extend(doubted)
+    if rival_without(given, bundles, tried, others, edit effort) is some(rival) {
+      needed.push(Needed { bundle: tried, rival })
     }
   }
 
   needed
 }
 
+// Looks for a rival that fits the other bundles and breaks the one that's tried. If they leave no
+// rival together, that's the only kind there can be, and saying so shortens the search.
+fn rival_without(
+  given: Puzzle,
+  bundles: [Bundle],
+  tried: Size,
+  others: [Size],
+  edit effort: Effort,
+) -> List<Int>? {
+  proved require given.has_answer_in_range()
+  claim if succeeds and result is some(rival) {
+    given.is_rival(rival) and fits_all(given, bundles, others, rival)
+  }
+
+  claim every values: List<Int> {
+    if succeeds
+        and result is none
+        and given.is_rival(values)
+        and fits_all(given, bundles, others, values) {
+      fits_bundle(given, bundles, tried, values)
+    }
+  }
+
+  claim effort.max_steps == old effort.max_steps and (succeeds or effort.max_steps is not none)
+
+  var conditions = conditions_with(given, bundles, others)
+  conditions.push(condition.negation(condition.all_of(clues_of(given, bundles[tried]))))
+  solver_for(given, conditions).find_rival(:near_answer, edit effort)
+}
+
 // The rules, and the clues in these bundles.
 fn conditions_with(given: Puzzle, bundles: [Bundle], picked: [Size]) -> List<Condition> {
+  claim every values: List<Int> {
+    all_true(result, values)
+      == (all_true(given.rules, values) and fits_all(given, bundles, picked, values))
+  }
+
   var conditions = copy given.rules
   for position in picked { conditions.append(clues_of(given, bundles[position])) }
   conditions
 }
 
 fn clues_of(given: Puzzle, tied: Bundle) -> List<Condition> {
+  claim every values: List<Int> { all_true(result, values) == tied.is_true(given.pool, values) }
+
   tied.members.map(member => given.pool[member].condition)
 }
 
 fn solver_for(given: Puzzle, take conditions: List<Condition>) -> Solver {
   proved require given.has_answer_in_range()
+  claim result.ranges == given.unknowns.map(unknown => unknown.range)
+  claim result.answer == given.intended() and identical(result.conditions, old conditions)
 
   Solver.new(given.unknowns.map(unknown => unknown.range), given.answer().values, conditions)
+}
+
+pub spec fn fits_bundle(given: Puzzle, bundles: [Bundle], position: Int, values: [Int]) -> Bool {
+  0 <= position < bundles.size and bundles[position].is_true(given.pool, values)
+}
+
+pub spec fn fits_all(given: Puzzle, bundles: [Bundle], picked: [Int], values: [Int]) -> Bool {
+  every position in picked { fits_bundle(given, bundles, position, values) }
+}
+
+pub spec fn leaves_no_rival(given: Puzzle, bundles: [Bundle], picked: [Int]) -> Bool {
+  (every position in picked { 0 <= position < bundles.size }) and every values: List<Int> {
+    not (given.is_rival(values) and fits_all(given, bundles, picked, values))
+  }
+}
+
+pub spec fn positions_of(needed: [Needed]) -> [Int] { needed.map(entry => Int(entry.bundle)) }
+
+// Its rival is a real one, and fits all the picks but this.
+pub spec fn Needed.is_shown(self, given: Puzzle, bundles: [Bundle], picked: [Int]) -> Bool {
+  given.is_rival(@rival) and every position in picked {
+    position == @bundle or fits_bundle(given, bundles, position, @rival)
+  }
 }

@@ -1,7 +1,7 @@
 // What the user gives: variables with their intended values, base rules and a pool of clues.
 
-import ./condition { Condition, Variable }
-import ./span { Span }
+import ./condition { Condition, Variable, all_true }
+import ./span { Span, are_in }
 
 // How far from 0 a variable or a sum may get. It leaves the search room to add and subtract such
 // numbers in 64 bits.
@@ -85,7 +85,7 @@ InvalidPuzzle is Shown {
 
 // Fails with the puzzle's first mistake, if it has one.
 pub fn Puzzle.validate(self) fails InvalidPuzzle {
-  claim if succeeds { @has_answer_in_range() }
+  claim if succeeds { @has_answer_in_range() and @allows(@intended()) }
 
   for index, unknown in @unknowns {
     if not unknown.range.has(unknown.answer) { fail :answer_out_of_range(index) }
@@ -140,4 +140,35 @@ fn magnitude(range: Span) -> i128 { max(-i128(range.low), i128(range.high)) }
 
 pub spec fn Puzzle.has_answer_in_range(self) -> Bool {
   every unknown in @unknowns { unknown.range.includes(unknown.answer) }
+}
+
+// The words that the package's promises are stated in.
+
+pub spec fn Puzzle.intended(self) -> [Int] { @unknowns.map(unknown => unknown.answer) }
+
+// The values are in their variables' ranges, and fit every rule.
+pub spec fn Puzzle.allows(self, values: [Int]) -> Bool {
+  are_in(values, @unknowns.map(unknown => unknown.range)) and all_true(@rules, values)
+}
+
+pub spec fn Puzzle.is_rival(self, values: [Int]) -> Bool {
+  @allows(values) and values != @intended()
+}
+
+pub spec fn is_true_at(pool: [Clue], position: Int, values: [Int]) -> Bool {
+  0 <= position < pool.size and pool[position].condition.is_true(values)
+}
+
+// Every clue counts as tied to itself.
+pub spec fn are_tied(pool: [Clue], a: Int, b: Int) -> Bool {
+  0 <= a < pool.size
+    and 0 <= b < pool.size
+    and (a == b or pool[a].tie is not none and pool[a].tie == pool[b].tie)
+}
+
+// The clue is true of the answer, and so is each that's tied to it.
+pub spec fn is_usable(pool: [Clue], position: Int, answer: [Int]) -> Bool {
+  every other in 0..pool.size {
+    if are_tied(pool, position, other) { is_true_at(pool, other, answer) }
+  }
 }
