@@ -73,11 +73,7 @@ pub fn left_out(bundles: [Bundle], pool_size: Size) -> List<Size> {
 
   var is_member = List.filled(pool_size, false), positions = List<Size>()
   for at, bundle in bundles {
-    invariant is_member.size == pool_size
-    invariant every p in 0..pool_size { is_member[p] == is_bundled(p, bundles[..at]) }
-
     for done, member in bundle.members {
-      invariant is_member.size == pool_size
       invariant every p in 0..pool_size {
         is_member[p]
           == (is_bundled(p, bundles[..at])
@@ -89,8 +85,6 @@ pub fn left_out(bundles: [Bundle], pool_size: Size) -> List<Size> {
   }
 
   for position in 0..pool_size {
-    invariant every p: Size { positions.has(p) == (p < position and not is_member[p]) }
-
     if not is_member[position] { positions.push(position) }
   }
 

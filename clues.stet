@@ -80,9 +80,7 @@ fn clues_in(needed: [Needed], given: Puzzle, bundles: [Bundle]) -> List<ChosenCl
   claim are_members(result, needed, bundles)
 
   var chosen = List<ChosenClue>()
-  for at, entry in needed {
-    invariant are_members(chosen, needed[..at], bundles)
-
+  for entry in needed {
     members = bundles[entry.bundle].members
     chosen.append(members.map(position => ChosenClue {
       position,

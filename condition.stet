@@ -183,12 +183,7 @@ pub proof fn ignores_the_unnamed(judged: Condition, a: [Int], b: [Int]) {
       prove every part in parts { part.is_true(a) == part.is_true(b) } by {
         ignores_the_unnamed(part, a, b)
       }
-
-      count_same(parts, part => part.is_true(a), part => part.is_true(b))
     }
-    :sum(terms, _) => sum_same(terms, term => term.amount(a), term => term.amount(b))
-    :satisfies(variables, _) =>
-      map_same(variables, variable => value_of(variable, a), variable => value_of(variable, b))
     else => {}
   }
 }

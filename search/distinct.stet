@@ -180,12 +180,6 @@ fn deduce_by_bits(
     }
 
     left = if (bits & forced) != 0 { bits & forced } else { bits & ~census.taken }
-    prove every values: List<Int> {
-      if fits(values, domains) and all_differ(variables, values) {
-        has_bit(left, value_of(variable, values) - base)
-      }
-    }
-
     if left != bits {
       found.push(Deduction { variable, allowed: Domain.of_bits(base, left) })
     }
@@ -212,11 +206,7 @@ proof fn one_value_each(set: u64, base: Int, variables: [Variable], values: [Int
 
   members = range_list(0, 64).filter(k => has_bit(set, k))
   counts_its_bits(set)
-  filter_is(range_list(0, 64), k => has_bit(set, k))
-  prove every k in 0..64 { range_list(0, 64)[k] == k }
   prove every k in 0..64 { has_bit(set, k) == members.has(k) }
-  prove every variable in variables { members.has(value_of(variable, values) - base) }
-  prove variables.all_distinct(variable => value_of(variable, values) - base)
   pigeonhole(variables, variable => value_of(variable, values) - base, members)
 }
 

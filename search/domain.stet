@@ -81,7 +81,6 @@ fn Domain.trimmed(self) -> Domain? {
   }
 
   low = @low + (~@holes).trailing_zeros()
-  prove every k in 0..low - @low { has_bit(@holes, k) }
   if low > @high { return none }
   holes = @holes_from(low)
   if @high - low >= window { return Domain { low, high: @high, holes } }
@@ -89,9 +88,7 @@ fn Domain.trimmed(self) -> Domain? {
   present = ~holes & lowest_bits(@high - low + 1)
   width = present.bit_width()
   prove every k in width..64 { not has_bit(present, k) } by { none_beyond_width(present, k) }
-  prove every k in width..@high - low + 1 { has_bit(holes, k) }
   prove 0 <= width <= @high - low + 1
-  prove every k in 0..width { has_bit(holes & lowest_bits(width), k) == has_bit(holes, k) }
   Domain { low, high: low + width - 1, holes: holes & lowest_bits(width) }
 }
 

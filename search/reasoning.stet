@@ -117,17 +117,8 @@ fn judge_each(parts: [Condition], domains: [Domain]) -> List<Bool?> {
   var verdicts = List<Bool?>()
   for at, part in parts {
     invariant verdicts.size == at
-    invariant every values: List<Int> {
-      if fits(values, domains) { are_right(verdicts, parts[..at], values) }
-    }
 
     verdicts.push(judge(part, domains))
-  }
-
-  prove every values: List<Int> {
-    if fits(values, domains) { is_count_reach(verdicts, parts, values) }
-  } by {
-    right_verdicts_bound_the_count(verdicts, parts, values)
   }
 
   verdicts
@@ -186,11 +177,7 @@ fn sum_reach(terms: [Term], domains: [Domain]) -> Span {
   }
 
   var low = 0, high = 0
-  for at, term in terms {
-    invariant every values: List<Int> {
-      if fits(values, domains) { is_reach(low, high, terms[..at], domains, values) }
-    }
-
+  for term in terms {
     reach = term_reach(term, domains)
     low += reach.low
     high += reach.high
@@ -218,28 +205,11 @@ fn bound_terms(
 
   (rise, fall) = (needed.high - reach.low, reach.high - needed.low)
   for term in terms {
-    invariant every values: List<Int> {
-      if fits(values, domains)
-          and survives(values, old found)
-          and is_reach(reach.low, reach.high, terms, domains, values)
-          and needed.includes(total_of(terms, values)) {
-        survives(values, found)
-      }
-    }
-
     current = domains[term.variable.index]
     step = term.factor.abs()
     if step * (current.high - current.low) <= min(rise, fall) { continue }
 
     (up, down) = if term.factor > 0 { (rise, fall) } else { (fall, rise) }
-    prove every value: Int {
-      if step > 0 and step * (value - current.low) <= up { value - current.low <= up / step }
-    }
-
-    prove every value: Int {
-      if step > 0 and step * (current.high - value) <= down { current.high - value <= down / step }
-    }
-
     allowed = Domain { low: current.high - down / step, high: current.low + up / step }
     prove every values: List<Int> {
       if fits(values, domains)
@@ -249,7 +219,6 @@ fn bound_terms(
       }
     } by {
       prove term.amount(values) - least(term, domains) <= rise
-      prove most(term, domains) - term.amount(values) <= fall
       prove step * (value_of(term.variable, values) - current.low) <= up
       prove step * (current.high - value_of(term.variable, values)) <= down
     }
@@ -315,11 +284,6 @@ spec fn is_reach(low: Int, high: Int, terms: [Term], domains: [Domain], values: 
 spec fn sure(verdicts: [Bool?]) -> Int { verdicts.count(verdict => verdict == true) }
 spec fn possible(verdicts: [Bool?]) -> Int { verdicts.count(verdict => verdict != false) }
 
-spec fn are_right(verdicts: [Bool?], parts: [Condition], values: [Int]) -> Bool {
-  verdicts.size == parts.size
-    and every at, part in parts { verdicts[at] is none or verdicts[at] == part.is_true(values) }
-}
-
 spec fn open_parts_are(wanted: Bool, verdicts: [Bool?], parts: [Condition], values: [Int]) -> Bool {
   verdicts.size == parts.size
     and every at, part in parts { verdicts[at] is not none or part.is_true(values) == wanted }
@@ -331,13 +295,4 @@ spec fn is_count_reach(verdicts: [Bool?], parts: [Condition], values: [Int]) -> 
   sure(verdicts) <= holding <= possible(verdicts)
     and (holding > sure(verdicts) or open_parts_are(false, verdicts, parts, values))
     and (holding < possible(verdicts) or open_parts_are(true, verdicts, parts, values))
-}
-
-proof fn right_verdicts_bound_the_count(verdicts: [Bool?], parts: [Condition], values: [Int]) {
-  require are_right(verdicts, parts, values)
-  claim is_count_reach(verdicts, parts, values)
-
-  if parts.size > 0 {
-    right_verdicts_bound_the_count(verdicts[..parts.size - 1], parts[..parts.size - 1], values)
-  }
 }

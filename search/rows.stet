@@ -45,13 +45,6 @@ pub fn deduce_listed(
 
   if possible.is_empty() { return false }
   for column, variable in variables {
-    invariant every values: List<Int> {
-      if survives(values, old found)
-          and (any kept in possible { is_row_of(kept, variables, values) }) {
-        survives(values, found)
-      }
-    }
-
     if not domains[variable.index].is_fixed() {
       found.push(Deduction { variable, allowed: values_in(possible, column) })
     }

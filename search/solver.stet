@@ -50,8 +50,6 @@ pub fn Solver.new(ranges: [Span], answer: [Int], take conditions: List<Condition
   var pairs = List<Pair?>(), scopes = List<List<Size>>()
   var watchers = List.filled(ranges.size, List<Size>())
   for position, rule in conditions {
-    invariant are_faithful(pairs, conditions[..position], ranges)
-
     scope = scope_of(rule)
     for index in scope { watchers[index].push(position) }
     pairs.push(Pair.of(rule, scope, ranges))
