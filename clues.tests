@@ -1,8 +1,8 @@
 import random
 
-import ./condition { Variable }
+import ./condition { Condition, Variable }
 import ./samples
-import ./span
+import ./span { Span }
 
 const x = Variable { index: 0 }
 
@@ -162,4 +162,63 @@ test "a search that's cut short doesn't pass for one that found nothing" {
   expect choose(given, Options { max_steps: 10_000 }) fails OutOfSteps { max_steps: 10_000 }
   expect choose(Puzzle {}, Options { max_steps: 0 }) fails OutOfSteps { max_steps: 0 }
   expect "{OutOfSteps { max_steps: 7 }}" == "the search didn't finish within max_steps, which is 7"
+}
+
+// Numbers at the ends of what's allowed, where arithmetic in the search could overflow.
+fn extreme_number(edit rng: random.Rng, limit: Int) -> Int {
+  [-limit, -limit + 1, -limit + 64, -1, 0, 1, limit - 64, limit - 1, limit][rng.below(9)]
+}
+
+fn extreme_condition(edit rng: random.Rng, variables: [Variable], limit: Int) -> Condition {
+  reach = [limit, puzzle.max_magnitude, Int.max_value()][rng.below(3)]
+  (a, b) = (extreme_number(edit rng, reach), extreme_number(edit rng, reach))
+  target =
+    [span.at_least(a), span.at_most(a), Span { low: min(a, b), high: max(a, b) }][rng.below(3)]
+  share = puzzle.max_magnitude / limit / 2
+  match rng.below(if share > 0 { 6 } else { 5 }) {
+    0 => condition.within(variables[rng.below(2)], target)
+    1 => condition.weighted_sum([(rng.below(3) - 1, variables[rng.below(2)])], target)
+    2 => condition.one_of_rows(variables, [[a, b], [b, a], [Int.min_value(), 0]])
+    3 => condition.all_different(variables)
+    4 => condition.count([condition.has_value(variables[0], a)], target)
+    else => condition.weighted_sum([(share, variables[0]), (-share, variables[1])], target)
+  }
+}
+
+test "numbers at the limits don't overflow" (seed: Int) {
+  var rng = random.new(seed), given = Puzzle {}
+  limit = puzzle.max_magnitude / each(1, 2, 10_000_000_000_000_000)
+  variables = List.filled_by(2, _ => {
+    ends = List.filled_by(3, _ => extreme_number(edit rng, limit)).sorted()
+    given.add_variable("", ends[0], ends[2], answer: ends[1])
+  })
+
+  for _ in 0..8 {
+    said = extreme_condition(edit rng, variables, limit)
+    given.add_clue("", said)
+    given.add_clue("", condition.negation(said))
+  }
+
+  // These make the pool enough, and are too dear to be picked before the rest have been tried.
+  for variable in variables {
+    given.add_clue("", condition.has_value(variable, given.answer().value(variable)), cost: 999)
+  }
+
+  // Two sums can shave a wide range in turn, which would take as long as counting through it.
+  outcome = choose(given, Options { seed, max_steps: 50_000 }) catch OutOfSteps(_) { return }
+  expect outcome is :unique(_)
+}
+
+test "every value in a range of 64 or 65 can be told from the rest" {
+  var given = Puzzle {}
+  high = each(63, 64)
+  answer = each(0, 31, high - 1, high)
+  _ = given.add_variable("x", 0, high, answer)
+  for wrong in 0..=high {
+    given.add_clue("", condition.negation(condition.has_value(x, wrong)))
+  }
+
+  selection = selection_for(given)
+  expect selection.clues.size == high and selection.set_aside == [Size(answer)]
+  expect selection.clues.all(clue => clue.rival.value(x) == clue.position)
 }
