@@ -184,6 +184,9 @@ pub proof fn ignores_the_unnamed(judged: Condition, a: [Int], b: [Int]) {
         ignores_the_unnamed(part, a, b)
       }
     }
+    :satisfies(variables, _) =>
+      // A program that stores other tests than proved.stet's may need this step.
+      map_same(variables, variable => value_of(variable, a), variable => value_of(variable, b))
     else => {}
   }
 }

@@ -20,9 +20,11 @@ pub type Picks = enough(List<Size>) | survivor(List<Int>)
 pub data Needed { bundle: Size, rival: List<Int> }
 
 pub fn pick(given: Puzzle, bundles: [Bundle], edit effort: Effort) -> Picks {
-  proved require given.has_answer_in_range()
-  claim if succeeds and result is :enough(positions) { leaves_no_rival(given, bundles, positions) }
-  claim if succeeds and result is :survivor(values) {
+  claim if given.has_answer_in_range() and succeeds and result is :enough(positions) {
+    leaves_no_rival(given, bundles, positions)
+  }
+
+  claim if given.has_answer_in_range() and succeeds and result is :survivor(values) {
     given.is_rival(values) and every offered in bundles { offered.is_true(given.pool, values) }
   }
 
@@ -88,9 +90,10 @@ pub fn prune(
   picked: [Size],
   edit effort: Effort,
 ) -> List<Needed> {
-  proved require given.has_answer_in_range(), leaves_no_rival(given, bundles, picked)
-  claim if succeeds { leaves_no_rival(given, bundles, positions_of(result)) }
-  claim if succeeds {
+  spec is_enough = given.has_answer_in_range() and leaves_no_rival(given, bundles, picked)
+
+  claim if is_enough and succeeds { leaves_no_rival(given, bundles, positions_of(result)) }
+  claim if is_enough and succeeds {
     every entry in result { entry.is_shown(given, bundles, positions_of(result)) }
   }
 
@@ -99,9 +102,14 @@ pub fn prune(
   var doubted = picked.sorted_by(position => -bundles[position].cost), needed = List<Needed>()
   doubted.reverse()
   while doubted.last() is some(tried) {
-    invariant leaves_no_rival(given, bundles, positions_of(needed) + doubted)
+    invariant if is_enough {
+      leaves_no_rival(given, bundles, positions_of(needed) + doubted)
+    }
+
     invariant every entry in needed {
-      entry.is_shown(given, bundles, positions_of(needed) + doubted)
+      if is_enough {
+        entry.is_shown(given, bundles, positions_of(needed) + doubted)
+      }
     }
 
     doubted.pop()
@@ -124,13 +132,13 @@ fn rival_without(
   others: [Size],
   edit effort: Effort,
 ) -> List<Int>? {
-  proved require given.has_answer_in_range()
-  claim if succeeds and result is some(rival) {
+  claim if given.has_answer_in_range() and succeeds and result is some(rival) {
     given.is_rival(rival) and fits_all(given, bundles, others, rival)
   }
 
   claim every values: List<Int> {
-    if succeeds
+    if given.has_answer_in_range()
+        and succeeds
         and result is none
         and given.is_rival(values)
         and fits_all(given, bundles, others, values) {
@@ -164,7 +172,7 @@ fn clues_of(given: Puzzle, tied: Bundle) -> List<Condition> {
 }
 
 fn solver_for(given: Puzzle, take conditions: List<Condition>) -> Solver {
-  proved require given.has_answer_in_range()
+  claim if given.has_answer_in_range() { result.is_sound() }
   claim result.ranges == given.unknowns.map(unknown => unknown.range)
   claim result.answer == given.intended() and identical(result.conditions, old conditions)
 

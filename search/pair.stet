@@ -27,12 +27,12 @@ pub spec fn Pair.allows(self, values: [Int]) -> Bool {
 // Returns none unless the condition names just two variables, and both are narrow. `scope` has
 // their indexes.
 pub fn Pair.of(rule: Condition, scope: [Size], ranges: [Span]) -> Pair? {
-  proved require every variable: Variable {
+  spec is_whole_scope = every variable: Variable {
     if rule.names(variable) { scope.has(variable.index) }
   }
 
   claim every values: List<Int> {
-    if result is some(both) and are_in(values, ranges) and rule.is_true(values) {
+    if is_whole_scope and result is some(both) and are_in(values, ranges) and rule.is_true(values) {
       both.allows(values)
     }
   }
@@ -46,7 +46,10 @@ pub fn Pair.of(rule: Condition, scope: [Size], ranges: [Span]) -> Pair? {
   for value in down.low..down.high + 1 {
     invariant partners.size == value - down.low and trial.size == ranges.size
     invariant every values: List<Int> {
-      if are_in(values, ranges) and rule.is_true(values) and values[first] < value {
+      if is_whole_scope
+          and are_in(values, ranges)
+          and rule.is_true(values)
+          and values[first] < value {
         has_bit(partners[values[first] - down.low], values[second] - across.low)
       }
     }
@@ -56,7 +59,8 @@ pub fn Pair.of(rule: Condition, scope: [Size], ranges: [Span]) -> Pair? {
     for offset in 0..across.high - across.low + 1 {
       invariant trial.size == ranges.size and trial[first] == value
       invariant every values: List<Int> {
-        if are_in(values, ranges)
+        if is_whole_scope
+            and are_in(values, ranges)
             and rule.is_true(values)
             and values[first] == value
             and values[second] < across.low + offset {
@@ -66,7 +70,8 @@ pub fn Pair.of(rule: Condition, scope: [Size], ranges: [Span]) -> Pair? {
 
       trial[second] = across.low + offset
       prove every values: List<Int> {
-        if are_in(values, ranges)
+        if is_whole_scope
+            and are_in(values, ranges)
             and values[first] == trial[first]
             and values[second] == trial[second] {
           rule.is_true(values) == rule.is_true(trial)

@@ -34,8 +34,6 @@ pub type Solver {
   scopes: List<List<Size>>,    // The variables of each condition.
   watchers: List<List<Size>>,  // The conditions on each variable.
 }
-  claim are_in(@answer, @ranges)
-  claim are_faithful(@pairs, @conditions, @ranges)
 
 type Try = found(List<Int>) | exhausted | out_of_patience
 
@@ -43,7 +41,7 @@ type Try = found(List<Int>) | exhausted | out_of_patience
 type Agenda { queue: Deque<Size>, is_queued: List<Bool> }
 
 pub fn Solver.new(ranges: [Span], answer: [Int], take conditions: List<Condition>) -> Solver {
-  proved require are_in(answer, ranges)
+  claim if are_in(answer, ranges) { result.is_sound() }
   claim result.ranges == ranges and result.answer == answer
   claim identical(result.conditions, old conditions)
 
@@ -74,8 +72,8 @@ fn scope_of(rule: Condition) -> List<Size> {
 // Returns values within the ranges that meet every condition and aren't the answer, or none if
 // there aren't any.
 pub fn Solver.find_rival(self, aim: Aim, edit effort: Effort) -> List<Int>? {
-  claim if succeeds and result is some(rival) { @is_rival(rival) }
-  claim if succeeds and result is none {
+  claim if @is_sound() and succeeds and result is some(rival) { @is_rival(rival) }
+  claim if @is_sound() and succeeds and result is none {
     every values: List<Int> { not @is_rival(values) }
   }
 
@@ -102,8 +100,8 @@ fn Solver.try_search(
   edit weights: List<Int>,
   edit effort: Effort,
 ) -> Try {
-  claim if succeeds and result is :found(rival) { @is_rival(rival) }
-  claim if succeeds and result is :exhausted {
+  claim if @is_sound() and succeeds and result is :found(rival) { @is_rival(rival) }
+  claim if @is_sound() and succeeds and result is :exhausted {
     every values: List<Int> { not @is_rival(values) }
   }
 
@@ -111,11 +109,11 @@ fn Solver.try_search(
 
   var state = Board.new(@ranges), agenda = Agenda.full(@conditions.size), dead_ends = 0
   loop {
-    invariant state.is_inside(@ranges)
+    invariant if @is_sound() { state.is_inside(@ranges) }
 
     // No rival has been passed over.
     invariant every values: List<Int> {
-      if @is_rival(values) { state.has_ahead(values) }
+      if @is_sound() and @is_rival(values) { state.has_ahead(values) }
     }
 
     effort.take_steps(1 + @ranges.size / variables_per_step)
@@ -146,7 +144,7 @@ fn Solver.try_search(
 // be met, if it comes to one.
 fn Solver.settle(self, edit state: Board, edit agenda: Agenda, edit effort: Effort) -> Size? {
   claim every values: List<Int> {
-    if succeeds and @is_rival(values) and fits(values, old state.domains) {
+    if @is_sound() and succeeds and @is_rival(values) and fits(values, old state.domains) {
       result is none and fits(values, state.domains)
     }
   }
@@ -236,6 +234,12 @@ fn Agenda.clear(edit self) {
 
 pub spec fn Solver.is_rival(self, values: [Int]) -> Bool {
   are_in(values, @ranges) and values != @answer and all_true(@conditions, values)
+}
+
+// This package uses conditions such as this one, and no `proved require` or claim on a type. An
+// importer would have to prove those again, and couldn't if a test of theirs might panic.
+pub spec fn Solver.is_sound(self) -> Bool {
+  are_in(@answer, @ranges) and are_faithful(@pairs, @conditions, @ranges)
 }
 
 // Each pair allows all that its condition does.
