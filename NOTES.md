@@ -12,3 +12,11 @@
 4. No chosen clue is spare: each comes with a real rival, which fits the rules and all the other chosen clues, apart from those tied to it.
 5. When I'm told that my pool isn't enough, the rival that I'm shown fits the rules and every clue that could have been chosen.
 6. A search that's cut short says so, and claims nothing.
+
+## Other rules
+- Two solutions are different if any variable differs. There are no helper variables that don't count.
+- A tie costs the sum of its clues. A cost of 0 is allowed, and a free clue is still dropped if it's spare.
+- Spare clues are dropped dearest first.
+- If the rules alone leave one answer, the outcome is `:unique` with no clues.
+- The same puzzle and seed give the same outcome. `max_steps` can only turn it into `OutOfSteps`, even if the steps ran out while pruning clues that were already enough.
+- A function given to `satisfies` may be called with any values in its variables' ranges, even those that the rules forbid.

@@ -1,3 +1,108 @@
 # clues
 
-Chooses a small set of clues that leaves a puzzle with exactly one solution.
+A Stet package that chooses a small set of clues that leaves a puzzle with exactly one solution. You give it the variables, the base rules, the intended answer and a pool of clues with costs. It finds rival solutions, picks the clues that rule out the most of them for their cost, and then drops the spare ones. Each clue comes back with a rival that would slip through without it.
+
+Add it to your project with `stet add DIR puzzles/clues`, where DIR is this folder.
+
+```stet
+import puzzles/clues { Puzzle }
+import puzzles/clues/condition { all_different, apart, has_value, less, negation }
+
+fn main() {
+  // Each runner is a variable, whose value is their place.
+  names = ["Ada", "Ben", "Cy", "Dot"]
+  var puzzle = Puzzle {}
+  runners = List.filled_by(4, at => puzzle.add_variable(names[at], 1, 4, answer: [3, 1, 4, 2][at]))
+  puzzle.add_rule(all_different(runners))
+
+  // Offer everything that could be said. What's false is set aside, and what's too easy costs more.
+  for at, runner in runners {
+    name = names[at]
+    for place in 1..=4 {
+      puzzle.add_clue("{name} was number {place}.", has_value(runner, place), cost: 9)
+      puzzle.add_clue("{name} wasn't number {place}.", negation(has_value(runner, place)))
+    }
+
+    for other_at, other in runners {
+      puzzle.add_clue("{name} beat {names[other_at]}.", less(runner, other), cost: 2)
+      puzzle.add_clue("{name} finished next to {names[other_at]}.", apart(runner, other, 1))
+    }
+  }
+
+  match clues.choose(puzzle) {
+    :unique(selection) => for clue in selection.clues {
+      Console.print("{clue.text}\n    Without it: {puzzle.describe(clue.rival)}")
+    }
+    :insufficient(shortfall) =>
+      Console.print("No clue rules out: {puzzle.describe(shortfall.rival)}")
+  }
+}
+```
+```text
+Ada wasn't number 2.
+    Without it: Ada is 2, not 3; Ben is 4, not 1; Cy is 1, not 4; Dot is 3, not 2
+Ada finished next to Cy.
+    Without it: Ada is 4, not 3; Ben is 2, not 1; Cy is 1, not 4; Dot is 3, not 2
+Ada finished next to Dot.
+    Without it: Ben is 2, not 1; Dot is 1, not 2
+Ben finished next to Dot.
+    Without it: Cy is 2, not 4; Dot is 4, not 2
+```
+
+That's demo/race.stet. demo/sudoku.stet uses ties to make symmetric sudokus: build it with `stet build demo/sudoku.stet -o tmp/sudoku`, and run `tmp/sudoku 7`, or `tmp/sudoku 7 4` for 16 by 16.
+
+## Describing a puzzle
+| Call | What it adds |
+|-|-|
+| `add_variable(name, low, high, answer)` | A whole number from low to high, including both, and its intended value. |
+| `add_rule(condition)` | A base rule, which the answer has to fit. |
+| `add_clue(text, condition, cost: 1, tie: none)` | A clue for the pool. Clues with the same `tie` number are kept or dropped together. |
+
+Conditions come from the module `condition`. A span is `span.exactly(n)`, `span.at_least(n)`, `span.at_most(n)` or `Span { low, high }`, from the module `span`.
+
+| About | Conditions |
+|-|-|
+| One variable | `has_value(x, n)`, `within(x, span)`, `one_of(x, numbers)` |
+| Two | `same(x, y)`, `less(x, y)`, `apart(x, y, distance)`, `difference(x, y, span)` |
+| Several | `all_different(xs)`, `sum(xs, span)`, `weighted_sum([(3, x), (-2, y)], span)`, `one_of_rows(xs, rows)` |
+| Other conditions | `negation(a)`, `all_of(parts)`, `any_of(parts)`, `count(parts, span)`, `implies(a, b)`, `equivalent(a, b)` |
+| Anything else | `satisfies(xs, f)`, where f is a named function from their values to a Bool |
+
+## What comes back
+`clues.choose(puzzle)` returns one of two outcomes.
+- `:unique(selection)` has the chosen `clues` in the pool's order, and their total `cost`. Each has its `position` in the pool, its `text` and its `rival`. Read a rival with `rival.value(x)` or `puzzle.describe(rival)`.
+- `:insufficient(shortfall)` has a `rival` that the whole pool can't rule out.
+
+Both have `set_aside`, the positions of the clues that are false of the answer or are tied to one that is. Those are never chosen.
+
+It fails with `InvalidPuzzle` if the answer is out of range or breaks a rule, a condition names a missing variable or has a row of the wrong size, or a variable or a sum could go beyond ±10^18.
+
+A second argument sets options, as in `clues.Options { seed: 2, max_steps: 50_000_000 }`. The clues are never spare, but aren't always the cheapest set, so try a few seeds if that matters. A search that reaches `max_steps` fails with `OutOfSteps`. By default there's no limit.
+
+## Speed
+| Puzzle | Clues chosen | Time on one core |
+|-|-|-|
+| 9 by 9 sudoku | About 22 of 81, or 25 with symmetry | Under 0.1 s |
+| 16 by 16 sudoku | About 85 of 256 | 1 to 5 s |
+| Logic grid with 8 houses and 8 kinds of thing | About 70 of 10,000 | Under 1 s |
+| 20 by 20 mosaic, whose clues are sums of blocks | About 140 of 800 | 3 s on average, but it varies widely |
+
+Showing that no rival exists can take exponential time, so set `max_steps` if you can't wait. Expect 4 to 20 million steps a second. These are slow:
+- A 25 by 25 sudoku, which didn't finish in 100 s.
+- Thousands of variables that each need a clue. 500 take a few seconds, and the time grows with the cube.
+- `satisfies` over many variables or a wide range, and sums that contradict each other over a wide range, as x < y and y < x do. The search may have to count through the values.
+
+## What's proved
+These hold whenever `choose` returns, for every puzzle.
+- If the outcome is `:unique`, the intended answer fits the rules and the chosen clues, and nothing else in the variables' ranges does. That covers the whole search for rivals.
+- A clue that's tied to a chosen one is chosen too.
+- Each chosen clue's rival differs from the answer, and fits the ranges, the rules and all the chosen clues that aren't tied to that one. So no clue or tie is spare.
+- If the outcome is `:insufficient`, the rival differs from the answer, and fits the ranges, the rules and every clue that could have been chosen.
+
+It's also proved that it never fails with `OutOfSteps` unless you set a limit. The proofs assume that a function given to `satisfies` returns. They're checked with a stand-in for yours, which looks its answer up in any list (proved.stet).
+
+The rest is only tested, mostly against trying every assignment of small random puzzles:
+- that `choose` finishes without a panic, and refuses just the puzzles that have mistakes
+- that the `add_` methods, and functions such as `less` and `apart`, build what their names say
+- that it prefers cheap clues that rule out many rivals
+- the order of the clues, their `text`, the `cost`, `set_aside` and `describe`
