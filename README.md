@@ -80,7 +80,7 @@ It fails with `InvalidPuzzle` if the answer is out of range or breaks a rule, a 
 A second argument sets options, as in `clues.Options { seed: 2, max_steps: 50_000_000 }`. The clues are never spare, but aren't always the cheapest set, so try a few seeds if that matters. A search that reaches `max_steps` fails with `OutOfSteps`. By default there's no limit.
 
 ## Speed
-| Puzzle | Clues chosen | Time on one core |
+| Puzzle | Clues chosen | Typical time on one core |
 |-|-|-|
 | 9 by 9 sudoku | About 22 of 81, or 25 with symmetry | Under 0.1 s |
 | 16 by 16 sudoku | About 85 of 256 | 1 to 5 s |

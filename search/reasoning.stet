@@ -220,6 +220,8 @@ fn bound_terms(
     } by {
       prove term.amount(values) - least(term, domains) <= rise
       prove step * (value_of(term.variable, values) - current.low) <= up
+
+      // The same, measured from the other end.
       prove step * (current.high - value_of(term.variable, values)) <= down
     }
 
