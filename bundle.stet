@@ -1,6 +1,6 @@
 // Sorts a pool into bundles, which are what's kept or dropped: a clue with all those tied to it.
 
-import ./puzzle { Clue, are_tied, is_true_at, is_usable }
+import ./puzzle { Clue, are_tied, cost_at, is_true_at, is_usable }
 
 // The members are positions in the pool.
 pub data Bundle { members: List<Size>, cost: Int }
@@ -11,6 +11,7 @@ pub fn usable_bundles(pool: [Clue], answer: [Int]) -> List<Bundle> {
     bundle.is_whole_tie(pool, pool.size) and bundle.is_true(pool, answer)
   }
 
+  claim every bundle in result { bundle.costs_its_clues(pool) }
   claim every position in 0..pool.size {
     if is_usable(pool, position, answer) { is_bundled(position, result) }
   }
@@ -22,11 +23,13 @@ pub fn usable_bundles(pool: [Clue], answer: [Int]) -> List<Bundle> {
 
 fn all_bundles(pool: [Clue]) -> List<Bundle> {
   claim every bundle in result { bundle.is_whole_tie(pool, pool.size) }
+  claim every bundle in result { bundle.costs_its_clues(pool) }
   claim every position in 0..pool.size { is_bundled(position, result) }
 
   var bundles = List<Bundle>(), bundle_of_tie = Map<Int, Size>()
   for position, clue in pool {
     invariant every bundle in bundles { bundle.is_whole_tie(pool, position) }
+    invariant every bundle in bundles { bundle.costs_its_clues(pool) }
     invariant every seen in 0..position { is_bundled(seen, bundles) }
     invariant every seen in 0..position {
       if pool[seen].tie is some(tie) { bundle_of_tie.has(tie) }
@@ -100,6 +103,11 @@ pub spec fn Bundle.is_whole_tie(self, pool: [Clue], count: Int) -> Bool {
   every member in @members {
     member < count and every other in 0..count { are_tied(pool, member, other) == @has(other) }
   }
+}
+
+// Its cost counts each of its clues once.
+pub spec fn Bundle.costs_its_clues(self, pool: [Clue]) -> Bool {
+  @cost == @members.sum(member => cost_at(pool, member)) and @members.all_distinct(member => member)
 }
 
 pub spec fn Bundle.has(self, position: Int) -> Bool {

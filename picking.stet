@@ -97,10 +97,16 @@ pub fn prune(
     every entry in result { entry.is_shown(given, bundles, positions_of(result)) }
   }
 
+  // No pick is kept that cheaper ones could have stood in for, even those that were then dropped.
+  claim if is_enough and succeeds {
+    every entry in result { entry.fits_cheaper(given, bundles, picked) }
+  }
+
   claim effort.max_steps == old effort.max_steps and (succeeds or effort.max_steps is not none)
 
   var doubted = picked.sorted_by(position => -bundles[position].cost), needed = List<Needed>()
   doubted.reverse()
+  spec cheapest_first = doubted
   while doubted.last() is some(tried) {
     invariant if is_enough {
       leaves_no_rival(given, bundles, positions_of(needed) + doubted)
@@ -111,6 +117,12 @@ pub fn prune(
         entry.is_shown(given, bundles, positions_of(needed) + doubted)
       }
     }
+
+    invariant every entry in needed {
+      if is_enough { entry.fits_cheaper(given, bundles, picked) }
+    }
+
+    invariant doubted.size <= cheapest_first.size and doubted == cheapest_first[..doubted.size]
 
     doubted.pop()
     var others = needed.map(entry => entry.bundle)
@@ -201,3 +213,14 @@ pub spec fn Needed.is_shown(self, given: Puzzle, bundles: [Bundle], picked: [Int
     position == @bundle or fits_bundle(given, bundles, position, @rival)
   }
 }
+
+// Its rival fits every pick that costs less than it does.
+pub spec fn Needed.fits_cheaper(self, given: Puzzle, bundles: [Bundle], picked: [Int]) -> Bool {
+  every position in picked {
+    if price(bundles, position) < price(bundles, @bundle) {
+      fits_bundle(given, bundles, position, @rival)
+    }
+  }
+}
+
+spec fn price(bundles: [Bundle], position: Int) -> Int { bundles.get(position)?.cost else 0 }

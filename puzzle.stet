@@ -159,6 +159,10 @@ pub spec fn is_true_at(pool: [Clue], position: Int, values: [Int]) -> Bool {
   0 <= position < pool.size and pool[position].condition.is_true(values)
 }
 
+pub spec fn cost_at(pool: [Clue], position: Int) -> Int {
+  if pool.get(position) is some(clue) { Int(clue.cost) } else { 0 }
+}
+
 // Every clue counts as tied to itself.
 pub spec fn are_tied(pool: [Clue], a: Int, b: Int) -> Bool {
   0 <= a < pool.size
