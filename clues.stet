@@ -59,6 +59,12 @@ pub fn choose(given: Puzzle, options: Options = Options {}) -> Outcome
 
   claim if options.max_steps is none { never fails OutOfSteps }
 
+  // All the searches share one count of steps, with the caller's seed and limit.
+  claim Effort.new.calls.size <= 1
+  claim before Effort.new(seed, max_steps) {
+    seed == options.seed and max_steps == options.max_steps
+  }
+
   given.validate()
   bundles = bundle.usable_bundles(given.pool, given.answer().values)
   set_aside = bundle.left_out(bundles, given.pool.size)

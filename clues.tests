@@ -152,6 +152,42 @@ test "a limit on steps gives the same outcome or none at all" (seed: Int, limit:
   expect limited == choose(given, Options { seed })
 }
 
+// The steps that picking and pruning take when there's no limit.
+fn steps_needed(given: Puzzle, seed: Int) -> Size {
+  bundles = bundle.usable_bundles(given.pool, given.answer().values)
+  var work = Effort.new(seed, none)
+  if picking.pick(given, bundles, edit work) is :enough(picked) {
+    _ = picking.prune(given, bundles, picked, edit work)
+  }
+
+  work.steps
+}
+
+test "a search may take max_steps, and not one more" (seed: Int) {
+  given = random_puzzle(seed)
+  steps = steps_needed(given, seed)
+  expect choose(given, Options { seed, max_steps: steps }) == choose(given, Options { seed })
+  expect choose(given, Options { seed, max_steps: steps - 1 }) fails OutOfSteps(e)
+    and e.max_steps == steps - 1
+}
+
+test "a seed gives the same clues each time, and other seeds give others" {
+  // Any three of the four places settle the last, and all cost the same.
+  var given = Puzzle {}
+  places = List.filled_by(4, at => given.add_variable("", 0, 3, at))
+  given.add_rule(condition.all_different(places))
+  for at, place in places { given.add_clue("", condition.has_value(place, at)) }
+
+  var sets = Set<List<Size>>()
+  for seed in -20..20 {
+    selection = selection_for(given, seed)
+    expect selection == selection_for(given, seed)
+    sets.add(selection.clues.map(clue => clue.position))
+  }
+
+  expect sets.size > 1
+}
+
 test "a search that's cut short doesn't pass for one that found nothing" {
   // The answer is unique, since 2a - 2b is never 1, but the search can only learn that by counting.
   var given = Puzzle {}

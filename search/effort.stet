@@ -14,10 +14,16 @@ OutOfSteps is Shown {
 }
 
 pub fn Effort.new(seed: Int, max_steps: Size?) -> Effort {
+  claim result.steps == 0 and result.max_steps == max_steps
+
   Effort { rng: random.new(seed), steps: 0, max_steps }
 }
 
 pub fn Effort.take_steps(edit self, count: Size) {
+  claim fails == (@max_steps is some(limit) and old @steps + count > limit)
+  claim @steps == old @steps + (if succeeds { count } else { 0 })
+  claim @max_steps == old @max_steps
+
   if @max_steps is some(max_steps) and @steps + count > max_steps { fail OutOfSteps { max_steps } }
   @steps += count
 }
