@@ -12,6 +12,7 @@
 4. No chosen clue is spare: each comes with a real rival, which fits the rules and all the other chosen clues, apart from those tied to it.
 5. When I'm told that my pool isn't enough, the rival that I'm shown fits the rules and every clue that could have been chosen.
 6. A search that's cut short says so, and claims nothing.
+7. `max_steps` bounds my wait, however large the rules, the clues or the pool are, apart from checking the puzzle once and the time in my own functions.
 
 ## Other rules
 - Two solutions are different if any variable differs. There are no helper variables that don't count.
@@ -19,4 +20,5 @@
 - Spare clues are dropped dearest first.
 - If the rules alone leave one answer, the outcome is `:unique` with no clues.
 - The same puzzle and seed give the same outcome. `max_steps` can only turn it into `OutOfSteps`, even if the steps ran out while pruning clues that were already enough.
+- A search may take exactly `max_steps`. Work is counted before it's done, so one very large rule can give `OutOfSteps` at once. A puzzle with a mistake fails with `InvalidPuzzle`, whatever the limit.
 - A function given to `satisfies` may be called with any values in its variables' ranges, even those that the rules forbid.

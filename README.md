@@ -87,7 +87,9 @@ A second argument sets options, as in `clues.Options { seed: 2, max_steps: 50_00
 | Logic grid with 8 houses and 8 kinds of thing | About 70 of 10,000 | Under 1 s |
 | 20 by 20 mosaic, whose clues are sums of blocks | About 140 of 800 | 3 s on average, but it varies widely |
 
-Showing that no rival exists can take exponential time, so set `max_steps` if you can't wait. Expect 4 to 20 million steps a second. These are slow:
+Showing that no rival exists can take exponential time, so set `max_steps` if you can't wait. A million steps take about a quarter of a second at most. A large rule, clue or pool counts as many steps, by its worst case, so some puzzles use them up far sooner than that. Two things come on top: a pass over the puzzle to check it, and the time in your own `satisfies` functions, whose calls are counted as if they were quick.
+
+These are slow:
 - A 25 by 25 sudoku, which didn't finish in 100 s.
 - Thousands of variables that each need a clue. 500 take a few seconds, and the time grows with the cube.
 - `satisfies` over many variables or a wide range, and sums that contradict each other over a wide range, as x < y and y < x do. The search may have to count through the values.

@@ -23,7 +23,7 @@ pub data Options {
   seed: Int = 0,
 
   // The most steps that all the searches may take together. A step is about the work of
-  // looking at one rule or clue. By default there's no limit.
+  // looking at one small rule or clue, and a large one counts as many. By default there's no limit.
   max_steps: Size? = none,
 }
 

@@ -76,6 +76,7 @@ test "a puzzle with a mistake is refused" {
   var given = guess_five()
   given.add_rule(condition.has_value(x, 4))
   expect choose(given) fails InvalidPuzzle.answer_breaks_rule(0)
+  expect choose(given, Options { max_steps: 0 }) fails InvalidPuzzle.answer_breaks_rule(0)
 }
 
 fn random_puzzle(seed: Int) -> Puzzle {
@@ -169,6 +170,16 @@ test "a search may take max_steps, and not one more" (seed: Int) {
   expect choose(given, Options { seed, max_steps: steps }) == choose(given, Options { seed })
   expect choose(given, Options { seed, max_steps: steps - 1 }) fails OutOfSteps(e)
     and e.max_steps == steps - 1
+}
+
+test "a large rule or clue counts as many steps" {
+  var given = guess_five()
+  given.add_clue("five", condition.has_value(x, 5))
+  expect steps_needed(given, 0) < 500
+
+  large = condition.one_of(x, List.filled_by(2000, number => number))
+  if each(true, false) { given.add_rule(large) } else { given.add_clue("large", large) }
+  expect choose(given, Options { max_steps: 2000 }) fails OutOfSteps { max_steps: 2000 }
 }
 
 test "a seed gives the same clues each time, and other seeds give others" {

@@ -124,7 +124,28 @@ fn values_of(variables: [Variable], values: [Int]) -> List<Int> {
   variables.map(variable => values[variable.index])
 }
 
+// Up to this many, comparing every two variables is quicker than filling a Set.
+const few_variables = 64
+
 fn are_distinct(variables: [Variable], values: [Int]) -> Bool {
+  claim result == variables.all_distinct(variable => value_of(variable, values))
+
+  // A puzzle is checked before any step is counted, so a long list mustn't take quadratic time.
+  if variables.size > few_variables {
+    var seen = Set<Int>()
+    for at, variable in variables {
+      invariant variables[..at].all_distinct(earlier => value_of(earlier, values))
+      invariant every value: Int {
+        seen.has(value) == any earlier in variables[..at] { value_of(earlier, values) == value }
+      }
+
+      if seen.has(values[variable.index]) { return false }
+      seen.add(values[variable.index])
+    }
+
+    return true
+  }
+
   for at, variable in variables {
     if variables[..at].any(earlier => values[earlier.index] == values[variable.index]) {
       return false

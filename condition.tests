@@ -37,3 +37,12 @@ test "all of nothing holds, any of nothing doesn't, and an empty sum is 0" {
   expect all_of([]).holds([]) and not any_of([]).holds([])
   expect sum([], span.exactly(0)).holds([])
 }
+
+test "one repeat is found among few variables or many" {
+  size = each(few_variables, few_variables + 1)
+  rule = all_different(List.filled_by(size, index => Variable { index }))
+  var values = List.filled_by(size, at => 7 * at - 100)
+  expect rule.holds(values)
+  values[each(1, size - 1)] = values[each(0, size - 2)]
+  expect not rule.holds(values)
+}

@@ -5,6 +5,7 @@ import ./condition { Condition, all_true }
 import ./puzzle { Puzzle }
 import ./search/effort { Effort }
 import ./search/solver { Solver }
+import ./search/workload
 
 // How many rivals each pick is judged on.
 const sample_size = 32
@@ -30,24 +31,31 @@ pub fn pick(given: Puzzle, bundles: [Bundle], edit effort: Effort) -> Picks {
 
   claim effort.max_steps == old effort.max_steps and (succeeds or effort.max_steps is not none)
 
+  pool_items = bundles.sum(offered => items_to_test(given, offered))
   var picked = List<Size>()
 
   // For each rival that has been found and is still standing, the bundles that would rule it out.
   var sample = List<List<Size>>()
   loop {
-    search = solver_for(given, conditions_with(given, bundles, picked))
-    deadline = effort.steps + sampling_steps
-    while sample.is_empty() or sample.size < sample_size and effort.steps < deadline {
+    search = solver_for(given, conditions_with(given, bundles, picked), edit effort)
+    deadline = effort.search_steps() + sampling_steps
+    while sample.is_empty() or sample.size < sample_size and effort.search_steps() < deadline {
       rival = search.find_rival(:anywhere, edit effort) else return :enough(picked)
+      effort.handle(pool_items)
       against = bundles_against(rival, given, bundles)
       if against.is_empty() { return :survivor(rival) }
       sample.push(against)
     }
 
+    effort.handle(bundles.size + sample.sum(against => against.size))
     best = best_buy(bundles, sample)
     picked.push(best)
     sample.retain(against => not against.has(best))
   }
+}
+
+fn items_to_test(given: Puzzle, tied: Bundle) -> Size {
+  tied.members.sum(member => workload.to_test(given.pool[member].condition))
 }
 
 fn bundles_against(rival: [Int], given: Puzzle, bundles: [Bundle]) -> List<Size> {
@@ -162,7 +170,7 @@ fn rival_without(
 
   var conditions = conditions_with(given, bundles, others)
   conditions.push(condition.negation(condition.all_of(clues_of(given, bundles[tried]))))
-  solver_for(given, conditions).find_rival(:near_answer, edit effort)
+  solver_for(given, conditions, edit effort).find_rival(:near_answer, edit effort)
 }
 
 // The rules, and the clues in these bundles.
@@ -183,12 +191,20 @@ fn clues_of(given: Puzzle, tied: Bundle) -> List<Condition> {
   tied.members.map(member => given.pool[member].condition)
 }
 
-fn solver_for(given: Puzzle, take conditions: List<Condition>) -> Solver {
-  claim if given.has_answer_in_range() { result.is_sound() }
-  claim result.ranges == given.unknowns.map(unknown => unknown.range)
-  claim result.answer == given.intended() and identical(result.conditions, old conditions)
+fn solver_for(given: Puzzle, take conditions: List<Condition>, edit effort: Effort) -> Solver {
+  claim if succeeds and given.has_answer_in_range() { result.is_sound() }
+  claim if succeeds {
+    result.ranges == given.unknowns.map(unknown => unknown.range)
+  }
 
-  Solver.new(given.unknowns.map(unknown => unknown.range), given.answer().values, conditions)
+  claim if succeeds {
+    result.answer == given.intended() and identical(result.conditions, old conditions)
+  }
+
+  claim effort.max_steps == old effort.max_steps and (succeeds or effort.max_steps is not none)
+
+  ranges = given.unknowns.map(unknown => unknown.range)
+  Solver.new(ranges, given.answer().values, conditions, edit effort)
 }
 
 pub spec fn fits_bundle(given: Puzzle, bundles: [Bundle], position: Int, values: [Int]) -> Bool {

@@ -6,3 +6,11 @@ test "steps add up, and may reach the limit but not pass it" {
   expect effort.steps == 10
   expect effort.take_steps(1) fails OutOfSteps { max_steps: 10 }
 }
+
+test "handling items counts toward the limit, but not as searching" {
+  var effort = Effort.new(0, 10)
+  effort.take_steps(1)
+  effort.handle(9 * items_per_step)
+  expect effort.steps == 10 and effort.search_steps() == 1
+  expect effort.handle(items_per_step) fails OutOfSteps { max_steps: 10 }
+}

@@ -7,6 +7,8 @@ import ../condition { Condition, Variable, ignores_the_unnamed, value_of }
 import ../span { Span, are_in }
 import ./deduction { Deduction, fits, survives }
 import ./domain { Domain, window }
+import ./effort { Effort }
+import ./workload
 
 // Bit k of partners[n] is set if the condition holds when the first variable is n above its base
 // and the second is k above its own.
@@ -26,22 +28,30 @@ pub spec fn Pair.allows(self, values: [Int]) -> Bool {
 
 // Returns none unless the condition names just two variables, and both are narrow. `scope` has
 // their indexes.
-pub fn Pair.of(rule: Condition, scope: [Size], ranges: [Span]) -> Pair? {
+pub fn Pair.of(rule: Condition, scope: [Size], ranges: [Span], edit effort: Effort) -> Pair? {
   spec is_whole_scope = every variable: Variable {
     if rule.names(variable) { scope.has(variable.index) }
   }
 
   claim every values: List<Int> {
-    if is_whole_scope and result is some(both) and are_in(values, ranges) and rule.is_true(values) {
+    if is_whole_scope
+        and succeeds
+        and result is some(both)
+        and are_in(values, ranges)
+        and rule.is_true(values) {
       both.allows(values)
     }
   }
+
+  claim effort.max_steps == old effort.max_steps and (succeeds or effort.max_steps is not none)
 
   [first, second] = scope else return none
   if first == second { return none }
   (down, across) = (ranges[first], ranges[second])
   if down.high - down.low >= window or across.high - across.low >= window { return none }
 
+  trials = (down.high - down.low + 1) * (across.high - across.low + 1)
+  effort.handle(ranges.size + trials * workload.to_test(rule))
   var trial = ranges.map(range => range.low), partners = List<u64>()
   for value in down.low..down.high + 1 {
     invariant partners.size == value - down.low and trial.size == ranges.size

@@ -16,7 +16,8 @@ test "a pair leaves exactly the values that have a partner" (seed: Int, holes: (
     domains[0].has(values[0]) and domains[1].has(values[1]) and rule.holds(values)
   })
 
-  both = Pair.of(rule, [0, 1], ranges) else panic("both ranges are narrow")
+  var work = Effort.new(0, none)
+  both = Pair.of(rule, [0, 1], ranges, edit work) else panic("both ranges are narrow")
   var found = List<Deduction>()
   expect both.deduce(domains, edit found) == not fitting.is_empty()
   if fitting.is_empty() { return }
@@ -32,5 +33,7 @@ test "a pair leaves exactly the values that have a partner" (seed: Int, holes: (
 test "a range of 65 values is too wide for a pair" {
   rule = condition.less(Variable { index: 0 }, Variable { index: 1 })
   ranges = [Span { low: 0, high: 1 }, Span { low: 0, high: 64 }]
-  expect Pair.of(rule, [0, 1], ranges) is none and Pair.of(rule, [1, 0], ranges) is none
+  var work = Effort.new(0, none)
+  expect Pair.of(rule, [0, 1], ranges, edit work) is none
+  expect Pair.of(rule, [1, 0], ranges, edit work) is none
 }

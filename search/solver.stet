@@ -9,9 +9,10 @@ import ../condition { Condition, Variable, all_true }
 import ../span { Span, are_in }
 import ./board { Board }
 import ./deduction { Deduction, fits, survives }
-import ./effort { Effort }
+import ./effort { Effort, items_per_step }
 import ./pair { Pair }
 import ./reasoning
+import ./workload
 
 // How many dead ends the first try may meet. Each later try may meet twice as many.
 const first_patience = 32
@@ -19,9 +20,6 @@ const first_patience = 32
 // How often, on average, each condition may be looked at before the next split. Conditions such as
 // x < y and y < x can take turns shaving a wide range, and the board would fill memory with that.
 const looks_per_split = 64
-
-// Each branch scans all the variables, and this many take about as long as a look at a condition.
-const variables_per_step = 32
 
 // Which values to try first. Random ones find varied rivals, and the answer's find a rival sooner.
 pub type Aim = anywhere | near_answer
@@ -33,6 +31,8 @@ pub type Solver {
   pairs: List<Pair?>,          // A sharper form of each condition that has one.
   scopes: List<List<Size>>,    // The variables of each condition.
   watchers: List<List<Size>>,  // The conditions on each variable.
+  look_items: List<Size>,      // The work of looking at each condition.
+  test_items: Size,            // The work of testing them all.
 }
 
 type Try = found(List<Int>) | exhausted | out_of_patience
@@ -40,21 +40,33 @@ type Try = found(List<Int>) | exhausted | out_of_patience
 // The conditions to look at, because one of their variables has changed.
 type Agenda { queue: Deque<Size>, is_queued: List<Bool> }
 
-pub fn Solver.new(ranges: [Span], answer: [Int], take conditions: List<Condition>) -> Solver {
-  claim if are_in(answer, ranges) { result.is_sound() }
-  claim result.ranges == ranges and result.answer == answer
-  claim identical(result.conditions, old conditions)
+pub fn Solver.new(
+  ranges: [Span],
+  answer: [Int],
+  take conditions: List<Condition>,
+  edit effort: Effort,
+) -> Solver {
+  claim if succeeds and are_in(answer, ranges) { result.is_sound() }
+  claim if succeeds { result.ranges == ranges and result.answer == answer }
+  claim if succeeds { identical(result.conditions, old conditions) }
+  claim effort.max_steps == old effort.max_steps and (succeeds or effort.max_steps is not none)
 
-  var pairs = List<Pair?>(), scopes = List<List<Size>>()
+  effort.handle(4 * ranges.size)
+  var pairs = List<Pair?>(), scopes = List<List<Size>>(), look_items = List<Size>()
   var watchers = List.filled(ranges.size, List<Size>())
   for position, rule in conditions {
+    items = workload.to_look_at(rule, ranges)
+    effort.handle(workload.to_set_up(items))
     scope = scope_of(rule)
     for index in scope { watchers[index].push(position) }
-    pairs.push(Pair.of(rule, scope, ranges))
+    both = Pair.of(rule, scope, ranges, edit effort)
+    look_items.push(if both is none { items } else { 0 })
+    pairs.push(both)
     scopes.push(scope)
   }
 
-  Solver { ranges, answer, conditions, pairs, scopes, watchers }
+  test_items = conditions.sum(rule => workload.to_test(rule))
+  Solver { ranges, answer, conditions, pairs, scopes, watchers, look_items, test_items }
 }
 
 // The indexes of a condition's variables, each once.
@@ -116,12 +128,13 @@ fn Solver.try_search(
       if @is_sound() and @is_rival(values) { state.has_ahead(values) }
     }
 
-    effort.take_steps(1 + @ranges.size / variables_per_step)
+    // Each branch scans all the variables.
+    effort.take_steps(1 + @ranges.size / items_per_step)
     if @settle(edit state, edit agenda, edit effort) is some(broken) {
       for index in @scopes[broken] { weights[index] += 1 }
     } else if next_to_split(state, weights, edit effort.rng) is some(index) {
       state.fork(index, @preferred_value(state, index, aim, edit effort.rng))
-      agenda.add_all(@watchers[index])
+      agenda.add_all(@watchers[index], edit effort)
       continue
     } else {
       leaf = state.domains.map(fixed => fixed.low)
@@ -129,6 +142,7 @@ fn Solver.try_search(
         if fits(values, state.domains) { values == leaf }
       }
 
+      effort.handle(@test_items)
       if leaf != @answer and @conditions.all(rule => rule.holds(leaf)) { return :found(leaf) }
     }
 
@@ -136,7 +150,7 @@ fn Solver.try_search(
     dead_ends += 1
     if dead_ends > patience { return :out_of_patience }
     agenda.clear()
-    agenda.add_all(@watchers[index])
+    agenda.add_all(@watchers[index], edit effort)
   }
 }
 
@@ -160,6 +174,7 @@ fn Solver.settle(self, edit state: Board, edit agenda: Agenda, edit effort: Effo
   for _ in 0..looks_per_split * @conditions.size {
     position = agenda.next() else break
     effort.take_steps(1)
+    effort.handle(@look_items[position])
     found.clear()
     is_possible = match @pairs[position] {
       some(both) => both.deduce(state.domains, edit found)
@@ -170,7 +185,7 @@ fn Solver.settle(self, edit state: Board, edit agenda: Agenda, edit effort: Effo
     for Deduction { variable, allowed } in found {
       match state.narrow(variable.index, allowed) {
         :unchanged => {}
-        :narrowed => agenda.add_all(@watchers[variable.index])
+        :narrowed => agenda.add_all(@watchers[variable.index], edit effort)
         :emptied => return position
       }
     }
@@ -216,7 +231,8 @@ fn Agenda.full(count: Size) -> Agenda {
   agenda
 }
 
-fn Agenda.add_all(edit self, positions: [Size]) {
+fn Agenda.add_all(edit self, positions: [Size], edit effort: Effort) {
+  effort.handle(positions.size)
   for position in positions {
     if not replace(edit @is_queued[position], true) { @queue.push_back(position) }
   }

@@ -5,7 +5,7 @@ import ../samples
 
 fn rival_of(ranges: [Span], answer: [Int], conditions: [Condition], aim: Aim) -> List<Int>? {
   var effort = Effort.new(0, none)
-  Solver.new(ranges, answer, copy conditions).find_rival(aim, edit effort)
+  Solver.new(ranges, answer, copy conditions, edit effort).find_rival(aim, edit effort)
 }
 
 test "a rival is found exactly when trying everything finds one" (seed: Int, aim: Aim) {

@@ -1,0 +1,63 @@
+// Estimates how much work a condition is, so that a large one counts as many steps.
+//
+// The unit is an *item*: reading one number and acting on it, which takes a few nanoseconds. The
+// estimates are for the worst case, and test/waits.stet checks that they aren't far too low.
+
+import ../condition { Condition, Variable }
+import ../span { Span }
+import ./domain { window }
+
+// Making a short list, and freeing it.
+const list_items = 8
+
+// A call of a user's test. There's no knowing what it really takes.
+const call_items = 8
+
+// Finding whether it holds of some values, or judging it on some domains.
+pub fn to_test(tested: Condition) -> Size {
+  match tested {
+    :within(_, _) => 2
+    :sum(terms, _) => 1 + terms.size
+    :count(parts, _) => list_items + parts.sum(part => to_test(part))
+    :all_different(variables) => 1 + variables.size * variables.size / 2
+    :one_of_rows(variables, rows) => list_items + (1 + rows.size) * (1 + variables.size)
+    :satisfies(variables, _) => list_items + call_items + variables.size
+  }
+}
+
+// Working out what follows from a rule or a clue, which has to be true.
+pub fn to_look_at(rule: Condition, ranges: [Span]) -> Size {
+  match rule {
+    :sum(_, _) => to_test(rule)
+    :all_different(variables) if share_a_window(variables, ranges) => variables.size
+    else => to_deduce(rule, ranges)
+  }
+}
+
+// Copying a rule into a new search and listing its variables, given the work of a look at it.
+pub fn to_set_up(look_items: Size) -> Size { 8 * list_items + 4 * look_items }
+
+// Working out what follows from a part, which may have to be true or false.
+fn to_deduce(goal: Condition, ranges: [Span]) -> Size {
+  match goal {
+    :within(_, _) => to_test(goal)
+    :sum(terms, _) => to_test(goal) + terms.sum(term => values_tried(term.variable, ranges))
+
+    // Each level judges all that's below it, so depth multiplies the work.
+    :count(parts, _) => to_test(goal) + parts.sum(part => to_deduce(part, ranges))
+    :all_different(_) | :one_of_rows(_, _) => 2 * to_test(goal)
+    :satisfies(variables, _) =>
+      to_test(goal) * (variables.map(variable => values_tried(variable, ranges)).max() else 1)
+  }
+}
+
+// Reasoning only tries a variable's values one by one when they fit in a window.
+fn values_tried(variable: Variable, ranges: [Span]) -> Size {
+  range = ranges[variable.index]
+  min(range.high - range.low + 1, window)
+}
+
+fn share_a_window(variables: [Variable], ranges: [Span]) -> Bool {
+  low = variables.map(variable => ranges[variable.index].low).min() else return true
+  variables.all(variable => ranges[variable.index].high - low < window)
+}

@@ -1,0 +1,181 @@
+// Checks that max_steps bounds the wait. Each puzzle here puts its work in a different place, and a
+// step of it mustn't take much longer than a step of a sudoku does on the same machine.
+
+import clues { Options, OutOfSteps, Puzzle }
+import random
+import clues/condition { Condition, Variable, has_value, negation }
+import clues/span
+
+import ../demo/sudoku
+
+const max_steps = 1_000_000
+
+// How many times as long as the sudoku a puzzle may take. Work that goes uncounted shows as far
+// more.
+const slack = 4
+
+fn large_sudoku() -> Puzzle {
+  var rng = random.new(1)
+  sudoku.puzzle_for(sudoku.random_grid(5, edit rng), 5)
+}
+
+// Variables from 0 to `high` that are all meant to be 0.
+fn zeros(edit puzzle: Puzzle, count: Size, high: Int) -> List<Variable> {
+  List.filled_by(count, _ => puzzle.add_variable("", 0, high, answer: 0))
+}
+
+// Clues that each rule out one value, so that it takes many picks to rule out them all.
+fn add_weak_clues(edit puzzle: Puzzle) {
+  for index, unknown in copy puzzle.unknowns {
+    for value in unknown.range.low..=unknown.range.high {
+      puzzle.add_clue("", negation(has_value(Variable { index }, value)))
+    }
+  }
+}
+
+fn many_rows(columns: Size, high: Int) -> Puzzle {
+  var rng = random.new(1), puzzle = Puzzle {}
+  variables = zeros(edit puzzle, columns, high)
+  var rows = List.filled_by(100_000, _ => List.filled_by(columns, _ => rng.below(high + 1)))
+  rows.push(List.filled(columns, 0))
+  puzzle.add_rule(condition.one_of_rows(variables, rows))
+  add_weak_clues(edit puzzle)
+  puzzle
+}
+
+fn large_pool() -> Puzzle {
+  var puzzle = Puzzle {}
+  _ = zeros(edit puzzle, 1, 50_000)
+  add_weak_clues(edit puzzle)
+  puzzle
+}
+
+fn large_clues() -> Puzzle {
+  var puzzle = Puzzle {}
+  variables = zeros(edit puzzle, 1, 999)
+  add_weak_clues(edit puzzle)
+  large = condition.one_of(variables[0], List.filled_by(100_000, n => 99_999 - n))
+  for _ in 0..20 { puzzle.add_clue("", large) }
+  puzzle
+}
+
+fn many_pairs() -> Puzzle {
+  var puzzle = Puzzle {}
+  variables = zeros(edit puzzle, 30, 63)
+  for a in variables {
+    for b in variables { puzzle.add_rule(negation(condition.apart(a, b, 60))) }
+  }
+
+  add_weak_clues(edit puzzle)
+  puzzle
+}
+
+fn long_sum() -> Puzzle {
+  var puzzle = Puzzle {}
+  variables = zeros(edit puzzle, 20, 63)
+  terms = List.filled_by(5000, at => variables[at % 20])
+  puzzle.add_rule(negation(condition.sum(terms, span.Span { low: 1, high: 100 })))
+  add_weak_clues(edit puzzle)
+  puzzle
+}
+
+// Built up one part at a time, so that it's as deep as it's long.
+fn deep_rule() -> Puzzle {
+  var puzzle = Puzzle {}
+  variables = zeros(edit puzzle, 3, 99)
+  var rule = condition.within(variables[0], span.at_most(98))
+  for depth in 0..500 {
+    rule = condition.all_of([rule, condition.within(variables[depth % 3], span.at_most(99))])
+  }
+
+  puzzle.add_rule(rule)
+  add_weak_clues(edit puzzle)
+  puzzle
+}
+
+fn long_permutation(count: Size) -> Puzzle {
+  var puzzle = Puzzle {}
+  variables = List.filled_by(count, at => puzzle.add_variable("", max(at - 1, 0), at, answer: at))
+  puzzle.add_rule(condition.all_different(variables))
+  for at, variable in variables { puzzle.add_clue("", has_value(variable, at)) }
+  puzzle
+}
+
+// The package's proofs are checked again with this test, so it mustn't be able to panic.
+fn is_even(values: [Int]) -> Bool { values.count(value => value % 2 != 0) % 2 == 0 }
+
+fn many_tests() -> Puzzle {
+  var puzzle = Puzzle {}
+  variables = zeros(edit puzzle, 3, 63)
+  for _ in 0..50 { puzzle.add_rule(condition.satisfies(variables, is_even)) }
+  add_weak_clues(edit puzzle)
+  puzzle
+}
+
+// Each guess at one variable wakes thousands of rules on another, and then turns out to be wrong.
+fn many_watchers() -> Puzzle {
+  var puzzle = Puzzle {}
+  guessed = puzzle.add_variable("", 0, 1_000_000_000, answer: 0)
+  watched = puzzle.add_variable("", 0, 1_000_000_000_000_000_000, answer: 0)
+
+  // This is never true, but the search only sees that once the variable has a single value.
+  late_failure = condition.all_different([guessed, guessed])
+  puzzle.add_rule(condition.any_of([late_failure, has_value(watched, 0)]))
+  puzzle.add_rule(condition.any_of([late_failure, has_value(guessed, 0)]))
+  for _ in 0..10_000 { puzzle.add_rule(condition.within(watched, span.at_least(0))) }
+  puzzle
+}
+
+fn many_variables() -> Puzzle {
+  var puzzle = Puzzle {}
+  _ = zeros(edit puzzle, 3000, 1)
+  add_weak_clues(edit puzzle)
+  puzzle
+}
+
+// The best of three tries, since other work on the machine can hold one up. Returns none if the
+// puzzle was solved, and so didn't use all its steps.
+fn wait_for(puzzle: Puzzle) -> Duration? {
+  var waits = List<Duration>()
+  for _ in 0..3 {
+    start = Clock.monotonic()
+    _ = clues.choose(puzzle, Options { max_steps }) catch OutOfSteps(_) {
+      waits.push(Clock.monotonic() - start)
+      continue
+    }
+
+    return none
+  }
+
+  waits.min()
+}
+
+fn passes(name: Str, puzzle: Puzzle, usual: Duration) -> Bool {
+  wait = wait_for(puzzle) else {
+    Log.line("{name}: it didn't run out of steps")
+    return false
+  }
+
+  Console.print("{name}: {wait}, where a sudoku takes {usual}")
+  wait <= usual * slack
+}
+
+fn main() -> u8 {
+  usual = wait_for(large_sudoku()) else panic("a 25 by 25 sudoku takes far more steps")
+  results = [
+    passes("100,000 rows of three", many_rows(3, 99), usual),
+    passes("100,000 rows of two", many_rows(2, 63), usual),
+    passes("a large pool", large_pool(), usual),
+    passes("large clues", large_clues(), usual),
+    passes("many rules on pairs", many_pairs(), usual),
+    passes("a long sum", long_sum(), usual),
+    passes("a deep rule", deep_rule(), usual),
+    passes("1,000 that all differ", long_permutation(1000), usual),
+    passes("100,000 that all differ", long_permutation(100_000), usual),
+    passes("many tests of the user's", many_tests(), usual),
+    passes("many rules on one variable", many_watchers(), usual),
+    passes("many variables", many_variables(), usual),
+  ]
+
+  if results.has(false) { 1 } else { 0 }
+}
