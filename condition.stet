@@ -23,42 +23,99 @@ pub type Condition =
   | satisfies(List<Variable>, Check)
 
 pub fn has_value(variable: Variable, value: Int) -> Condition {
+  claim every values: List<Int> {
+    result.is_true(values) == (value_of(variable, values) == value)
+  }
+
   :within(variable, span.exactly(value))
 }
 
-pub fn within(variable: Variable, values: Span) -> Condition { :within(variable, values) }
+pub fn within(variable: Variable, values: Span) -> Condition {
+  claim every tried: List<Int> {
+    result.is_true(tried) == values.includes(value_of(variable, tried))
+  }
+
+  :within(variable, values)
+}
 
 // The variables add up to a number in the span.
 pub fn sum(variables: [Variable], total: Span) -> Condition {
+  claim every values: List<Int> {
+    result.is_true(values) == total.includes(variables.sum(variable => value_of(variable, values)))
+  }
+
   :sum(variables.map(variable => Term { factor: 1, variable }), total)
 }
 
 // The same, with each variable multiplied by the number that's paired with it.
 pub fn weighted_sum(terms: [(Int, Variable)], total: Span) -> Condition {
+  claim every values: List<Int> {
+    result.is_true(values) == total.includes(terms.sum(term => term.0 * value_of(term.1, values)))
+  }
+
   :sum(terms.map(((factor, variable)) => Term { factor, variable }), total)
 }
 
 // a - b is in the span.
 pub fn difference(a: Variable, b: Variable, amount: Span) -> Condition {
+  claim every values: List<Int> {
+    result.is_true(values) == amount.includes(value_of(a, values) - value_of(b, values))
+  }
+
   weighted_sum([(1, a), (-1, b)], amount)
 }
 
-pub fn same(a: Variable, b: Variable) -> Condition { difference(a, b, span.exactly(0)) }
-pub fn less(a: Variable, b: Variable) -> Condition { difference(a, b, span.at_most(-1)) }
+pub fn same(a: Variable, b: Variable) -> Condition {
+  claim every values: List<Int> {
+    result.is_true(values) == (value_of(a, values) == value_of(b, values))
+  }
+
+  difference(a, b, span.exactly(0))
+}
+
+pub fn less(a: Variable, b: Variable) -> Condition {
+  claim every values: List<Int> {
+    if are_moderate(values) {
+      result.is_true(values) == (value_of(a, values) < value_of(b, values))
+    }
+  }
+
+  difference(a, b, span.at_most(-1))
+}
 
 // One of the two is larger than the other by exactly this much.
 pub fn apart(a: Variable, b: Variable, distance: Int) -> Condition {
+  claim every values: List<Int> {
+    result.is_true(values) == ((value_of(a, values) - value_of(b, values)).abs() == distance.abs())
+  }
+
   any_of([difference(a, b, span.exactly(distance)), difference(b, a, span.exactly(distance))])
 }
 
-pub fn all_different(variables: [Variable]) -> Condition { :all_different(copy variables) }
+pub fn all_different(variables: [Variable]) -> Condition {
+  claim every values: List<Int> {
+    result.is_true(values) == every at, variable in variables {
+      every earlier in variables[..at] { value_of(earlier, values) != value_of(variable, values) }
+    }
+  }
+
+  :all_different(copy variables)
+}
 
 // The variables' values, in order, are one of the rows.
 pub fn one_of_rows(variables: [Variable], take rows: List<List<Int>>) -> Condition {
+  claim every values: List<Int> {
+    result.is_true(values) == (old rows).has(variables.map(variable => value_of(variable, values)))
+  }
+
   :one_of_rows(copy variables, rows)
 }
 
 pub fn one_of(variable: Variable, values: [Int]) -> Condition {
+  claim every tried: List<Int> {
+    result.is_true(tried) == values.has(value_of(variable, tried))
+  }
+
   one_of_rows([variable], values.map(value => List.filled(1, value)))
 }
 
@@ -67,11 +124,21 @@ pub fn one_of(variable: Variable, values: [Int]) -> Condition {
 // variables' ranges, even those that the rules forbid. The search can't see inside it, so over many
 // variables it's much slower than the other conditions.
 pub fn satisfies(variables: [Variable], take passes: fn([Int]) -> Bool) -> Condition {
+  claim result is :satisfies(named, check)
+    and named == variables
+    and identical(check.passes, old passes)
+
   :satisfies(copy variables, Check { passes })
 }
 
 // The number of parts that hold is in the span.
-pub fn count(take parts: List<Condition>, number: Span) -> Condition { :count(parts, number) }
+pub fn count(take parts: List<Condition>, number: Span) -> Condition {
+  claim every values: List<Int> {
+    result.is_true(values) == number.includes((old parts).count(part => part.is_true(values)))
+  }
+
+  :count(parts, number)
+}
 
 pub fn all_of(take parts: List<Condition>) -> Condition {
   claim every values: List<Int> { result.is_true(values) == all_true(old parts, values) }
@@ -80,7 +147,13 @@ pub fn all_of(take parts: List<Condition>) -> Condition {
   count(parts, number)
 }
 
-pub fn any_of(take parts: List<Condition>) -> Condition { count(parts, span.at_least(1)) }
+pub fn any_of(take parts: List<Condition>) -> Condition {
+  claim every values: List<Int> {
+    result.is_true(values) == any part in old parts { part.is_true(values) }
+  }
+
+  count(parts, span.at_least(1))
+}
 
 pub fn negation(take part: Condition) -> Condition {
   claim every values: List<Int> { result.is_true(values) == not (old part).is_true(values) }
@@ -89,11 +162,20 @@ pub fn negation(take part: Condition) -> Condition {
 }
 
 pub fn implies(take premise: Condition, take conclusion: Condition) -> Condition {
+  claim every values: List<Int> {
+    result.is_true(values)
+      == (not (old premise).is_true(values) or (old conclusion).is_true(values))
+  }
+
   any_of([negation(premise), conclusion])
 }
 
 // Both hold, or neither does.
 pub fn equivalent(take a: Condition, take b: Condition) -> Condition {
+  claim every values: List<Int> {
+    result.is_true(values) == ((old a).is_true(values) == (old b).is_true(values))
+  }
+
   negation(count([a, b], span.exactly(1)))
 }
 
@@ -218,6 +300,11 @@ pub spec fn all_true(conditions: [Condition], values: [Int]) -> Bool {
 
 // A puzzle that names a missing variable is refused, so the 0 is only there to give this a value.
 pub spec fn value_of(variable: Variable, values: [Int]) -> Int { values.get(variable.index) else 0 }
+
+// A valid puzzle's values are within 10^18 of 0.
+pub spec fn are_moderate(values: [Int]) -> Bool {
+  every value in values { value.abs() <= 1_000_000_000_000_000_000 }
+}
 
 pub spec fn Term.amount(self, values: [Int]) -> Int { @factor * value_of(@variable, values) }
 

@@ -18,15 +18,28 @@ pub data Puzzle { unknowns: List<Unknown> = [], rules: List<Condition> = [], poo
 // A value for each of a puzzle's variables.
 pub data Solution { values: List<Int> }
 
-pub fn Solution.value(self, variable: Variable) -> Int { @values[variable.index] }
+pub fn Solution.value(self, variable: Variable) -> Int {
+  claim result == condition.value_of(variable, @values)
+
+  @values[variable.index]
+}
 
 // Adds a variable that can be anything from low to high, including both.
 pub fn Puzzle.add_variable(edit self, name: Str, low: Int, high: Int, answer: Int) -> Variable {
+  claim result.index == (old @unknowns).size
+  claim @unknowns == old @unknowns + [Unknown { name, range: Span { low, high }, answer }]
+  claim identical(self, Puzzle { ..old self, unknowns: @unknowns })
+
   @unknowns.push(Unknown { name, range: Span { low, high }, answer })
   Variable { index: @unknowns.size - 1 }
 }
 
-pub fn Puzzle.add_rule(edit self, take rule: Condition) { @rules.push(rule) }
+pub fn Puzzle.add_rule(edit self, take rule: Condition) {
+  claim identical(@rules, old @rules + [old rule])
+  claim identical(self, Puzzle { ..old self, rules: @rules })
+
+  @rules.push(rule)
+}
 
 pub fn Puzzle.add_clue(
   edit self,
@@ -35,10 +48,15 @@ pub fn Puzzle.add_clue(
   cost: u32 = 1,
   tie: Int? = none,
 ) {
+  claim identical(@pool, old @pool + [Clue { text, condition: old condition, cost, tie }])
+  claim identical(self, Puzzle { ..old self, pool: @pool })
+
   @pool.push(Clue { text, condition, cost, tie })
 }
 
 pub fn Puzzle.answer(self) -> Solution {
+  claim result.values == @intended()
+
   Solution { values: @unknowns.map(unknown => unknown.answer) }
 }
 

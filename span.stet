@@ -5,9 +5,23 @@ pub module
 // The numbers from low to high, including both. There are none if low is above high.
 pub data Span { low: Int, high: Int }
 
-pub fn exactly(number: Int) -> Span { Span { low: number, high: number } }
-pub fn at_least(low: Int) -> Span { Span { low, high: Int.max_value() } }
-pub fn at_most(high: Int) -> Span { Span { low: Int.min_value(), high } }
+pub fn exactly(number: Int) -> Span {
+  claim every n: Int { result.includes(n) == (n == number) }
+
+  Span { low: number, high: number }
+}
+
+pub fn at_least(low: Int) -> Span {
+  claim every n: Int { result.includes(n) == (n >= low) }
+
+  Span { low, high: Int.max_value() }
+}
+
+pub fn at_most(high: Int) -> Span {
+  claim every n: Int { result.includes(n) == (n <= high) }
+
+  Span { low: Int.min_value(), high }
+}
 
 pub fn Span.has(self, number: Int) -> Bool { @low <= number <= @high }
 pub fn Span.is_empty(self) -> Bool { @low > @high }
