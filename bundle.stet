@@ -13,7 +13,7 @@ pub fn usable_bundles(pool: [Clue], answer: [Int]) -> List<Bundle> {
 
   claim every bundle in result { bundle.costs_its_clues(pool) }
   claim every position in 0..pool.size {
-    if is_usable(pool, position, answer) { is_bundled(position, result) }
+    is_usable(pool, position, answer) == is_bundled(position, result)
   }
 
   var bundles = all_bundles(pool)
@@ -73,6 +73,8 @@ pub fn left_out(bundles: [Bundle], pool_size: Size) -> List<Size> {
   claim every position: Size {
     result.has(position) == (position < pool_size and not is_bundled(position, bundles))
   }
+
+  claim every at in 1..result.size { result[at - 1] < result[at] }
 
   var is_member = List.filled(pool_size, false), positions = List<Size>()
   for at, bundle in bundles {

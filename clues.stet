@@ -7,7 +7,7 @@ pub module
 
 import ./bundle { Bundle }
 import ./picking { Needed }
-import ./puzzle { are_tied, is_true_at, is_usable }
+import ./puzzle { are_tied, cost_at, is_true_at, is_usable }
 import ./search/effort { Effort }
 
 pub type Puzzle = puzzle.Puzzle
@@ -57,6 +57,16 @@ pub fn choose(given: Puzzle, options: Options = Options {}) -> Outcome
     }
   }
 
+  claim if succeeds and result is :unique(selection) {
+    is_listed_once_in_order(given, selection.clues)
+      and selection.cost == selection.clues.sum(clue => cost_at(given.pool, clue.position))
+      and is_set_aside(given, selection.set_aside)
+  }
+
+  claim if succeeds and result is :insufficient(shortfall) {
+    is_set_aside(given, shortfall.set_aside)
+  }
+
   claim if options.max_steps is none { never fails OutOfSteps }
 
   // All the searches share one count of steps, with the caller's seed and limit.
@@ -84,18 +94,41 @@ pub fn choose(given: Puzzle, options: Options = Options {}) -> Outcome
 // The members of the needed bundles, in the pool's order.
 fn clues_in(needed: [Needed], given: Puzzle, bundles: [Bundle]) -> List<ChosenClue> {
   claim are_members(result, needed, bundles)
+  claim is_listed_once_in_order(given, result)
 
-  var chosen = List<ChosenClue>()
-  for entry in needed {
-    members = bundles[entry.bundle].members
-    chosen.append(members.map(position => ChosenClue {
-      position,
-      text: given.pool[position].text,
-      rival: Solution { values: entry.rival },
-    }))
+  // For each clue in the pool, the entry that it's a member of.
+  var owners: List<Size?> = List.filled(given.pool.size, none)
+  for at, entry in needed {
+    invariant owners.size == given.pool.size
+    invariant every position, owner in owners {
+      if owner is some(k) { k < needed.size and holds_clue(needed[k], position, bundles) }
+    }
+
+    invariant every earlier in needed[..at] {
+      earlier.bundle < bundles.size and every member in bundles[earlier.bundle].members {
+        member < owners.size and owners[member] is not none
+      }
+    }
+
+    for member in bundles[entry.bundle].members { owners[member] = at }
   }
 
-  chosen.sort_by(clue => clue.position)
+  var chosen = List<ChosenClue>()
+  for position, owner in owners {
+    invariant is_listed_once_in_order(given, chosen)
+    invariant every clue in chosen {
+      clue.position < position and any entry in needed { comes_from(clue, entry, bundles) }
+    }
+
+    invariant every earlier in 0..position {
+      if owners[earlier] is not none { is_chosen(earlier, chosen) }
+    }
+
+    at = owner else continue
+    rival = Solution { values: needed[at].rival }
+    chosen.push(ChosenClue { position, text: given.pool[position].text, rival })
+  }
+
   chosen
 }
 
@@ -134,6 +167,24 @@ pub spec fn has_real_rivals(given: Puzzle, chosen: [ChosenClue]) -> Bool {
   }
 }
 
+// The clues are in the pool's order, with no repeats, and each has the text that it was given.
+pub spec fn is_listed_once_in_order(given: Puzzle, chosen: [ChosenClue]) -> Bool {
+  every at, clue in chosen {
+    clue.position < given.pool.size
+      and clue.text == given.pool[clue.position].text
+      and every earlier in chosen[..at] { earlier.position < clue.position }
+  }
+}
+
+// The positions are just those of the clues that are false of the answer or are tied to one that
+// is, in order and with no repeats.
+pub spec fn is_set_aside(given: Puzzle, positions: [Size]) -> Bool {
+  (every at in 1..positions.size { positions[at - 1] < positions[at] }) and every position: Size {
+    positions.has(position)
+      == (position < given.pool.size and not is_usable(given.pool, position, given.intended()))
+  }
+}
+
 // The clues are just the members of these bundles, each with its bundle's rival.
 spec fn are_members(chosen: [ChosenClue], needed: [Needed], bundles: [Bundle]) -> Bool {
   (every clue in chosen {
@@ -146,9 +197,11 @@ spec fn are_members(chosen: [ChosenClue], needed: [Needed], bundles: [Bundle]) -
 }
 
 spec fn comes_from(clue: ChosenClue, entry: Needed, bundles: [Bundle]) -> Bool {
-  entry.bundle < bundles.size
-    and bundles[entry.bundle].has(clue.position)
-    and clue.rival.values == entry.rival
+  holds_clue(entry, clue.position, bundles) and clue.rival.values == entry.rival
+}
+
+spec fn holds_clue(entry: Needed, position: Int, bundles: [Bundle]) -> Bool {
+  entry.bundle < bundles.size and bundles[entry.bundle].has(position)
 }
 
 proof fn clues_do_as_bundles_do(
