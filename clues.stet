@@ -67,6 +67,9 @@ pub fn choose(given: Puzzle, options: Options = Options {}) -> Outcome
     is_set_aside(given, shortfall.set_aside)
   }
 
+  // A puzzle is refused just when it has a mistake, and the failure names a real one.
+  claim (fails InvalidPuzzle) == not given.is_valid()
+  claim if fails InvalidPuzzle(mistake) { given.has_mistake(mistake) }
   claim if options.max_steps is none { never fails OutOfSteps }
 
   // All the searches share one count of steps, with the caller's seed and limit.

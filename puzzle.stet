@@ -1,6 +1,6 @@
 // What the user gives: variables with their intended values, base rules and a pool of clues.
 
-import ./condition { Condition, Variable, all_true }
+import ./condition { Condition, Term, Variable, all_true, are_moderate }
 import ./span { Span, are_in }
 
 // How far from 0 a variable or a sum may get. It leaves the search room to add and subtract such
@@ -104,6 +104,13 @@ InvalidPuzzle is Shown {
 // Fails with the puzzle's first mistake, if it has one.
 pub fn Puzzle.validate(self) fails InvalidPuzzle {
   claim if succeeds { @has_answer_in_range() and @allows(@intended()) }
+  claim succeeds == @is_valid()
+  claim if fails InvalidPuzzle(mistake) { @has_mistake(mistake) }
+
+  // So `less` means what it says of any values in a valid puzzle's ranges.
+  claim every values: List<Int> {
+    if succeeds and @allows(values) { are_moderate(values) }
+  }
 
   for index, unknown in @unknowns {
     if not unknown.range.has(unknown.answer) { fail :answer_out_of_range(index) }
@@ -122,11 +129,22 @@ pub fn Puzzle.validate(self) fails InvalidPuzzle {
 }
 
 fn find_flaw(checked: Condition, unknowns: [Unknown]) -> Flaw? {
+  claim if have_values(unknowns) {
+    match result {
+      some(flaw) => has_flaw(checked, flaw, unknowns)
+      none => is_flawless(checked, unknowns)
+    }
+  }
+
   match checked {
     :within(variable, _) => if variable.index >= unknowns.size { return :unknown_variable }
     :sum(terms, _) => {
       var reach: i128 = 0
-      for term in terms {
+      for at, term in terms {
+        invariant if have_values(unknowns) {
+          reach == terms[..at].sum(earlier => reach_of(earlier, unknowns))
+        }
+
         unknown = unknowns.get(term.variable.index) else return :unknown_variable
 
         // A factor counts even if its variable can only be 0, since the search may negate it.
@@ -158,6 +176,63 @@ fn magnitude(range: Span) -> i128 { max(-i128(range.low), i128(range.high)) }
 
 pub spec fn Puzzle.has_answer_in_range(self) -> Bool {
   every unknown in @unknowns { unknown.range.includes(unknown.answer) }
+}
+
+pub spec fn Puzzle.is_valid(self) -> Bool {
+  @has_answer_in_range()
+    and (every unknown in @unknowns { extent(unknown) <= max_magnitude })
+    and (every rule in @rules { is_flawless(rule, @unknowns) and rule.is_true(@intended()) })
+    and every clue in @pool { is_flawless(clue.condition, @unknowns) }
+}
+
+// The puzzle does have this mistake, at the position that it names.
+pub spec fn Puzzle.has_mistake(self, mistake: InvalidPuzzle) -> Bool {
+  match mistake {
+    :range_too_large(at) => @unknowns.get(at) is some(unknown) and extent(unknown) > max_magnitude
+    :answer_out_of_range(at) =>
+      @unknowns.get(at) is some(unknown) and not unknown.range.includes(unknown.answer)
+    :bad_rule(at, flaw) => @rules.get(at) is some(rule) and has_flaw(rule, flaw, @unknowns)
+    :bad_clue(at, flaw) => @pool.get(at) is some(clue) and has_flaw(clue.condition, flaw, @unknowns)
+    :answer_breaks_rule(at) => @rules.get(at) is some(rule) and not rule.is_true(@intended())
+  }
+}
+
+spec fn is_flawless(checked: Condition, unknowns: [Unknown]) -> Bool {
+  not has_flaw(checked, :unknown_variable, unknowns)
+    and not has_flaw(checked, :sum_too_large, unknowns)
+    and not has_flaw(checked, :wrong_row_size, unknowns)
+}
+
+spec fn has_flaw(checked: Condition, flaw: Flaw, unknowns: [Unknown]) -> Bool {
+  match checked {
+    :within(variable, _) => flaw == :unknown_variable and variable.index >= unknowns.size
+    :sum(terms, _) => match flaw {
+      :unknown_variable => any term in terms { term.variable.index >= unknowns.size }
+      :sum_too_large => terms.sum(term => reach_of(term, unknowns)) > max_magnitude
+      :wrong_row_size => false
+    }
+    :count(parts, _) => parts.count(part => has_flaw(part, flaw, unknowns)) > 0
+    :all_different(variables) | :satisfies(variables, _) => flaw == :unknown_variable
+      and any variable in variables { variable.index >= unknowns.size }
+    :one_of_rows(variables, rows) => match flaw {
+      :unknown_variable => any variable in variables { variable.index >= unknowns.size }
+      :sum_too_large => false
+      :wrong_row_size => any row in rows { row.size != variables.size }
+    }
+  }
+}
+
+spec fn extent(unknown: Unknown) -> Int { max(unknown.range.low.abs(), unknown.range.high.abs()) }
+
+spec fn reach_of(term: Term, unknowns: [Unknown]) -> Int {
+  claim result >= 0
+
+  unknown = unknowns.get(term.variable.index) else return 0
+  term.factor.abs() * max(extent(unknown), 1)
+}
+
+spec fn have_values(unknowns: [Unknown]) -> Bool {
+  every unknown in unknowns { unknown.range.low <= unknown.range.high }
 }
 
 // The words that the package's promises are stated in.
