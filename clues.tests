@@ -60,6 +60,10 @@ test "a clue that isn't needed is kept if it's tied to one that is" {
   given.add_clue("at least 1", condition.within(x, span.at_least(1)), tie: 1)
   given.add_clue("five", condition.has_value(x, 5), tie: 1)
   expect texts(given) == ["at least 1", "five"]
+
+  // The spare clue's rival is for dropping the whole tie, so it breaks only the other clue.
+  spare = selection_for(given).clues[0]
+  expect spare.rival.value(x) != 5 and given.pool[0].condition.holds(spare.rival.values)
 }
 
 test "a pool falls short if the clue that it needs is tied to a false one" {
@@ -77,6 +81,16 @@ test "a puzzle with a mistake is refused" {
   given.add_rule(condition.has_value(x, 4))
   expect choose(given) fails InvalidPuzzle.answer_breaks_rule(0)
   expect choose(given, Options { max_steps: 0 }) fails InvalidPuzzle.answer_breaks_rule(0)
+}
+
+fn is_square(values: [Int]) -> Bool { [true, false, false, true][values[0] - 1] }
+
+test "a user's test isn't called on an answer that's out of range" {
+  var given = Puzzle {}
+  _ = given.add_variable("x", 1, 4, answer: 5)
+  given.add_rule(condition.satisfies([x], is_square))
+  given.add_clue("square", condition.satisfies([x], is_square))
+  expect choose(given) fails InvalidPuzzle.answer_out_of_range(0)
 }
 
 fn random_puzzle(seed: Int) -> Puzzle {

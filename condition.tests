@@ -16,6 +16,7 @@ test "comparisons mean what they say" {
   expect satisfies([y, x], is_above(_, 1)).holds([a, b]) == (b > a + 1)
   expect less(x, y).holds([a, b]) == (a < b)
   expect apart(x, y, 2).holds([a, b]) == ((a - b).abs() == 2)
+  expect apart(x, y, -2).holds([a, b]) == ((a - b).abs() == 2)
   expect difference(x, y, span.at_least(1)).holds([a, b]) == (a - b >= 1)
   expect sum([x, y, y], span.at_most(2)).holds([a, b]) == (a + b + b <= 2)
   expect weighted_sum([(3, x), (-2, y)], span.exactly(1)).holds([a, b]) == (3 * a - 2 * b == 1)

@@ -41,7 +41,10 @@ pub fn random_condition(edit rng: Rng, ranges: [Span], depth: Int = 2) -> Condit
 
       :one_of_rows(variables, rows)
     }
-    4 => condition.satisfies(variables, is_multiple(_, 2 + rng.below(2)))
+    4 => {
+      own_ranges = variables.map(variable => ranges[variable.index])
+      condition.satisfies(variables, is_multiple_in(_, own_ranges, 2 + rng.below(2)))
+    }
     else => {
       parts = List.filled_by(rng.below(4), _ => random_condition(edit rng, ranges, depth - 1))
       number = rng.below(parts.size + 1)
@@ -55,6 +58,17 @@ pub fn is_multiple(values: [Int], divisor: Int) -> Bool {
   var number = 0
   for value in values { number = 5 * number + value }
   number % divisor == 0
+}
+
+// A user's test may rely on its variables' ranges, say to index a list, so this one insists on
+// them.
+fn is_multiple_in(values: [Int], ranges: List<Span>, divisor: Int) -> Bool {
+  if values.size != ranges.size { panic("a test is given one value for each variable") }
+  for at, range in ranges {
+    if not range.has(values[at]) { panic("a test is only given values that are in range") }
+  }
+
+  is_multiple(values, divisor)
 }
 
 pub fn random_value(edit rng: Rng, range: Span) -> Int {

@@ -41,6 +41,11 @@ test "a count decides its last open parts" {
   expect narrowed(rule, [digit, between(6, 9)]) == [between(2, 9), between(6, 9)]
 }
 
+test "a count fails if a part that it needs turns out to be impossible" {
+  crowded = condition.all_different([x, y, z])
+  expect narrowed(condition.all_of([crowded]), [between(1, 2); 3]) is none
+}
+
 test "variables that differ lose each other's values, and take those with no other place" {
   rule = condition.all_different([x, y, z])
   shift = each(0, -40, 1990)
