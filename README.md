@@ -1,6 +1,6 @@
 # clues
 
-A Stet package that chooses a small set of clues that leaves a puzzle with exactly one solution. You give it the variables, the base rules, the intended answer and a pool of clues with costs. It finds rival solutions, picks the clues that rule out the most of them for their cost, and then drops the spare ones. Each clue comes back with a rival that would slip through without it.
+A Stet package that chooses a small set of clues that leaves a puzzle with exactly one solution. You give it the variables, the base rules, the intended answer and a pool of clues with costs. It finds rival solutions, picks the clues that rule out the most of them for their cost, and then drops the spare ones. Each clue comes back with a rival that would slip through without it and any clues that are tied to it.
 
 Add it to your project with `stet add DIR puzzles/clues`, where DIR is this folder.
 
@@ -77,7 +77,7 @@ Both have `set_aside`, the positions of the clues that are false of the answer o
 
 It fails with `InvalidPuzzle` if the answer is out of range or breaks a rule, a condition names a missing variable or has a row of the wrong size, or a variable or a sum could go beyond ±10^18.
 
-A second argument sets options, as in `clues.Options { seed: 2, max_steps: 50_000_000 }`. The clues are never spare, but aren't always the cheapest set, so try a few seeds if that matters. A search that reaches `max_steps` fails with `OutOfSteps`. By default there's no limit.
+A second argument sets options, as in `clues.Options { seed: 2, max_steps: 50_000_000 }`. No tie and no untied clue is spare, but the set isn't always the cheapest, so try a few seeds if that matters. A search that reaches `max_steps` fails with `OutOfSteps`. By default there's no limit.
 
 ## Speed
 | Puzzle | Clues chosen | Typical time on one core |
@@ -95,16 +95,28 @@ These are slow:
 - `satisfies` over many variables or a wide range, and sums that contradict each other over a wide range, as x < y and y < x do. The search may have to count through the values.
 
 ## What's proved
-These hold whenever `choose` returns, for every puzzle.
+These hold for every puzzle, whenever `choose` returns an outcome.
 - If the outcome is `:unique`, the intended answer fits the rules and the chosen clues, and nothing else in the variables' ranges does. That covers the whole search for rivals.
 - A clue that's tied to a chosen one is chosen too.
-- Each chosen clue's rival differs from the answer, and fits the ranges, the rules and all the chosen clues that aren't tied to that one. So no clue or tie is spare.
-- If the outcome is `:insufficient`, the rival differs from the answer, and fits the ranges, the rules and every clue that could have been chosen.
+- Each chosen clue's rival differs from the answer, and fits the ranges, the rules and all the chosen clues that aren't tied to that one. So no untied clue can be dropped, and no whole tie. One clue of a tie can be spare, and is kept with the rest.
+- The chosen clues are in the pool's order, none is listed twice, each has its own `text`, and `cost` is the sum of their costs.
+- If the outcome is `:insufficient`, the rival differs from the answer, and fits the ranges, the rules and every clue that wasn't set aside.
+- `set_aside` has just the clues that are false of the answer or are tied to one that is, in order and once each.
 
-It's also proved that it never fails with `OutOfSteps` unless you set a limit. The proofs assume that a function given to `satisfies` returns. They're checked with a stand-in for yours, which looks its answer up in any list (proved.stet).
+About its failures:
+- It fails with `InvalidPuzzle` just when the puzzle has one of the mistakes above, and the mistake that it names is really there.
+- It never fails with `OutOfSteps` unless you set a limit. It makes one counter of steps, with your seed and limit, and that counter refuses just the steps that would pass the limit.
 
-The rest is only tested, mostly against trying every assignment of small random puzzles:
-- that `choose` finishes without a panic, and refuses just the puzzles that have mistakes
-- that the `add_` methods, and functions such as `less` and `apart`, build what their names say
-- that it prefers cheap clues that rule out many rivals
-- the order of the clues, their `text`, the `cost`, `set_aside` and `describe`
+About the parts:
+- Each `add_` method adds just what it was given, and changes nothing else.
+- Each function in the table of conditions builds one that's true just when its name says. For `less`, that's for values within ±10^18, as a valid puzzle's are. For `satisfies`, it's that your variables and function are stored as given.
+- Pruning only keeps a clue or a tie if it has a rival that fits all the cheaper ones that were picked, where a tie costs the sum of its clues.
+
+**Where the proofs stop.** They say nothing of a call that panics or never ends. They assume that a function given to `satisfies` returns, and are checked with a stand-in for yours, which looks its answer up in any list (proved.stet). To prove a claim of your own from them, your function has to be one that can't panic.
+
+The rest is only tested:
+- That `choose` finishes without a panic, and only calls your function with values in range. That's tried on small random puzzles, whose outcomes are compared with trying every assignment. Conditions that are nested hundreds of thousands deep do run out of stack.
+- That it prefers cheap clues that rule out many rivals, and that another seed can give other clues.
+- That all the work is counted as steps, so that `max_steps` bounds the wait. test/waits.stet times a dozen puzzles that each put their work in a different place, and fails if a step takes four times as long as a sudoku's.
+- `describe`, and the failures' messages.
+- That a program which imports the package and passes its own function to `satisfies` still proves, builds and runs (test/importer.sh), and can prove its own claim from the package's (slow/importer_claim.sh, which is run by hand).
