@@ -102,7 +102,6 @@ fn clues_in(needed: [Needed], given: Puzzle, bundles: [Bundle]) -> List<ChosenCl
   // For each clue in the pool, the entry that it's a member of.
   var owners: List<Size?> = List.filled(given.pool.size, none)
   for at, entry in needed {
-    invariant owners.size == given.pool.size
     invariant every position, owner in owners {
       if owner is some(k) { k < needed.size and holds_clue(needed[k], position, bundles) }
     }
@@ -118,7 +117,6 @@ fn clues_in(needed: [Needed], given: Puzzle, bundles: [Bundle]) -> List<ChosenCl
 
   var chosen = List<ChosenClue>()
   for position, owner in owners {
-    invariant is_listed_once_in_order(given, chosen)
     invariant every clue in chosen {
       clue.position < position and any entry in needed { comes_from(clue, entry, bundles) }
     }

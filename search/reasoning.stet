@@ -219,6 +219,8 @@ fn bound_terms(
       }
     } by {
       prove term.amount(values) - least(term, domains) <= rise
+
+      // So the variable can only be so far above its low end.
       prove step * (value_of(term.variable, values) - current.low) <= up
 
       // The same, measured from the other end.
