@@ -75,7 +75,7 @@ Conditions come from the module `condition`. A span is `span.exactly(n)`, `span.
 
 Both have `set_aside`, the positions of the clues that are false of the answer or are tied to one that is. Those are never chosen.
 
-It fails with `InvalidPuzzle` if the answer is out of range or breaks a rule, a condition names a missing variable or has a row of the wrong size, or a variable or a sum could go beyond ±10^18.
+It fails with `InvalidPuzzle` if the answer is out of range or breaks a rule, a condition names a missing variable or has a row of the wrong size, or a variable or a sum could go beyond ±10^18. For a sum, that's judged by adding up each term at its largest, without signs, and taking each variable to reach at least 1.
 
 A second argument sets options, as in `clues.Options { seed: 2, max_steps: 50_000_000 }`. No tie and no untied clue is spare, but the set isn't always the cheapest, so try a few seeds if that matters. A search that reaches `max_steps` fails with `OutOfSteps`. By default there's no limit.
 
