@@ -47,6 +47,17 @@ test "two cheap clues beat one dear one, and one cheap clue beats two dear ones"
   expect texts(given).join(", ") == expected
 }
 
+test "one dear clue beats a thousand cheap ones that cost more together" {
+  var given = Puzzle {}
+  _ = given.add_variable("x", 1, 1000, 500)
+  for wrong in 1..=1000 {
+    given.add_clue("not {wrong}", condition.negation(condition.has_value(x, wrong)))
+  }
+
+  given.add_clue("500", condition.has_value(x, 500), cost: 40)
+  expect selection_for(given).cost == 40
+}
+
 test "a free clue that turns out to be spare is dropped" {
   var given = guess_five()
   given.add_clue("anything", condition.all_of([]), cost: 0)
