@@ -58,6 +58,27 @@ test "one dear clue beats a thousand cheap ones that cost more together" {
   expect selection_for(given).cost == 40
 }
 
+// Offers clues that each rule out a block of x's values from 1 to `high`, and returns what they
+// cost together.
+fn add_blocks(edit given: Puzzle, high: Int, width: Int, cost: Int) -> Int {
+  for low in 1..=high by width {
+    block = Span { low, high: low + width - 1 }
+    given.add_clue("", condition.negation(condition.within(x, block)), u32(cost))
+  }
+
+  high / width * cost
+}
+
+test "the clues never cost many times what weak ones alone or strong ones alone would" (seed: Int) {
+  set_time_limit(120s)
+  var rng = random.new(seed), given = Puzzle {}
+  high = 256
+  _ = given.add_variable("x", 0, high, 0)
+  weak = add_blocks(edit given, high, 1 << rng.below(2), 1 + rng.below(2))
+  strong = add_blocks(edit given, high, high >> rng.below(3), 1 + rng.below(4 << rng.below(10)))
+  expect selection_for(given, seed).cost <= 4 * min(weak, strong)
+}
+
 test "a free clue that turns out to be spare is dropped" {
   var given = guess_five()
   given.add_clue("anything", condition.all_of([]), cost: 0)
