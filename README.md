@@ -116,7 +116,7 @@ About the parts:
 
 The rest is only tested:
 - That `choose` finishes without a panic, and only calls your function with values in range. That's tried on small random puzzles, whose outcomes are compared with trying every assignment. Conditions that are nested hundreds of thousands deep do run out of stack.
-- That it prefers cheap clues that rule out many rivals, and that another seed can give other clues.
+- That it prefers cheap clues that rule out many rivals, and that another seed can give other clues. Given many weak clues and a few strong ones, at any prices, its choice is tested to cost at most four times the cheaper kind alone.
 - That all the work is counted as steps, so that `max_steps` bounds the wait. test/waits.stet times a dozen puzzles that each put their work in a different place, and fails if a step takes four times as long as a sudoku's.
 - `describe`, and the failures' messages.
 - That a program which imports the package and passes its own function to `satisfies` still proves, builds and runs (test/importer.sh), and can prove its own claim from the package's (slow/importer_claim.sh, which is run by hand).

@@ -7,10 +7,13 @@ import ./search/effort { Effort }
 import ./search/solver { Solver }
 import ./search/workload
 
-// How many rivals each pick is judged on.
+// How many rivals each pick is judged on, unless it takes more to tell a good buy from a lucky one.
 const sample_size = 32
 
-// Once the search for one pick's rivals has taken this many steps, it makes do with those it has.
+// A bundle that rules out this many of the sample is taken to be as strong as it looks.
+const telling_hits = 4
+
+// Once the search for a sample has taken this many steps, it makes do with the rivals that it has.
 const sampling_steps = 300_000
 
 // `enough` has the positions of the bundles that were picked. `survivor` has a rival that fits
@@ -35,11 +38,11 @@ pub fn pick(given: Puzzle, bundles: [Bundle], edit effort: Effort) -> Picks {
   var picked = List<Size>()
 
   // For each rival that has been found and is still standing, the bundles that would rule it out.
-  var sample = List<List<Size>>()
+  var sample = List<List<Size>>(), wanted = sample_size
   loop {
     search = solver_for(given, conditions_with(given, bundles, picked), edit effort)
     deadline = effort.search_steps() + sampling_steps
-    while sample.is_empty() or sample.size < sample_size and effort.search_steps() < deadline {
+    while sample.is_empty() or sample.size < wanted and effort.search_steps() < deadline {
       rival = search.find_rival(:anywhere, edit effort) else return :enough(picked)
       effort.handle(pool_items)
       against = bundles_against(rival, given, bundles)
@@ -48,9 +51,16 @@ pub fn pick(given: Puzzle, bundles: [Bundle], edit effort: Effort) -> Picks {
     }
 
     effort.handle(bundles.size + sample.sum(against => against.size))
-    best = best_buy(bundles, sample)
+    hits = count_hits(bundles.size, sample)
+    best = best_buy(bundles, hits)
+    if sample.size >= wanted and may_be_lucky(best, bundles, hits) {
+      wanted = 2 * sample.size
+      continue
+    }
+
     picked.push(best)
     sample.retain(against => not against.has(best))
+    wanted = sample_size
   }
 }
 
@@ -69,16 +79,21 @@ fn bundles_against(rival: [Int], given: Puzzle, bundles: [Bundle]) -> List<Size>
   against
 }
 
-// The bundle that rules out the most rivals for its cost. Of two that are level, it's the one that
-// rules out more, and then the earlier.
-fn best_buy(bundles: [Bundle], sample: [List<Size>]) -> Size {
-  require not bundles.is_empty()
-  claim result < bundles.size
-
-  var hits = List.filled(bundles.size, 0)
+// How many of the sample's rivals each bundle rules out.
+fn count_hits(bundle_count: Size, sample: [List<Size>]) -> List<Int> {
+  var hits = List.filled(bundle_count, 0)
   for against in sample {
     for position in against { hits[position] += 1 }
   }
+
+  hits
+}
+
+// The bundle that rules out the most rivals for its cost. Of two that are level, it's the one that
+// rules out more, and then the earlier.
+fn best_buy(bundles: [Bundle], hits: [Int]) -> Size {
+  require not bundles.is_empty()
+  claim result < bundles.size
 
   // Multiplying across compares the two ratios exactly, and allows for a cost of 0. A bundle that
   // rules out nothing is at best level with another, so it never wins.
@@ -89,6 +104,13 @@ fn best_buy(bundles: [Bundle], sample: [List<Size>]) -> Size {
   }
 
   best
+}
+
+// Whether a larger sample might show that a dearer bundle is the better buy. Among many weak
+// bundles, some always rule out a rival or two of the sample, however few they rule out in all. No
+// other could beat a free one.
+fn may_be_lucky(best: Size, bundles: [Bundle], hits: [Int]) -> Bool {
+  hits[best] < telling_hits and bundles[best].cost > 0 and hits.any(count => count > hits[best])
 }
 
 // Takes picks that leave no rival, and drops each that's spare, trying the dearest first.

@@ -49,5 +49,6 @@ test "the best buy rules out the most rivals for its cost" (
     (costs[at] != 0, if costs[at] == 0 { 0 } else { -12 * hits[at] / costs[at] }, -hits[at], at)
   })
 
-  expect best_buy(costs.map(cost => Bundle { members: [], cost }), sample) == expected
+  bundles = costs.map(cost => Bundle { members: [], cost })
+  expect best_buy(bundles, count_hits(bundles.size, sample)) == expected
 }
