@@ -115,6 +115,13 @@ test "a puzzle with a mistake is refused" {
   expect choose(given, Options { max_steps: 0 }) fails InvalidPuzzle.answer_breaks_rule(0)
 }
 
+test "a rule that's nested a million deep is refused, and doesn't run out of stack" {
+  var given = guess_five(), rule = condition.has_value(x, 5)
+  for _ in 0..1_000_000 { rule = condition.negation(rule) }
+  given.add_rule(rule)
+  expect choose(given, Options { max_steps: 0 }) fails InvalidPuzzle.bad_rule(0, _)
+}
+
 fn is_square(values: [Int]) -> Bool { [true, false, false, true][values[0] - 1] }
 
 test "a user's test isn't called on an answer that's out of range" {
