@@ -273,6 +273,12 @@ pub spec fn Condition.names(self, named: Variable) -> Bool {
   }
 }
 
+// Whether there are more than this many counts, each inside the one before.
+pub spec fn Condition.is_deeper_than(self, levels: Int) -> Bool {
+  :count(parts, _) = self else return false
+  levels <= 0 or parts.count(part => part.is_deeper_than(levels - 1)) > 0
+}
+
 // Whether a condition is true depends only on the variables that it names.
 pub proof fn ignores_the_unnamed(judged: Condition, a: [Int], b: [Int]) {
   require every variable: Variable {

@@ -107,6 +107,13 @@ pub fn Puzzle.validate(self) fails InvalidPuzzle {
   claim succeeds == @is_valid()
   claim if fails InvalidPuzzle(mistake) { @has_mistake(mistake) }
 
+  // Everything that walks a condition calls itself for each part, and this many levels fit on the
+  // stack.
+  claim if succeeds {
+    (every rule in @rules { not rule.is_deeper_than(10_000) })
+      and every clue in @pool { not clue.condition.is_deeper_than(10_000) }
+  }
+
   // So `less` means what it says of any values in a valid puzzle's ranges.
   claim every values: List<Int> {
     if succeeds and @allows(values) { are_moderate(values) }
