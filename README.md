@@ -75,7 +75,7 @@ Conditions come from the module `condition`. A span is `span.exactly(n)`, `span.
 
 Both have `set_aside`, the positions of the clues that are false of the answer or are tied to one that is. Those are never chosen.
 
-It fails with `InvalidPuzzle` if the answer is out of range or breaks a rule, a condition names a missing variable or has a row of the wrong size, or a variable or a sum could go beyond ±10^18. For a sum, that's judged by adding up each term at its largest, without signs, and taking each variable to reach at least 1.
+It fails with `InvalidPuzzle` if the answer is out of range or breaks a rule, a condition names a missing variable, has a row of the wrong size or is nested more than 10,000 deep, or a variable or a sum could go beyond ±10^18. For a sum, that's judged by adding up each term at its largest, without signs, and taking each variable to reach at least 1. Each condition that holds others adds a level of nesting, or two for `equivalent` and for the premise of `implies`, and `apart` is a level too.
 
 A second argument sets options, as in `clues.Options { seed: 2, max_steps: 50_000_000 }`. No tie and no untied clue is spare, but the set isn't always the cheapest, so try a few seeds if that matters. A search that reaches `max_steps` fails with `OutOfSteps`. By default there's no limit.
 
@@ -92,6 +92,7 @@ Showing that no rival exists can take exponential time, so set `max_steps` if yo
 These are slow:
 - A 25 by 25 sudoku, which didn't finish in 100 s.
 - Thousands of variables that each need a clue. 500 take a few seconds, and the time grows with the cube.
+- Conditions that are nested thousands deep, since the time grows with the square of the depth. Give `all_of` or `any_of` all its parts at once, and not one at a time.
 - `satisfies` over many variables or a wide range, and sums that contradict each other over a wide range, as x < y and y < x do. The search may have to count through the values.
 
 ## What's proved
@@ -115,7 +116,7 @@ About the parts:
 **Where the proofs stop.** They say nothing of a call that panics or never ends. They assume that a function given to `satisfies` returns, and are checked with a stand-in for yours, which looks its answer up in any list (proved.stet). To prove a claim of your own from them, your function has to be one that can't panic.
 
 The rest is only tested:
-- That `choose` finishes without a panic, and only calls your function with values in range. That's tried on small random puzzles, whose outcomes are compared with trying every assignment. Conditions that are nested hundreds of thousands deep do run out of stack.
+- That `choose` finishes without a panic, and only calls your function with values in range. That's tried on small random puzzles, whose outcomes are compared with trying every assignment. test/deep.stet checks that the deepest condition fits on a native program's stack.
 - That it prefers cheap clues that rule out many rivals, and that another seed can give other clues. Given many weak clues and a few strong ones, at any prices, its choice is tested to cost at most four times the cheaper kind alone.
 - That all the work is counted as steps, so that `max_steps` bounds the wait. test/waits.stet times a dozen puzzles that each put their work in a different place, and fails if a step takes four times as long as a sudoku's.
 - `describe`, and the failures' messages.

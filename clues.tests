@@ -119,7 +119,7 @@ test "a rule that's nested a million deep is refused, and doesn't run out of sta
   var given = guess_five(), rule = condition.has_value(x, 5)
   for _ in 0..1_000_000 { rule = condition.negation(rule) }
   given.add_rule(rule)
-  expect choose(given, Options { max_steps: 0 }) fails InvalidPuzzle.bad_rule(0, _)
+  expect choose(given, Options { max_steps: 0 }) fails InvalidPuzzle.bad_rule(0, :too_deep)
 }
 
 fn is_square(values: [Int]) -> Bool { [true, false, false, true][values[0] - 1] }

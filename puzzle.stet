@@ -7,6 +7,10 @@ import ./span { Span, are_in }
 // numbers in 64 bits.
 pub const max_magnitude = 1_000_000_000_000_000_000
 
+// How many counts may be nested, each inside the one before. The search takes a stack frame or two
+// for each.
+const max_nesting = 10_000
+
 // A variable's declaration. `answer` is its value in the intended solution.
 pub data Unknown { name: Text, range: Span, answer: Int }
 
@@ -87,6 +91,7 @@ pub table Flaw     | description: Str {
   unknown_variable | "names a variable that the puzzle doesn't have"
   sum_too_large    | "has a sum that could go beyond 10^18"
   wrong_row_size   | "has a row without exactly one value for each of its variables"
+  too_deep         | "is nested more than 10,000 deep"
 }
 
 InvalidPuzzle is Shown {
@@ -126,20 +131,24 @@ pub fn Puzzle.validate(self) fails InvalidPuzzle {
 
   answer = @answer()
   for index, rule in @rules {
-    if find_flaw(rule, @unknowns) is some(flaw) { fail :bad_rule(index, flaw) }
+    if find_flaw(rule, @unknowns, max_nesting) is some(flaw) { fail :bad_rule(index, flaw) }
     if not rule.holds(answer.values) { fail :answer_breaks_rule(index) }
   }
 
   for index, clue in @pool {
-    if find_flaw(clue.condition, @unknowns) is some(flaw) { fail :bad_clue(index, flaw) }
+    if find_flaw(clue.condition, @unknowns, max_nesting) is some(flaw) {
+      fail :bad_clue(index, flaw)
+    }
   }
 }
 
-fn find_flaw(checked: Condition, unknowns: [Unknown]) -> Flaw? {
+// `levels` is how many more counts may be nested here.
+fn find_flaw(checked: Condition, unknowns: [Unknown], levels: Int) -> Flaw? {
   claim if have_values(unknowns) {
     match result {
+      some(:too_deep) => checked.is_deeper_than(levels)
       some(flaw) => has_flaw(checked, flaw, unknowns)
-      none => is_flawless(checked, unknowns)
+      none => is_well_formed(checked, unknowns) and not checked.is_deeper_than(levels)
     }
   }
 
@@ -159,8 +168,11 @@ fn find_flaw(checked: Condition, unknowns: [Unknown]) -> Flaw? {
         if reach > max_magnitude { return :sum_too_large }
       }
     }
-    :count(parts, _) => for part in parts {
-      if find_flaw(part, unknowns) is some(flaw) { return flaw }
+    :count(parts, _) => {
+      if levels <= 0 { return :too_deep }
+      for part in parts {
+        if find_flaw(part, unknowns, levels - 1) is some(flaw) { return flaw }
+      }
     }
     :all_different(variables) | :satisfies(variables, _) => if has_stranger(variables, unknowns) {
       return :unknown_variable
@@ -205,25 +217,30 @@ pub spec fn Puzzle.has_mistake(self, mistake: InvalidPuzzle) -> Bool {
 }
 
 spec fn is_flawless(checked: Condition, unknowns: [Unknown]) -> Bool {
+  is_well_formed(checked, unknowns) and not checked.is_deeper_than(max_nesting)
+}
+
+spec fn is_well_formed(checked: Condition, unknowns: [Unknown]) -> Bool {
   not has_flaw(checked, :unknown_variable, unknowns)
     and not has_flaw(checked, :sum_too_large, unknowns)
     and not has_flaw(checked, :wrong_row_size, unknowns)
 }
 
 spec fn has_flaw(checked: Condition, flaw: Flaw, unknowns: [Unknown]) -> Bool {
+  if flaw == :too_deep { return checked.is_deeper_than(max_nesting) }
   match checked {
     :within(variable, _) => flaw == :unknown_variable and variable.index >= unknowns.size
     :sum(terms, _) => match flaw {
       :unknown_variable => any term in terms { term.variable.index >= unknowns.size }
       :sum_too_large => terms.sum(term => reach_of(term, unknowns)) > max_magnitude
-      :wrong_row_size => false
+      :wrong_row_size | :too_deep => false
     }
     :count(parts, _) => parts.count(part => has_flaw(part, flaw, unknowns)) > 0
     :all_different(variables) | :satisfies(variables, _) => flaw == :unknown_variable
       and any variable in variables { variable.index >= unknowns.size }
     :one_of_rows(variables, rows) => match flaw {
       :unknown_variable => any variable in variables { variable.index >= unknowns.size }
-      :sum_too_large => false
+      :sum_too_large | :too_deep => false
       :wrong_row_size => any row in rows { row.size != variables.size }
     }
   }

@@ -66,6 +66,21 @@ test "a flaw is found in a rule or a clue, however deep it is" {
   expect with_clue.validate() fails :bad_clue(0, found) and found == flaw
 }
 
+test "a rule or a clue can be nested 10,000 deep, and no deeper" {
+  var nested = condition.has_value(x, 4)
+  for _ in 0..10_000 { nested = condition.all_of([condition.less(x, y), nested]) }
+  var with_rule = two_digits(), with_clue = two_digits()
+  with_rule.add_rule(nested)
+  with_clue.add_clue("deep", nested)
+  expect with_rule.validate() succeeds
+  expect with_clue.validate() succeeds
+
+  with_rule.add_rule(condition.all_of([nested]))
+  with_clue.add_clue("deeper", condition.negation(nested))
+  expect with_rule.validate() fails :bad_rule(2, :too_deep)
+  expect with_clue.validate() fails :bad_clue(1, :too_deep)
+}
+
 test "each mistake has a message" {
   (mistake, message) = each(
     (InvalidPuzzle.range_too_large(1), "the range of variable 1 goes beyond 10^18"),
@@ -75,6 +90,7 @@ test "each mistake has a message" {
       InvalidPuzzle.bad_clue(3, :unknown_variable),
       "clue 3 names a variable that the puzzle doesn't have",
     ),
+    (InvalidPuzzle.bad_rule(0, :too_deep), "rule 0 is nested more than 10,000 deep"),
     (InvalidPuzzle.answer_breaks_rule(4), "the intended answer breaks rule 4"),
   )
 
