@@ -93,6 +93,16 @@ fn deep_rule() -> Puzzle {
   puzzle
 }
 
+// Working out what a look at this one costs mustn't itself take as long as the look.
+fn deep_and_wide_rule() -> Puzzle {
+  var puzzle = Puzzle {}
+  variables = zeros(edit puzzle, 1, 1)
+  var rule = condition.any_of(List.filled_by(100_000, value => has_value(variables[0], value)))
+  for _ in 0..9000 { rule = negation(rule) }
+  puzzle.add_rule(rule)
+  puzzle
+}
+
 fn long_permutation(count: Size) -> Puzzle {
   var puzzle = Puzzle {}
   variables = List.filled_by(count, at => puzzle.add_variable("", max(at - 1, 0), at, answer: at))
@@ -109,6 +119,39 @@ fn many_tests() -> Puzzle {
   variables = zeros(edit puzzle, 3, 63)
   for _ in 0..50 { puzzle.add_rule(condition.satisfies(variables, is_even)) }
   add_weak_clues(edit puzzle)
+  puzzle
+}
+
+fn is_word(letters: [Int], words: Set<Int>) -> Bool { letters.all(letter => words.has(letter)) }
+
+// The test is quick, but it comes with a large list, which each new search mustn't copy.
+fn large_word_list() -> Puzzle {
+  var puzzle = Puzzle {}
+  variables = zeros(edit puzzle, 1, 999)
+  words = Set.of(List.filled_by(3_000_000, word => word))
+  puzzle.add_rule(condition.satisfies(variables, is_word(_, words)))
+  add_weak_clues(edit puzzle)
+  puzzle
+}
+
+// The search is short, but each clue of the tie is returned with a value for every variable.
+fn large_outcome() -> Puzzle {
+  var puzzle = Puzzle {}
+  _ = zeros(edit puzzle, 15_000, 0)
+  variables = zeros(edit puzzle, 1, 1)
+  for _ in 0..15_000 { puzzle.add_clue("", has_value(variables[0], 0), tie: 1) }
+  puzzle
+}
+
+// One rule shaves a little off the limit at each look, and the other passes that on to every part.
+fn many_deductions() -> Puzzle {
+  var rng = random.new(1), puzzle = Puzzle {}
+  var parts = zeros(edit puzzle, 100_000, 1_000_000_000_000)
+  rng.shuffle(edit parts)
+  limit = puzzle.add_variable("", 0, 1_000_000_000_000, answer: 0)
+  terms = parts.map(part => (1, part)) + [(-1, limit)]
+  puzzle.add_rule(condition.weighted_sum(terms, span.at_most(0)))
+  puzzle.add_rule(condition.weighted_sum([(500_000, limit), (-499_999, limit)], span.at_most(0)))
   puzzle
 }
 
@@ -170,9 +213,13 @@ fn main() -> u8 {
     passes("many rules on pairs", many_pairs(), usual),
     passes("a long sum", long_sum(), usual),
     passes("a deep rule", deep_rule(), usual),
+    passes("a deep and wide rule", deep_and_wide_rule(), usual),
     passes("1,000 that all differ", long_permutation(1000), usual),
     passes("100,000 that all differ", long_permutation(100_000), usual),
     passes("many tests of the user's", many_tests(), usual),
+    passes("a test with a large word list", large_word_list(), usual),
+    passes("a large outcome", large_outcome(), usual),
+    passes("many deductions", many_deductions(), usual),
     passes("many rules on one variable", many_watchers(), usual),
     passes("many variables", many_variables(), usual),
   ]
