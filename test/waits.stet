@@ -14,6 +14,9 @@ const max_steps = 1_000_000
 // more.
 const slack = 4
 
+// Other work on the machine can hold up any one try.
+const tries = 3
+
 fn large_sudoku() -> Puzzle {
   var rng = random.new(1)
   sudoku.puzzle_for(sudoku.random_grid(5, edit rng), 5)
@@ -176,11 +179,78 @@ fn many_variables() -> Puzzle {
   puzzle
 }
 
-// The best of three tries, since other work on the machine can hold one up. Returns none if the
-// puzzle was solved, and so didn't use all its steps.
+// The ways in which a puzzle can be large. The last three are about one condition.
+table Measure  | small: Size | large: Size {
+  variables    | 0           | 32_000
+  picks        | 1           | 999
+  rules        | 0           | 32_000
+  clues        | 0           | 32_000
+  tied_clues   | 0           | 32_000
+  depth        | 0           | 9000
+  width        | 0           | 100_000
+  stored_words | 1           | 10_000_000
+}
+
+fn Measure.size(self, grown: [Measure]) -> Size {
+  if grown.has(self) { @large } else { @small }
+}
+
+fn has_words(_: [Int], words: List<Int>) -> Bool { not words.is_empty() }
+
+// A puzzle that's large in these ways, and small in the rest. The one condition is either a rule,
+// or tied to a clue that's needed.
+fn grown_in(grown: [Measure], is_rule: Bool) -> Puzzle {
+  var puzzle = Puzzle {}
+  _ = zeros(edit puzzle, Measure.variables.size(grown), 0)
+  x = zeros(edit puzzle, 1, Measure.picks.size(grown))[0]
+  trivial = condition.within(x, span.at_least(0))
+  puzzle.add_clue("", negation(has_value(x, 1)), tie: 1)
+  for value in 2..=Measure.picks.size(grown) { puzzle.add_clue("", negation(has_value(x, value))) }
+  for _ in 0..Measure.rules.size(grown) { puzzle.add_rule(trivial) }
+  for _ in 0..Measure.clues.size(grown) { puzzle.add_clue("", trivial) }
+  for _ in 0..Measure.tied_clues.size(grown) { puzzle.add_clue("", trivial, tie: 1) }
+
+  words = List.filled(Measure.stored_words.size(grown), 0)
+  var parts = List.filled(Measure.width.size(grown), trivial)
+  parts.push(condition.satisfies([x], has_words(_, words)))
+  var said = condition.all_of(parts)
+  for _ in 0..Measure.depth.size(grown) { said = condition.all_of([said]) }
+  if is_rule { puzzle.add_rule(said) } else { puzzle.add_clue("", said, cost: 0, tie: 1) }
+  puzzle
+}
+
+fn ends_in_time(puzzle: Puzzle, usual: Duration) -> Bool {
+  for _ in 0..tries {
+    start = Clock.monotonic()
+    _ = clues.choose(puzzle, Options { max_steps }) catch OutOfSteps(_) {}
+    if Clock.monotonic() - start <= usual * slack { return true }
+  }
+
+  false
+}
+
+// Work that goes uncounted is often the product of two sizes, so this tries every two together.
+fn passes_every_two_measures(usual: Duration) -> Bool {
+  var has_passed = true
+  for at, first in Measure.all {
+    for second in Measure.all[..at] {
+      for is_rule in [true, false] {
+        if ends_in_time(grown_in([first, second], is_rule), usual) { continue }
+        Console.print(
+          "too slow: {first} with {second}, in a {if is_rule { "rule" } else { "clue" }}"
+        )
+        has_passed = false
+      }
+    }
+  }
+
+  has_passed
+}
+
+// The best of the tries. Returns none if the puzzle was solved, and so didn't use all its steps.
 fn wait_for(puzzle: Puzzle) -> Duration? {
   var waits = List<Duration>()
-  for _ in 0..3 {
+  for _ in 0..tries {
     start = Clock.monotonic()
     _ = clues.choose(puzzle, Options { max_steps }) catch OutOfSteps(_) {
       waits.push(Clock.monotonic() - start)
@@ -222,6 +292,7 @@ fn main() -> u8 {
     passes("many deductions", many_deductions(), usual),
     passes("many rules on one variable", many_watchers(), usual),
     passes("many variables", many_variables(), usual),
+    passes_every_two_measures(usual),
   ]
 
   if results.has(false) { 1 } else { 0 }
