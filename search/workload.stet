@@ -37,18 +37,22 @@ pub fn to_look_at(rule: Condition, ranges: [Span]) -> Size {
 // Copying a rule into a new search and listing its variables, given the work of a look at it.
 pub fn to_set_up(look_items: Size) -> Size { 8 * list_items + 4 * look_items }
 
-// Working out what follows from a part, which may have to be true or false.
-fn to_deduce(goal: Condition, ranges: [Span]) -> Size {
-  match goal {
+// Working out what follows from a part, which may have to be true or false. Each of the counts
+// that it's inside judges it too, so depth multiplies the work.
+//
+// Nothing counts the estimate's own work, so it visits each part just once.
+fn to_deduce(goal: Condition, ranges: [Span], depth: Size = 0) -> Size {
+  own_items = match goal {
+    :count(parts, _) =>
+      return (depth + 1) * list_items + parts.sum(part => to_deduce(part, ranges, depth + 1))
     :within(_, _) => to_test(goal)
     :sum(terms, _) => to_test(goal) + terms.sum(term => values_tried(term.variable, ranges))
-
-    // Each level judges all that's below it, so depth multiplies the work.
-    :count(parts, _) => to_test(goal) + parts.sum(part => to_deduce(part, ranges))
     :all_different(_) | :one_of_rows(_, _) => 2 * to_test(goal)
     :satisfies(variables, _) =>
       to_test(goal) * (variables.map(variable => values_tried(variable, ranges)).max() else 1)
   }
+
+  depth * to_test(goal) + own_items
 }
 
 // Reasoning only tries a variable's values one by one when they fit in a window.
