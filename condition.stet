@@ -10,7 +10,8 @@ pub data Variable { index: Size }
 // One part of a sum: a variable's value times a factor.
 pub data Term { factor: Int, variable: Variable }
 
-// A test that the user wrote.
+// A test that the user wrote. Its stored arguments may be as large as a dictionary, and every
+// search copies its conditions, so they hold it as a Frozen, whose copies are shared.
 pub data Check { passes: fn([Int]) -> Bool }
 
 // The functions below are the easiest way to make one.
@@ -20,7 +21,7 @@ pub type Condition =
   | count(List<Condition>, Span)
   | all_different(List<Variable>)
   | one_of_rows(List<Variable>, List<List<Int>>)
-  | satisfies(List<Variable>, Check)
+  | satisfies(List<Variable>, Frozen<Check>)
 
 pub fn has_value(variable: Variable, value: Int) -> Condition {
   claim every values: List<Int> {
@@ -128,7 +129,7 @@ pub fn satisfies(variables: [Variable], take passes: fn([Int]) -> Bool) -> Condi
     and named == variables
     and identical(check.passes, old passes)
 
-  :satisfies(copy variables, Check { passes })
+  :satisfies(copy variables, Frozen.of(Check { passes }))
 }
 
 // The number of parts that hold is in the span.
