@@ -158,6 +158,7 @@ pub fn prune(
     var others = needed.map(entry => entry.bundle)
     others.extend(doubted)
     if rival_without(given, bundles, tried, others, edit effort) is some(rival) {
+      effort.handle(workload.to_hand_out(rival, bundles[tried].members.size))
       needed.push(Needed { bundle: tried, rival })
     }
   }

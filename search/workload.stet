@@ -37,6 +37,9 @@ pub fn to_look_at(rule: Condition, ranges: [Span]) -> Size {
 // Copying a rule into a new search and listing its variables, given the work of a look at it.
 pub fn to_set_up(look_items: Size) -> Size { 8 * list_items + 4 * look_items }
 
+// Giving each of some clues its own copy of a rival. Filling new memory is slower than reading it.
+pub fn to_hand_out(rival: [Int], clue_count: Size) -> Size { 2 * rival.size * clue_count }
+
 // Working out what follows from a part, which may have to be true or false. Each of the counts
 // that it's inside judges it too, so depth multiplies the work.
 //
