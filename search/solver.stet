@@ -182,6 +182,7 @@ fn Solver.settle(self, edit state: Board, edit agenda: Agenda, edit effort: Effo
     }
 
     if not is_possible { return position }
+    effort.handle(workload.to_apply(found.size))
     for Deduction { variable, allowed } in found {
       match state.narrow(variable.index, allowed) {
         :unchanged => {}
