@@ -115,8 +115,8 @@ pub fn Puzzle.validate(self) fails InvalidPuzzle {
   // Everything that walks a condition calls itself for each part, and this many levels fit on the
   // stack.
   claim if succeeds {
-    (every rule in @rules { not rule.is_deeper_than(10_000) })
-      and every clue in @pool { not clue.condition.is_deeper_than(10_000) }
+    (every rule in @rules { not rule.is_deeper_than(promised_nesting) })
+      and every clue in @pool { not clue.condition.is_deeper_than(promised_nesting) }
   }
 
   // So `less` means what it says of any values in a valid puzzle's ranges.
@@ -193,13 +193,18 @@ fn has_stranger(variables: [Variable], unknowns: [Unknown]) -> Bool {
 // How far from 0 a span that isn't empty reaches.
 fn magnitude(range: Span) -> i128 { max(-i128(range.low), i128(range.high)) }
 
+// The limits as README.md gives them. They're apart from the code's, so that a slip in those breaks
+// a proof.
+const promised_magnitude = 1_000_000_000_000_000_000
+const promised_nesting = 10_000
+
 pub spec fn Puzzle.has_answer_in_range(self) -> Bool {
   every unknown in @unknowns { unknown.range.includes(unknown.answer) }
 }
 
 pub spec fn Puzzle.is_valid(self) -> Bool {
   @has_answer_in_range()
-    and (every unknown in @unknowns { extent(unknown) <= max_magnitude })
+    and (every unknown in @unknowns { extent(unknown) <= promised_magnitude })
     and (every rule in @rules { is_flawless(rule, @unknowns) and rule.is_true(@intended()) })
     and every clue in @pool { is_flawless(clue.condition, @unknowns) }
 }
@@ -207,7 +212,8 @@ pub spec fn Puzzle.is_valid(self) -> Bool {
 // The puzzle does have this mistake, at the position that it names.
 pub spec fn Puzzle.has_mistake(self, mistake: InvalidPuzzle) -> Bool {
   match mistake {
-    :range_too_large(at) => @unknowns.get(at) is some(unknown) and extent(unknown) > max_magnitude
+    :range_too_large(at) =>
+      @unknowns.get(at) is some(unknown) and extent(unknown) > promised_magnitude
     :answer_out_of_range(at) =>
       @unknowns.get(at) is some(unknown) and not unknown.range.includes(unknown.answer)
     :bad_rule(at, flaw) => @rules.get(at) is some(rule) and has_flaw(rule, flaw, @unknowns)
@@ -217,7 +223,7 @@ pub spec fn Puzzle.has_mistake(self, mistake: InvalidPuzzle) -> Bool {
 }
 
 spec fn is_flawless(checked: Condition, unknowns: [Unknown]) -> Bool {
-  is_well_formed(checked, unknowns) and not checked.is_deeper_than(max_nesting)
+  is_well_formed(checked, unknowns) and not checked.is_deeper_than(promised_nesting)
 }
 
 spec fn is_well_formed(checked: Condition, unknowns: [Unknown]) -> Bool {
@@ -227,12 +233,12 @@ spec fn is_well_formed(checked: Condition, unknowns: [Unknown]) -> Bool {
 }
 
 spec fn has_flaw(checked: Condition, flaw: Flaw, unknowns: [Unknown]) -> Bool {
-  if flaw == :too_deep { return checked.is_deeper_than(max_nesting) }
+  if flaw == :too_deep { return checked.is_deeper_than(promised_nesting) }
   match checked {
     :within(variable, _) => flaw == :unknown_variable and variable.index >= unknowns.size
     :sum(terms, _) => match flaw {
       :unknown_variable => any term in terms { term.variable.index >= unknowns.size }
-      :sum_too_large => terms.sum(term => reach_of(term, unknowns)) > max_magnitude
+      :sum_too_large => terms.sum(term => reach_of(term, unknowns)) > promised_magnitude
       :wrong_row_size | :too_deep => false
     }
     :count(parts, _) => parts.count(part => has_flaw(part, flaw, unknowns)) > 0
