@@ -3,7 +3,8 @@
 ## Open questions
 - **What is "the rival without it" for a tied clue?** One half of a tied pair can be spare on its own, and so have no such rival. Since a tie is dropped as a whole, each of its clues is given a rival that slips through when the whole tie is dropped.
 - **Is a false clue in the pool a mistake?** It's taken to be allowed, so that one pool can serve many answers. It's set aside along with the clues that are tied to it, and the result lists them.
-- **How small is "small"?** No whole tie and no untied clue can be spared, and cheap ones are preferred, but the set isn't always the cheapest possible.
+- **How small is "small"?** No whole tie and no untied clue can be spared, and cheap ones are preferred, but the set isn't always the cheapest possible. Picks are judged on a sample of rivals, so where a strong clue is only a little cheaper than the weak ones that it would replace, the weak ones may be chosen, at about twice the cost.
+- **How large a puzzle has to be quick?** The spec gives no sizes, and README.md lists what's slow. Wide ranges whose sums contradict each other, orderings of more than 64 things and thousands of needed clues would each take a new kind of reasoning in the search. Until then, `max_steps` is the way to bound them, and it's off by default.
 
 ## Rules that must always hold
 1. When I'm told that my puzzle has one answer, no other answer fits its rules and the chosen clues.
@@ -12,7 +13,7 @@
 4. No whole tie and no untied clue is spare: each chosen clue comes with a real rival, which fits the rules and all the other chosen clues, apart from those tied to it. One clue of a tie may be spare.
 5. When I'm told that my pool isn't enough, the rival that I'm shown fits the rules and every clue that could have been chosen.
 6. A search that's cut short says so, and claims nothing.
-7. `max_steps` bounds my wait, however large the rules, the clues or the pool are, apart from checking the puzzle once and the time in my own functions.
+7. `max_steps` bounds my wait, however large the rules, the clues, the pool, the outcome or the data stored with my functions are, apart from checking the puzzle once and the time in my own functions.
 
 ## Other rules
 - Two solutions are different if any variable differs. There are no helper variables that don't count.

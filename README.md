@@ -75,7 +75,7 @@ Conditions come from the module `condition`. A span is `span.exactly(n)`, `span.
 
 Both have `set_aside`, the positions of the clues that are false of the answer or are tied to one that is. Those are never chosen.
 
-It fails with `InvalidPuzzle` if the answer is out of range or breaks a rule, a condition names a missing variable, has a row of the wrong size or is nested more than 10,000 deep, or a variable or a sum could go beyond ±10^18. For a sum, that's judged by adding up each term at its largest, without signs, and taking each variable to reach at least 1. Each condition that holds others adds a level of nesting, or two for `equivalent` and for the premise of `implies`, and `apart` is a level too.
+It fails with `InvalidPuzzle` if the answer is out of range or breaks a rule, a condition names a missing variable, has a row of the wrong size or is nested more than 10,000 deep, or a variable or a sum could go beyond ±10^18. For a sum, that's judged by adding up each term at its largest, without signs, and taking each variable to reach at least 1. The conditions on two variables are sums too, so the two ranges mustn't reach beyond 10^18 together. Each condition that holds others adds a level of nesting, or two for `equivalent` and for the premise of `implies`, and `apart` is a level too.
 
 A second argument sets options, as in `clues.Options { seed: 2, max_steps: 50_000_000 }`. No tie and no untied clue is spare, but the set isn't always the cheapest, so try a few seeds if that matters. A search that reaches `max_steps` fails with `OutOfSteps`. By default there's no limit.
 
@@ -87,13 +87,14 @@ A second argument sets options, as in `clues.Options { seed: 2, max_steps: 50_00
 | Logic grid with 8 houses and 8 kinds of thing | About 70 of 10,000 | Under 1 s |
 | 20 by 20 mosaic, whose clues are sums of blocks | About 140 of 800 | 3 s on average, but it varies widely |
 
-Showing that no rival exists can take exponential time, so set `max_steps` if you can't wait. A million steps take about a quarter of a second at most. A large rule, clue or pool counts as many steps, by its worst case, so some puzzles use them up far sooner than that. Two things come on top: a pass over the puzzle to check it, and the time in your own `satisfies` functions, whose calls are counted as if they were quick.
+Showing that no rival exists can take exponential time, so set `max_steps` if you can't wait. A million steps take about a quarter of a second at most. A large rule, clue, pool or outcome counts as many steps, by its worst case, so some puzzles use them up far sooner than that. With a long `all_different` or a long negated sum, that can be in a millisecond. Two things come on top: a pass over the puzzle to check it, and the time in your own `satisfies` functions, whose calls are counted as if they were quick.
 
 These are slow:
 - A 25 by 25 sudoku, which didn't finish in 100 s.
+- `all_different` over values that span more than 64. Pinning down an ordering of 64 things takes 0.2 s, 100 take 7 s, and 200 didn't finish in 20 s.
 - Thousands of variables that each need a clue. 500 take a few seconds, and the time grows with the cube.
 - Conditions that are nested thousands deep, since the time grows with the square of the depth. Give `all_of` or `any_of` all its parts at once, and not one at a time.
-- `satisfies` over many variables or a wide range, and sums that contradict each other over a wide range, as x < y and y < x do. The search may have to count through the values.
+- `satisfies` over many variables or a wide range, and sums that contradict each other over a wide range, as x < y and y < x do. The search may have to count through the values, at some ten million a second. That goes for one side of an `any_of` too.
 
 ## What's proved
 These hold for every puzzle, whenever `choose` returns an outcome.
@@ -118,6 +119,6 @@ About the parts:
 The rest is only tested:
 - That `choose` finishes without a panic, and only calls your function with values in range. That's tried on small random puzzles, whose outcomes are compared with trying every assignment. test/deep.stet checks that the deepest condition fits on a native program's stack.
 - That it prefers cheap clues that rule out many rivals, and that another seed can give other clues. Given many weak clues and a few strong ones, at any prices, its choice is tested to cost at most four times the cheaper kind alone.
-- That all the work is counted as steps, so that `max_steps` bounds the wait. test/waits.stet times a dozen puzzles that each put their work in a different place, and fails if a step takes four times as long as a sudoku's.
+- That all the work is counted as steps, so that `max_steps` bounds the wait. test/waits.stet times puzzles that each put their work in a different place, and others that are large in two ways at once, and fails if a step takes four times as long as a sudoku's.
 - `describe`, and the failures' messages.
 - That a program which imports the package and passes its own function to `satisfies` still proves, builds and runs (test/importer.sh), and can prove its own claim from the package's (slow/importer_claim.sh, which is run by hand).
