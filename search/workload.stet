@@ -34,8 +34,9 @@ pub fn to_look_at(rule: Condition, ranges: [Span]) -> Size {
   }
 }
 
-// Narrowing variables by what a look found, and keeping the way back.
-pub fn to_apply(deduction_count: Size) -> Size { 8 * deduction_count }
+// Narrowing variables by what a look found, and keeping the way back. In a large puzzle, each may
+// miss the cache several times.
+pub fn to_apply(deduction_count: Size) -> Size { 16 * deduction_count }
 
 // Copying a rule into a new search and listing its variables, given the work of a look at it.
 pub fn to_set_up(look_items: Size) -> Size { 8 * list_items + 4 * look_items }
