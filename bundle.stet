@@ -1,6 +1,6 @@
 // Sorts a pool into bundles, which are what's kept or dropped: a clue with all those tied to it.
 
-import ./puzzle { Clue, are_tied, cost_at, is_true_at, is_usable }
+import ./puzzle { Clue, are_tied, cost_at, is_required_at, is_true_at, is_usable }
 
 // The members are positions in the pool.
 pub data Bundle { members: List<Size>, cost: Int }
@@ -68,6 +68,20 @@ pub fn Bundle.holds(self, pool: [Clue], values: [Int]) -> Bool {
   @members.all(member => pool[member].condition.holds(values))
 }
 
+// Returns the positions of the bundles that have a required clue.
+pub fn required(bundles: [Bundle], pool: [Clue]) -> List<Size> {
+  claim every at: Size {
+    result.has(at) == (at < bundles.size and bundles[at].is_required(pool))
+  }
+
+  var positions = List<Size>()
+  for at, bundle in bundles {
+    if bundle.members.any(member => pool[member].is_required) { positions.push(at) }
+  }
+
+  positions
+}
+
 // Returns the positions in the pool that none of the bundles has.
 pub fn left_out(bundles: [Bundle], pool_size: Size) -> List<Size> {
   claim every position: Size {
@@ -98,6 +112,10 @@ pub fn left_out(bundles: [Bundle], pool_size: Size) -> List<Size> {
 
 pub spec fn Bundle.is_true(self, pool: [Clue], values: [Int]) -> Bool {
   every member in @members { is_true_at(pool, member, values) }
+}
+
+pub spec fn Bundle.is_required(self, pool: [Clue]) -> Bool {
+  any member in @members { is_required_at(pool, member) }
 }
 
 // Of the pool's first `count` clues, it has just those that are tied to any one of its members.

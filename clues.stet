@@ -6,8 +6,8 @@
 pub module
 
 import ./bundle { Bundle }
-import ./picking { Needed }
-import ./puzzle { are_tied, cost_at, is_true_at, is_usable }
+import ./picking { Kept }
+import ./puzzle { are_tied, cost_at, is_compulsory, is_required_at, is_true_at, is_usable }
 import ./search/effort { Effort }
 
 pub type Puzzle = puzzle.Puzzle
@@ -34,8 +34,16 @@ pub type Outcome = unique(Selection) | insufficient(Shortfall)
 // that is.
 pub data Selection { clues: List<ChosenClue>, cost: Int, set_aside: List<Size> }
 
-// The rival would be a second solution without this clue and those tied to it.
-pub data ChosenClue { position: Size, text: Text, rival: Solution }
+// The rival would be a second solution without this clue and those tied to it. There's none if the
+// clue is spare, which it can only be if it's required or is tied to one that is.
+pub data ChosenClue { position: Size, text: Text, rival: Solution? }
+
+// Whether the other chosen clues would leave one answer without this one and its tie.
+pub fn ChosenClue.is_spare(self) -> Bool {
+  claim result == (@rival is none)
+
+  @rival is none
+}
 
 // The rival fits the rules, and every clue in the pool that wasn't set aside.
 pub data Shortfall { rival: Solution, set_aside: List<Size> }
@@ -47,6 +55,8 @@ pub fn choose(given: Puzzle, options: Options = Options {}) -> Outcome
     has_one_answer(given, selection.clues)
       and keeps_ties(given, selection.clues)
       and has_real_rivals(given, selection.clues)
+      and has_required_clues(given, selection.clues)
+      and has_real_spares(given, selection.clues)
   }
 
   claim if succeeds and result is :insufficient(shortfall) {
@@ -81,32 +91,34 @@ pub fn choose(given: Puzzle, options: Options = Options {}) -> Outcome
   given.validate()
   bundles = bundle.usable_bundles(given.pool, given.answer().values)
   set_aside = bundle.left_out(bundles, given.pool.size)
+  required = bundle.required(bundles, given.pool)
   var work = Effort.new(options.seed, options.max_steps)
-  picked = match picking.pick(given, bundles, edit work) {
+  picked = match picking.pick(given, bundles, required, edit work) {
     :enough(positions) => positions
     :survivor(values) => return :insufficient(Shortfall { rival: Solution { values }, set_aside })
   }
 
-  needed = picking.prune(given, bundles, picked, edit work)
-  chosen = clues_in(needed, given, bundles)
-  proof clues_do_as_bundles_do(given, bundles, needed, chosen)
+  needed = picking.prune(given, bundles, required, picked, edit work)
+  kept = picking.with_required(given, bundles, required, needed, edit work)
+  chosen = clues_in(kept, given, bundles)
+  proof clues_do_as_bundles_do(given, bundles, kept, chosen)
   cost = chosen.sum(clue => Int(given.pool[clue.position].cost))
   :unique(Selection { clues: chosen, cost, set_aside })
 }
 
-// The members of the needed bundles, in the pool's order.
-fn clues_in(needed: [Needed], given: Puzzle, bundles: [Bundle]) -> List<ChosenClue> {
-  claim are_members(result, needed, bundles)
+// The members of the kept bundles, in the pool's order.
+fn clues_in(kept: [Kept], given: Puzzle, bundles: [Bundle]) -> List<ChosenClue> {
+  claim are_members(result, kept, bundles)
   claim is_listed_once_in_order(given, result)
 
   // For each clue in the pool, the entry that it's a member of.
   var owners: List<Size?> = List.filled(given.pool.size, none)
-  for at, entry in needed {
+  for at, entry in kept {
     invariant every position, owner in owners {
-      if owner is some(k) { k < needed.size and holds_clue(needed[k], position, bundles) }
+      if owner is some(k) { k < kept.size and holds_clue(kept[k], position, bundles) }
     }
 
-    invariant every earlier in needed[..at] {
+    invariant every earlier in kept[..at] {
       earlier.bundle < bundles.size and every member in bundles[earlier.bundle].members {
         member < owners.size and owners[member] is not none
       }
@@ -118,7 +130,7 @@ fn clues_in(needed: [Needed], given: Puzzle, bundles: [Bundle]) -> List<ChosenCl
   var chosen = List<ChosenClue>()
   for position, owner in owners {
     invariant every clue in chosen {
-      clue.position < position and any entry in needed { comes_from(clue, entry, bundles) }
+      clue.position < position and any entry in kept { comes_from(clue, entry, bundles) }
     }
 
     invariant every earlier in 0..position {
@@ -126,7 +138,7 @@ fn clues_in(needed: [Needed], given: Puzzle, bundles: [Bundle]) -> List<ChosenCl
     }
 
     at = owner else continue
-    rival = Solution { values: needed[at].rival }
+    rival = kept[at].rival.map(values => Solution { values })
     chosen.push(ChosenClue { position, text: given.pool[position].text, rival })
   }
 
@@ -161,10 +173,34 @@ pub spec fn is_chosen(position: Int, chosen: [ChosenClue]) -> Bool {
 // Each clue's rival fits the rules, and all the chosen clues that aren't tied to that one.
 pub spec fn has_real_rivals(given: Puzzle, chosen: [ChosenClue]) -> Bool {
   every clue in chosen {
-    given.is_rival(clue.rival.values) and every other in chosen {
-      are_tied(given.pool, clue.position, other.position)
-        or is_true_at(given.pool, other.position, clue.rival.values)
+    if clue.rival is some(rival) { is_rival_without(given, chosen, clue.position, rival.values) }
+  }
+}
+
+// A clue that has no rival is required or tied to one that is, and no rival exists for it.
+pub spec fn has_real_spares(given: Puzzle, chosen: [ChosenClue]) -> Bool {
+  every clue in chosen {
+    if clue.rival is none {
+      is_compulsory(given.pool, clue.position)
+        and every values: List<Int> { not is_rival_without(given, chosen, clue.position, values) }
     }
+  }
+}
+
+pub spec fn is_rival_without(
+  given: Puzzle,
+  chosen: [ChosenClue],
+  position: Int,
+  values: [Int],
+) -> Bool {
+  given.is_rival(values) and every other in chosen {
+    are_tied(given.pool, position, other.position) or is_true_at(given.pool, other.position, values)
+  }
+}
+
+pub spec fn has_required_clues(given: Puzzle, chosen: [ChosenClue]) -> Bool {
+  every position in 0..given.pool.size {
+    if is_required_at(given.pool, position) { is_chosen(position, chosen) }
   }
 }
 
@@ -187,38 +223,39 @@ pub spec fn is_set_aside(given: Puzzle, positions: [Size]) -> Bool {
 }
 
 // The clues are just the members of these bundles, each with its bundle's rival.
-spec fn are_members(chosen: [ChosenClue], needed: [Needed], bundles: [Bundle]) -> Bool {
+spec fn are_members(chosen: [ChosenClue], kept: [Kept], bundles: [Bundle]) -> Bool {
   (every clue in chosen {
-    any entry in needed { comes_from(clue, entry, bundles) }
+    any entry in kept { comes_from(clue, entry, bundles) }
   })
-    and every entry in needed {
+    and every entry in kept {
       entry.bundle < bundles.size
         and every member in bundles[entry.bundle].members { is_chosen(member, chosen) }
     }
 }
 
-spec fn comes_from(clue: ChosenClue, entry: Needed, bundles: [Bundle]) -> Bool {
-  holds_clue(entry, clue.position, bundles) and clue.rival.values == entry.rival
+spec fn comes_from(clue: ChosenClue, entry: Kept, bundles: [Bundle]) -> Bool {
+  holds_clue(entry, clue.position, bundles) and clue.rival?.values == entry.rival
 }
 
-spec fn holds_clue(entry: Needed, position: Int, bundles: [Bundle]) -> Bool {
+spec fn holds_clue(entry: Kept, position: Int, bundles: [Bundle]) -> Bool {
   entry.bundle < bundles.size and bundles[entry.bundle].has(position)
 }
 
 proof fn clues_do_as_bundles_do(
   given: Puzzle,
   bundles: [Bundle],
-  needed: [Needed],
+  kept: [Kept],
   chosen: [ChosenClue],
 ) {
-  require given.allows(given.intended()), are_members(chosen, needed, bundles)
+  require given.allows(given.intended()), are_members(chosen, kept, bundles)
   require every tie in bundles {
     tie.is_whole_tie(given.pool, given.pool.size) and tie.is_true(given.pool, given.intended())
   }
 
-  require picking.leaves_no_rival(given, bundles, picking.positions_of(needed))
-  require every entry in needed { entry.is_shown(given, bundles, picking.positions_of(needed)) }
+  require picking.leaves_no_rival(given, bundles, picking.bundles_of(kept))
+  require every entry in kept { entry.is_judged(given, bundles, picking.bundles_of(kept)) }
   claim has_one_answer(given, chosen)
   claim keeps_ties(given, chosen)
   claim has_real_rivals(given, chosen)
+  claim has_real_spares(given, chosen)
 }

@@ -94,8 +94,9 @@ test "a clue that isn't needed is kept if it's tied to one that is" {
   expect texts(given) == ["at least 1", "five"]
 
   // The spare clue's rival is for dropping the whole tie, so it breaks only the other clue.
-  spare = selection_for(given).clues[0]
-  expect spare.rival.value(x) != 5 and given.pool[0].condition.holds(spare.rival.values)
+  expect selection_for(given).clues[0].rival is some(rival)
+    and rival.value(x) != 5
+    and given.pool[0].condition.holds(rival.values)
 }
 
 test "a pool falls short if the clue that it needs is tied to a false one" {
@@ -189,7 +190,9 @@ test "the outcome stands up to trying every assignment" (seed: Int) {
       expect set_aside.map(position => Int(position)) == unusable
       for ChosenClue { position, text, rival } in clues {
         others = chosen.filter(other => not go_together(given, other, position))
-        expect rival.values != answer and solutions(given, others).has(rival.values)
+        expect rival is some(Solution { values })
+          and values != answer
+          and solutions(given, others).has(values)
         expect text == "clue {position}"
       }
     }
@@ -210,8 +213,8 @@ test "a limit on steps gives the same outcome or none at all" (seed: Int, limit:
 fn steps_needed(given: Puzzle, seed: Int) -> Size {
   bundles = bundle.usable_bundles(given.pool, given.answer().values)
   var work = Effort.new(seed, none)
-  if picking.pick(given, bundles, edit work) is :enough(picked) {
-    _ = picking.prune(given, bundles, picked, edit work)
+  if picking.pick(given, bundles, [], edit work) is :enough(picked) {
+    _ = picking.prune(given, bundles, [], picked, edit work)
   }
 
   work.steps
@@ -320,5 +323,5 @@ test "every value in a range of 64 or 65 can be told from the rest" {
 
   selection = selection_for(given)
   expect selection.clues.size == high and selection.set_aside == [Size(answer)]
-  expect selection.clues.all(clue => clue.rival.value(x) == clue.position)
+  expect selection.clues.all(clue => clue.rival?.values == [Int(clue.position)])
 }

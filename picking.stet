@@ -16,16 +16,19 @@ const telling_hits = 4
 // Once the search for a sample has taken this many steps, it makes do with the rivals that it has.
 const sampling_steps = 300_000
 
-// `enough` has the positions of the bundles that were picked. `survivor` has a rival that fits
-// every bundle.
+// `enough` has the positions of the bundles that were picked, apart from the required ones.
+// `survivor` has a rival that fits every bundle.
 pub type Picks = enough(List<Size>) | survivor(List<Int>)
 
 // A bundle that can't be spared, and a rival that it alone rules out.
 pub data Needed { bundle: Size, rival: List<Int> }
 
-pub fn pick(given: Puzzle, bundles: [Bundle], edit effort: Effort) -> Picks {
+// A bundle that's chosen. It has no rival if it's spare.
+pub data Kept { bundle: Size, rival: List<Int>? }
+
+pub fn pick(given: Puzzle, bundles: [Bundle], required: [Size], edit effort: Effort) -> Picks {
   claim if given.has_answer_in_range() and succeeds and result is :enough(positions) {
-    leaves_no_rival(given, bundles, positions)
+    leaves_no_rival(given, bundles, required + positions)
   }
 
   claim if given.has_answer_in_range() and succeeds and result is :survivor(values) {
@@ -40,7 +43,7 @@ pub fn pick(given: Puzzle, bundles: [Bundle], edit effort: Effort) -> Picks {
   // For each rival that has been found and is still standing, the bundles that would rule it out.
   var sample = List<List<Size>>(), wanted = sample_size
   loop {
-    search = solver_for(given, conditions_with(given, bundles, picked), edit effort)
+    search = solver_for(given, conditions_with(given, bundles, required + picked), edit effort)
     deadline = effort.search_steps() + sampling_steps
     while sample.is_empty() or sample.size < wanted and effort.search_steps() < deadline {
       rival = search.find_rival(:anywhere, edit effort) else return :enough(picked)
@@ -113,18 +116,26 @@ fn may_be_lucky(best: Size, bundles: [Bundle], hits: [Int]) -> Bool {
   hits[best] < telling_hits and bundles[best].cost > 0 and hits.any(count => count > hits[best])
 }
 
-// Takes picks that leave no rival, and drops each that's spare, trying the dearest first.
+// Takes picks that leave no rival along with the required bundles, and drops each pick that's
+// spare, trying the dearest first.
 pub fn prune(
   given: Puzzle,
   bundles: [Bundle],
+  required: [Size],
   picked: [Size],
   edit effort: Effort,
 ) -> List<Needed> {
-  spec is_enough = given.has_answer_in_range() and leaves_no_rival(given, bundles, picked)
+  spec is_enough =
+    given.has_answer_in_range() and leaves_no_rival(given, bundles, required + picked)
 
-  claim if is_enough and succeeds { leaves_no_rival(given, bundles, positions_of(result)) }
   claim if is_enough and succeeds {
-    every entry in result { entry.is_shown(given, bundles, positions_of(result)) }
+    leaves_no_rival(given, bundles, required + positions_of(result))
+  }
+
+  claim if is_enough and succeeds {
+    every entry in result {
+      entry.is_shown(given, bundles, required + positions_of(result))
+    }
   }
 
   // No pick is kept that cheaper ones could have stood in for, even those that were then dropped.
@@ -139,12 +150,12 @@ pub fn prune(
   spec cheapest_first = doubted
   while doubted.last() is some(tried) {
     invariant if is_enough {
-      leaves_no_rival(given, bundles, positions_of(needed) + doubted)
+      leaves_no_rival(given, bundles, required + positions_of(needed) + doubted)
     }
 
     invariant every entry in needed {
       if is_enough {
-        entry.is_shown(given, bundles, positions_of(needed) + doubted)
+        entry.is_shown(given, bundles, required + positions_of(needed) + doubted)
       }
     }
 
@@ -155,8 +166,7 @@ pub fn prune(
     invariant doubted.size <= cheapest_first.size and doubted == cheapest_first[..doubted.size]
 
     doubted.pop()
-    var others = needed.map(entry => entry.bundle)
-    others.extend(doubted)
+    others = required + needed.map(entry => entry.bundle) + doubted
     if rival_without(given, bundles, tried, others, edit effort) is some(rival) {
       effort.handle(workload.to_hand_out(rival, bundles[tried].members.size))
       needed.push(Needed { bundle: tried, rival })
@@ -164,6 +174,30 @@ pub fn prune(
   }
 
   needed
+}
+
+// Adds the required bundles to the needed ones, each with a rival if it has one.
+pub fn with_required(
+  given: Puzzle,
+  bundles: [Bundle],
+  required: [Size],
+  take needed: List<Needed>,
+  edit effort: Effort,
+) -> List<Kept> {
+  chosen = required + needed.map(entry => entry.bundle)
+  var kept = List<Kept>()
+  for entry in take needed { kept.push(Kept { bundle: entry.bundle, rival: entry.rival }) }
+  for tried in required {
+    others = chosen.filter(position => position != tried)
+    rival = rival_without(given, bundles, tried, others, edit effort)
+    if rival is some(values) {
+      effort.handle(workload.to_hand_out(values, bundles[tried].members.size))
+    }
+
+    kept.push(Kept { bundle: tried, rival })
+  }
+
+  kept
 }
 
 // Looks for a rival that fits the other bundles and breaks the one that's tried. If they leave no
@@ -246,11 +280,31 @@ pub spec fn leaves_no_rival(given: Puzzle, bundles: [Bundle], picked: [Int]) -> 
 
 pub spec fn positions_of(needed: [Needed]) -> [Int] { needed.map(entry => Int(entry.bundle)) }
 
-// Its rival is a real one, and fits all the picks but this.
-pub spec fn Needed.is_shown(self, given: Puzzle, bundles: [Bundle], picked: [Int]) -> Bool {
-  given.is_rival(@rival) and every position in picked {
-    position == @bundle or fits_bundle(given, bundles, position, @rival)
+pub spec fn bundles_of(kept: [Kept]) -> [Int] { kept.map(entry => Int(entry.bundle)) }
+
+// The values are a real rival, and fit all the picks but one.
+pub spec fn fits_all_but(
+  given: Puzzle,
+  bundles: [Bundle],
+  picked: [Int],
+  left_out: Int,
+  values: [Int],
+) -> Bool {
+  given.is_rival(values) and every position in picked {
+    position == left_out or fits_bundle(given, bundles, position, values)
   }
+}
+
+pub spec fn Needed.is_shown(self, given: Puzzle, bundles: [Bundle], picked: [Int]) -> Bool {
+  fits_all_but(given, bundles, picked, @bundle, @rival)
+}
+
+// It has a real rival, or else it's required and there's none to be had.
+pub spec fn Kept.is_judged(self, given: Puzzle, bundles: [Bundle], picked: [Int]) -> Bool {
+  if @rival is some(rival) { return fits_all_but(given, bundles, picked, @bundle, rival) }
+  @bundle < bundles.size
+    and bundles[@bundle].is_required(given.pool)
+    and every values: List<Int> { not fits_all_but(given, bundles, picked, @bundle, values) }
 }
 
 // Its rival fits every pick that costs less than it does.

@@ -17,7 +17,7 @@ fn five_said_often(costs: [u32], ties: [Int?]) -> Puzzle {
 fn kept(given: Puzzle, order: [Size]) -> List<Size> {
   bundles = bundle.usable_bundles(given.pool, [5])
   var work = Effort.new(0, none)
-  prune(given, bundles, order, edit work).flat_map(entry => bundles[entry.bundle].members)
+  prune(given, bundles, [], order, edit work).flat_map(entry => bundles[entry.bundle].members)
 }
 
 test "spare clues are dropped dearest first, whichever was picked first" {

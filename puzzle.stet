@@ -15,7 +15,13 @@ const max_nesting = 10_000
 pub data Unknown { name: Text, range: Span, answer: Int }
 
 // Clues that have the same `tie` are kept or dropped together. The text is for the caller's use.
-pub data Clue { text: Text, condition: Condition, cost: u32 = 1, tie: Int? = none }
+pub data Clue {
+  text: Text,
+  condition: Condition,
+  cost: u32 = 1,
+  tie: Int? = none,
+  is_required: Bool = false,  // It's always chosen, with its whole tie, even if it's spare.
+}
 
 pub data Puzzle { unknowns: List<Unknown> = [], rules: List<Condition> = [], pool: List<Clue> = [] }
 
@@ -51,11 +57,15 @@ pub fn Puzzle.add_clue(
   take condition: Condition,
   cost: u32 = 1,
   tie: Int? = none,
+  is_required: Bool = false,
 ) {
-  claim identical(@pool, old @pool + [Clue { text, condition: old condition, cost, tie }])
+  claim identical(
+    @pool,
+    old @pool + [Clue { text, condition: old condition, cost, tie, is_required }],
+  )
   claim identical(self, Puzzle { ..old self, pool: @pool })
 
-  @pool.push(Clue { text, condition, cost, tie })
+  @pool.push(Clue { text, condition, cost, tie, is_required })
 }
 
 pub fn Puzzle.answer(self) -> Solution {
@@ -86,6 +96,7 @@ pub type InvalidPuzzle =
   | bad_rule(Size, Flaw)
   | bad_clue(Size, Flaw)
   | answer_breaks_rule(Size)
+  | false_required_clue(Size)
 
 pub table Flaw     | description: Str {
   unknown_variable | "names a variable that the puzzle doesn't have"
@@ -102,6 +113,8 @@ InvalidPuzzle is Shown {
       :bad_rule(index, flaw) => "rule {index} {flaw.description}"
       :bad_clue(index, flaw) => "clue {index} {flaw.description}"
       :answer_breaks_rule(index) => "the intended answer breaks rule {index}"
+      :false_required_clue(index) =>
+        "clue {index} is required, but it or a clue that's tied to it is false of the answer"
     }
   }
 }
@@ -140,6 +153,28 @@ pub fn Puzzle.validate(self) fails InvalidPuzzle {
       fail :bad_clue(index, flaw)
     }
   }
+
+  if find_false_required(@pool, answer.values) is some(index) { fail :false_required_clue(index) }
+}
+
+// The first required clue that's false of the answer, or is tied to one that is.
+fn find_false_required(pool: [Clue], answer: [Int]) -> Size? {
+  claim if result is some(position) {
+    position < pool.size and is_false_required(pool, position, answer)
+  }
+
+  claim every earlier in 0..(result else pool.size) { not is_false_required(pool, earlier, answer) }
+
+  if not pool.any(clue => clue.is_required) { return none }
+  var false_ties = Set<Int>()
+  for clue in pool {
+    if clue.tie is some(tie) and not clue.condition.holds(answer) { false_ties.add(tie) }
+  }
+
+  pool.find_where(clue => {
+    clue.is_required
+      and if clue.tie is some(tie) { false_ties.has(tie) } else { not clue.condition.holds(answer) }
+  })
 }
 
 // `levels` is how many more counts may be nested here.
@@ -203,6 +238,12 @@ pub spec fn Puzzle.has_answer_in_range(self) -> Bool {
 }
 
 pub spec fn Puzzle.is_valid(self) -> Bool {
+  @has_sound_parts()
+    and every position in 0..@pool.size { not is_false_required(@pool, position, @intended()) }
+}
+
+// It has no mistake, unless that's in which clues are required.
+spec fn Puzzle.has_sound_parts(self) -> Bool {
   @has_answer_in_range()
     and (every unknown in @unknowns { extent(unknown) <= promised_magnitude })
     and (every rule in @rules { is_flawless(rule, @unknowns) and rule.is_true(@intended()) })
@@ -219,7 +260,14 @@ pub spec fn Puzzle.has_mistake(self, mistake: InvalidPuzzle) -> Bool {
     :bad_rule(at, flaw) => @rules.get(at) is some(rule) and has_flaw(rule, flaw, @unknowns)
     :bad_clue(at, flaw) => @pool.get(at) is some(clue) and has_flaw(clue.condition, flaw, @unknowns)
     :answer_breaks_rule(at) => @rules.get(at) is some(rule) and not rule.is_true(@intended())
+    :false_required_clue(at) => @has_sound_parts()
+      and is_false_required(@pool, at, @intended())
+      and every earlier in 0..at { not is_false_required(@pool, earlier, @intended()) }
   }
+}
+
+spec fn is_false_required(pool: [Clue], position: Int, answer: [Int]) -> Bool {
+  is_required_at(pool, position) and not is_usable(pool, position, answer)
 }
 
 spec fn is_flawless(checked: Condition, unknowns: [Unknown]) -> Bool {
@@ -284,6 +332,17 @@ pub spec fn is_true_at(pool: [Clue], position: Int, values: [Int]) -> Bool {
 
 pub spec fn cost_at(pool: [Clue], position: Int) -> Int {
   if pool.get(position) is some(clue) { Int(clue.cost) } else { 0 }
+}
+
+pub spec fn is_required_at(pool: [Clue], position: Int) -> Bool {
+  0 <= position < pool.size and pool[position].is_required
+}
+
+// The clue is required, or is tied to one that is.
+pub spec fn is_compulsory(pool: [Clue], position: Int) -> Bool {
+  any other in 0..pool.size {
+    are_tied(pool, position, other) and is_required_at(pool, other)
+  }
 }
 
 // Every clue counts as tied to itself.

@@ -27,6 +27,27 @@ test "a false clue is allowed, but a false rule isn't" {
   expect puzzle.validate() fails :answer_breaks_rule(1)
 }
 
+test "the first required clue that's false, or tied to a false one, is named" {
+  var puzzle = two_digits()
+  puzzle.add_clue("false", condition.has_value(x, 5), tie: 1)
+  puzzle.add_clue("true", condition.has_value(x, 4), tie: 2, is_required: true)
+  expect puzzle.validate() succeeds
+  puzzle.add_clue(
+    "true, but tied to a false one",
+    condition.has_value(y, 7),
+    tie: 3,
+    is_required: true,
+  )
+  puzzle.add_clue("false", condition.has_value(y, 8), is_required: true)
+  expect puzzle.validate() fails :false_required_clue(3)
+  puzzle.add_clue("false", condition.has_value(y, 9), tie: 3)
+  expect puzzle.validate() fails :false_required_clue(2)
+
+  // Any other mistake comes first, even from later in the pool.
+  puzzle.add_clue("flawed", condition.has_value(stranger, 1), tie: 3)
+  expect puzzle.validate() fails :bad_clue(5, :unknown_variable)
+}
+
 test "an answer has to be in its range" {
   var puzzle = two_digits()
   (low, high, answer) = each((1, 9, 0), (1, 9, 10), (9, 1, 5))
@@ -92,6 +113,10 @@ test "each mistake has a message" {
     ),
     (InvalidPuzzle.bad_rule(0, :too_deep), "rule 0 is nested more than 10,000 deep"),
     (InvalidPuzzle.answer_breaks_rule(4), "the intended answer breaks rule 4"),
+    (
+      InvalidPuzzle.false_required_clue(2),
+      "clue 2 is required, but it or a clue that's tied to it is false of the answer",
+    ),
   )
 
   expect "{mistake}" == message

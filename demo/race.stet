@@ -26,7 +26,8 @@ fn main() {
 
   match clues.choose(puzzle) {
     :unique(selection) => for clue in selection.clues {
-      Console.print("{clue.text}\n    Without it: {puzzle.describe(clue.rival)}")
+      Console.print(clue.text)
+      if clue.rival is some(rival) { Console.print("    Without it: {puzzle.describe(rival)}") }
     }
     :insufficient(shortfall) =>
       Console.print("No clue rules out: {puzzle.describe(shortfall.rival)}")

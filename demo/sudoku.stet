@@ -87,9 +87,10 @@ fn main() -> u8 {
 
   print_givens(grid, box, selection)
   Console.print("\nThese {selection.clues.size} givens leave one answer.")
-  if selection.clues.min_by(clue => puzzle.describe(clue.rival).size) is some(clue) {
-    Console.print("Without \"{clue.text}\" and its opposite, this would fit too:")
-    Console.print(puzzle.describe(clue.rival))
+  rivals = selection.clues.filter_map(clue => (clue.text, puzzle.describe(try clue.rival)))
+  if rivals.min_by(((_, rival)) => rival.size) is some((text, rival)) {
+    Console.print("Without \"{text}\" and its opposite, this would fit too:")
+    Console.print(rival)
   }
 
   0

@@ -1,7 +1,7 @@
 // Runs puzzles that are too large to solve by trying everything, each within a limit on its steps,
 // so that a search that gets much slower is noticed.
 
-import clues { Options, Puzzle, Selection }
+import clues { Options, Puzzle, Selection, Solution }
 import random
 import clues/condition { Variable }
 import clues/span
@@ -72,9 +72,9 @@ fn widest_number() -> Puzzle {
 // Whether each rival differs from the answer, and breaks only the clues that it's a rival for.
 fn has_true_rivals(puzzle: Puzzle, selection: Selection) -> Bool {
   selection.clues.all(clue => {
-    values = clue.rival.values
+    Solution { values } = clue.rival else return false
     tie = puzzle.pool[clue.position].tie
-    clue.rival != puzzle.answer()
+    values != puzzle.answer().values
       and puzzle.rules.all(rule => rule.holds(values))
       and selection.clues.all(other => {
         offered = puzzle.pool[other.position]
