@@ -68,6 +68,12 @@ pub fn Bundle.holds(self, pool: [Clue], values: [Int]) -> Bool {
   @members.all(member => pool[member].condition.holds(values))
 }
 
+pub fn Bundle.has_required_clue(self, pool: [Clue]) -> Bool {
+  claim result == @is_required(pool)
+
+  @members.any(member => pool[member].is_required)
+}
+
 // Returns the positions of the bundles that have a required clue.
 pub fn required(bundles: [Bundle], pool: [Clue]) -> List<Size> {
   claim every at: Size {
@@ -76,7 +82,27 @@ pub fn required(bundles: [Bundle], pool: [Clue]) -> List<Size> {
 
   var positions = List<Size>()
   for at, bundle in bundles {
-    if bundle.members.any(member => pool[member].is_required) { positions.push(at) }
+    if bundle.has_required_clue(pool) { positions.push(at) }
+  }
+
+  positions
+}
+
+// For each clue in the pool, the position of the bundle that has it.
+pub fn homes(bundles: [Bundle], pool_size: Size) -> List<Size?> {
+  var found: List<Size?> = List.filled(pool_size, none)
+  for at, bundle in bundles {
+    for member in bundle.members { found[member] = at }
+  }
+
+  found
+}
+
+// The positions of the bundles that are marked.
+pub fn positions_where(is_marked: [Bool]) -> List<Size> {
+  var positions = List<Size>()
+  for at in 0..is_marked.size {
+    if is_marked[at] { positions.push(at) }
   }
 
   positions

@@ -6,13 +6,18 @@
 pub module
 
 import ./bundle { Bundle }
+import ./capping
 import ./picking { Kept }
 import ./puzzle { are_tied, cost_at, is_compulsory, is_required_at, is_true_at, is_usable }
 import ./search/effort { Effort }
 
+pub type Limit = puzzle.Limit
+
 pub type Puzzle = puzzle.Puzzle
 pub type Unknown = puzzle.Unknown
 pub type Clue = puzzle.Clue
+pub type Cap = puzzle.Cap
+pub type Quantity = puzzle.Quantity
 pub type Solution = puzzle.Solution
 pub type InvalidPuzzle = puzzle.InvalidPuzzle
 pub type Flaw = puzzle.Flaw
@@ -27,7 +32,7 @@ pub data Options {
   max_steps: Size? = none,
 }
 
-pub type Outcome = unique(Selection) | insufficient(Shortfall)
+pub type Outcome = unique(Selection) | insufficient(Shortfall) | caps_unmet(Impasse)
 
 // Clues that leave only the intended answer, in the pool's order, and their total cost.
 // `set_aside` has the positions of the pool's clues that are false of the answer or are tied to one
@@ -48,7 +53,13 @@ pub fn ChosenClue.is_spare(self) -> Bool {
 // The rival fits the rules, and every clue in the pool that wasn't set aside.
 pub data Shortfall { rival: Solution, set_aside: List<Size> }
 
-// Chooses clues from the pool that leave only the intended answer, or shows that none would.
+// The pool is enough, but no choice that keeps the caps is. Each rival fits the rules, the required
+// clues and their ties, and every allowed choice lets at least one of them through. There are none
+// if the required clues and their ties alone exceed a cap.
+pub data Impasse { rivals: List<Solution>, set_aside: List<Size> }
+
+// Chooses clues from the pool that leave only the intended answer, or shows that none would. Tight
+// caps can take very long to settle, so set `max_steps` if you can't wait.
 pub fn choose(given: Puzzle, options: Options = Options {}) -> Outcome
     fails InvalidPuzzle | OutOfSteps {
   claim if succeeds and result is :unique(selection) {
@@ -98,7 +109,12 @@ pub fn choose(given: Puzzle, options: Options = Options {}) -> Outcome
     :survivor(values) => return :insufficient(Shortfall { rival: Solution { values }, set_aside })
   }
 
-  needed = picking.prune(given, bundles, required, picked, edit work)
+  uncapped = picking.prune(given, bundles, required, picked, edit work)
+  needed = match capping.meet_caps(given, bundles, required, uncapped, edit work) {
+    :met(entries) => entries
+    :unmet(rivals) => return :caps_unmet(Impasse { rivals, set_aside })
+  }
+
   kept = picking.with_required(given, bundles, required, needed, edit work)
   chosen = clues_in(kept, given, bundles)
   proof clues_do_as_bundles_do(given, bundles, kept, chosen)

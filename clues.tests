@@ -1,7 +1,7 @@
 import random
 
 import ./condition { Condition, Variable }
-import ./samples
+import ./samples { go_together, random_puzzle, solutions }
 import ./span { Span }
 
 const x = Variable { index: 0 }
@@ -133,41 +133,6 @@ test "a user's test isn't called on an answer that's out of range" {
   expect choose(given) fails InvalidPuzzle.answer_out_of_range(0)
 }
 
-fn random_puzzle(seed: Int) -> Puzzle {
-  var rng = random.new(seed), given = Puzzle {}
-  ranges = samples.random_ranges(edit rng)
-  for range in ranges {
-    _ = given.add_variable("", range.low, range.high, samples.random_value(edit rng, range))
-  }
-
-  answer = given.answer().values
-  for _ in 0..rng.below(4) {
-    rule = samples.random_condition(edit rng, ranges)
-    if rule.holds(answer) { given.add_rule(rule) }
-  }
-
-  for _ in 0..rng.below(30) {
-    said = samples.random_condition(edit rng, ranges)
-    clue = if said.holds(answer) or rng.chance(0.2) { said } else { condition.negation(said) }
-    tie = if rng.chance(0.4) { some(rng.below(5)) } else { none }
-    given.add_clue("clue {given.pool.size}", clue, u32(rng.below(4)), tie)
-  }
-
-  given
-}
-
-// Every solution that the rules and these clues allow, found by trying everything.
-fn solutions(given: Puzzle, positions: [Int]) -> List<List<Int>> {
-  samples.assignments(given.unknowns.map(unknown => unknown.range)).filter(values => {
-    given.rules.all(rule => rule.holds(values))
-      and positions.all(position => given.pool[position].condition.holds(values))
-  })
-}
-
-fn go_together(given: Puzzle, a: Int, b: Int) -> Bool {
-  a == b or given.pool[a].tie is not none and given.pool[a].tie == given.pool[b].tie
-}
-
 test "the outcome stands up to trying every assignment" (seed: Int) {
   given = random_puzzle(seed)
   answer = given.answer().values
@@ -182,6 +147,7 @@ test "the outcome stands up to trying every assignment" (seed: Int) {
       expect rival.values != answer and solutions(given, usable).has(rival.values)
       expect set_aside.map(position => Int(position)) == unusable
     }
+    :caps_unmet(_) => panic("there are no caps")
     :unique(Selection { clues, cost, set_aside }) => {
       chosen = clues.map(clue => Int(clue.position))
       expect solutions(given, chosen) == [answer]

@@ -67,6 +67,28 @@ pub fn pick(given: Puzzle, bundles: [Bundle], required: [Size], edit effort: Eff
   }
 }
 
+// Looks for a rival that fits these bundles and is much like the answer, since few bundles rule
+// such a one out.
+pub fn near_rival(
+  given: Puzzle,
+  bundles: [Bundle],
+  picked: [Size],
+  edit effort: Effort,
+) -> List<Int>? {
+  search = solver_for(given, conditions_with(given, bundles, picked), edit effort)
+  search.find_rival(:near_answer, edit effort)
+}
+
+pub fn ruled_out_by(
+  rival: [Int],
+  given: Puzzle,
+  bundles: [Bundle],
+  edit effort: Effort,
+) -> List<Size> {
+  effort.handle(bundles.sum(offered => items_to_test(given, offered)))
+  bundles_against(rival, given, bundles)
+}
+
 fn items_to_test(given: Puzzle, tied: Bundle) -> Size {
   tied.members.sum(member => workload.to_test(given.pool[member].condition))
 }
@@ -83,7 +105,7 @@ fn bundles_against(rival: [Int], given: Puzzle, bundles: [Bundle]) -> List<Size>
 }
 
 // How many of the sample's rivals each bundle rules out.
-fn count_hits(bundle_count: Size, sample: [List<Size>]) -> List<Int> {
+pub fn count_hits(bundle_count: Size, sample: [List<Size>]) -> List<Int> {
   var hits = List.filled(bundle_count, 0)
   for against in sample {
     for position in against { hits[position] += 1 }
@@ -94,7 +116,7 @@ fn count_hits(bundle_count: Size, sample: [List<Size>]) -> List<Int> {
 
 // The bundle that rules out the most rivals for its cost. Of two that are level, it's the one that
 // rules out more, and then the earlier.
-fn best_buy(bundles: [Bundle], hits: [Int]) -> Size {
+pub fn best_buy(bundles: [Bundle], hits: [Int]) -> Size {
   require not bundles.is_empty()
   claim result < bundles.size
 

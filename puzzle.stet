@@ -21,9 +21,23 @@ pub data Clue {
   cost: u32 = 1,
   tie: Int? = none,
   is_required: Bool = false,  // It's always chosen, with its whole tie, even if it's spare.
+  kinds: List<Text> = [],     // Names that a cap can refer to. One that's given twice counts once.
 }
 
-pub data Puzzle { unknowns: List<Unknown> = [], rules: List<Condition> = [], pool: List<Clue> = [] }
+// What a cap is on: how many chosen clues have a kind, how many there are, or what they cost.
+pub type Quantity = of_kind(Text) | all_clues | total_cost
+
+pub type Limit = Int where it >= 0
+
+// The quantity may reach the limit, but not pass it.
+pub data Cap { on: Quantity, limit: Limit }
+
+pub data Puzzle {
+  unknowns: List<Unknown> = [],
+  rules: List<Condition> = [],
+  pool: List<Clue> = [],
+  caps: List<Cap> = [],
+}
 
 // A value for each of a puzzle's variables.
 pub data Solution { values: List<Int> }
@@ -58,14 +72,22 @@ pub fn Puzzle.add_clue(
   cost: u32 = 1,
   tie: Int? = none,
   is_required: Bool = false,
+  kinds: List<Text> = [],
 ) {
   claim identical(
     @pool,
-    old @pool + [Clue { text, condition: old condition, cost, tie, is_required }],
+    old @pool + [Clue { text, condition: old condition, cost, tie, is_required, kinds }],
   )
   claim identical(self, Puzzle { ..old self, pool: @pool })
 
-  @pool.push(Clue { text, condition, cost, tie, is_required })
+  @pool.push(Clue { text, condition, cost, tie, is_required, kinds })
+}
+
+pub fn Puzzle.add_cap(edit self, on: Quantity, limit: Limit) {
+  claim @caps == old @caps + [Cap { on, limit }]
+  claim identical(self, Puzzle { ..old self, caps: @caps })
+
+  @caps.push(Cap { on, limit })
 }
 
 pub fn Puzzle.answer(self) -> Solution {

@@ -3,6 +3,7 @@
 import random { Rng }
 
 import ./condition { Condition, Term, Variable }
+import ./puzzle { Puzzle }
 import ./span { Span }
 
 // Between one and four ranges. Now and then one is wider than a domain's window.
@@ -95,4 +96,39 @@ pub fn assignments(ranges: [Span]) -> List<List<Int>> {
   }
 
   all
+}
+
+pub fn random_puzzle(seed: Int) -> Puzzle {
+  var rng = random.new(seed), given = Puzzle {}
+  ranges = random_ranges(edit rng)
+  for range in ranges {
+    _ = given.add_variable("", range.low, range.high, random_value(edit rng, range))
+  }
+
+  answer = given.answer().values
+  for _ in 0..rng.below(4) {
+    rule = random_condition(edit rng, ranges)
+    if rule.holds(answer) { given.add_rule(rule) }
+  }
+
+  for _ in 0..rng.below(30) {
+    said = random_condition(edit rng, ranges)
+    clue = if said.holds(answer) or rng.chance(0.2) { said } else { condition.negation(said) }
+    tie = if rng.chance(0.4) { some(rng.below(5)) } else { none }
+    given.add_clue("clue {given.pool.size}", clue, u32(rng.below(4)), tie)
+  }
+
+  given
+}
+
+// Every solution that the rules and these clues allow, found by trying everything.
+pub fn solutions(given: Puzzle, positions: [Int]) -> List<List<Int>> {
+  assignments(given.unknowns.map(unknown => unknown.range)).filter(values => {
+    given.rules.all(rule => rule.holds(values))
+      and positions.all(position => given.pool[position].condition.holds(values))
+  })
+}
+
+pub fn go_together(given: Puzzle, a: Int, b: Int) -> Bool {
+  a == b or given.pool[a].tie is not none and given.pool[a].tie == given.pool[b].tie
 }

@@ -31,5 +31,8 @@ fn main() {
     }
     :insufficient(shortfall) =>
       Console.print("No clue rules out: {puzzle.describe(shortfall.rival)}")
+    :caps_unmet(impasse) => for rival in impasse.rivals {
+      Console.print("To meet the caps, write a clue against: {puzzle.describe(rival)}")
+    }
   }
 }

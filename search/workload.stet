@@ -44,6 +44,9 @@ pub fn to_set_up(look_items: Size) -> Size { 8 * list_items + 4 * look_items }
 // Giving each of some clues its own copy of a rival. Filling new memory is slower than reading it.
 pub fn to_hand_out(rival: [Int], clue_count: Size) -> Size { 2 * rival.size * clue_count }
 
+// Copying a name of this many bytes, and finding it in a Map, which may miss the cache.
+pub fn to_look_up(name_size: Size) -> Size { 8 * list_items + name_size / 4 }
+
 // Working out what follows from a part, which may have to be true or false. Each of the counts
 // that it's inside judges it too, so depth multiplies the work.
 //

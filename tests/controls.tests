@@ -11,11 +11,11 @@ fn one_of_four(required: [Size] = [], tied: [Size] = []) -> Puzzle {
   var given = Puzzle {}
   _ = given.add_variable("x", 1, 4, answer: 1)
   for wrong in 2..=4 {
-    given.add_clue("x isn't {wrong}", negation(has_value(x, wrong)))
+    given.add_clue("x isn't {wrong}", negation(has_value(x, wrong)), kinds: ["negative"])
   }
 
   given.add_clue("x is at most 2", condition.within(x, span.at_most(2)), cost: 5)
-  given.add_clue("x is 1", has_value(x, 1), cost: 9)
+  given.add_clue("x is 1", has_value(x, 1), cost: 9, kinds: ["direct"])
   for position in required { given.pool[position].is_required = true }
   for position in tied { given.pool[position].tie = 1 }
   given
@@ -61,9 +61,74 @@ test "a required clue that's tied to a false one is refused" {
   expect clues.choose(given, Options { max_steps: 0 }) fails InvalidPuzzle.false_required_clue(2)
 }
 
-test "a pool that isn't enough is reported as such" (seed: Int) {
+test "a pool that isn't enough is reported as such, whatever the caps" (seed: Int) {
   var given = one_of_four(required: [0])
   given.pool.truncate(2)
+  if each(true, false) { given.add_cap(:all_clues, 0) }
   expect outcome_for(given, seed)
     == :insufficient(Shortfall { rival: Solution { values: [4] }, set_aside: [] })
+}
+
+// The values of x in the rivals that show that the caps can't be met.
+fn impasse_for(given: Puzzle, seed: Int) -> List<Int> {
+  :caps_unmet(impasse) = outcome_for(given, seed) else panic("no allowed choice is enough")
+  impasse.rivals.map(rival => rival.value(x)).sorted()
+}
+
+test "caps on kinds are kept" (seed: Int) {
+  var given = one_of_four()
+  given.add_cap(:of_kind("negative"), 2)
+  given.add_cap(:of_kind("direct"), 0)
+  selection = selection_for(given, seed)
+  expect positions(selection) == [0, 3] and selection.cost == 6
+  expect rival_values(selection) is [some(2), some(3 | 4)]
+}
+
+test "a cap may be reached exactly, and both of two on the same thing apply" (seed: Int) {
+  var given = one_of_four()
+  given.add_cap(:all_clues, 1)
+  given.add_cap(:total_cost, 9)
+  expect positions(selection_for(given, seed)) == [4]
+  given.add_cap(:total_cost, 8)
+  if each(true, false) { given.add_cap(:total_cost, Int.max_value()) }
+  expect impasse_for(given, seed) is [2, 3] | [2, 4] | [2, 3, 4]
+}
+
+test "no rival is shown if the required clues alone exceed a cap" (seed: Int) {
+  var given = one_of_four(required: [1, 4])
+  given.add_cap(:all_clues, 1)
+  expect impasse_for(given, seed) == []
+}
+
+test "each clue of a required tie counts toward the caps" (seed: Int) {
+  var given = one_of_four(required: [1], tied: [1, 2])
+  given.add_cap(:of_kind("negative"), 2)
+  selection = selection_for(given, seed)
+  expect positions(selection) == [1, 2, 4] and selection.cost == 11
+  expect rival_values(selection) == [none, none, 2]
+
+  given.add_cap(:of_kind("direct"), 0)
+  expect impasse_for(given, seed) == [2]
+
+  given.caps[0].limit = 3
+  looser = selection_for(given, seed)
+  expect positions(looser) == [0, 1, 2] and not looser.clues.any(clue => clue.is_spare())
+}
+
+test "a kind that's given twice counts once, and is saved for where it's needed" (seed: Int) {
+  var given = Puzzle {}
+  _ = given.add_variable("x", 1, 2, answer: 1)
+  y = given.add_variable("y", 1, 2, answer: 1)
+  given.add_clue("x is 1", has_value(x, 1), kinds: ["easy"])
+  given.add_clue("x is 1", has_value(x, 1), cost: 9)
+  given.add_clue("y is 1", has_value(y, 1), cost: 2, kinds: ["easy", "easy"])
+  given.add_cap(:of_kind("easy"), 1)
+  selection = selection_for(given, seed)
+  expect positions(selection) == [1, 2] and selection.cost == 11
+}
+
+test "a cap on a kind that no clue has restricts nothing" (seed: Int) {
+  var given = one_of_four()
+  given.add_cap(:of_kind(each("Negative", "")), 0)
+  expect outcome_for(given, seed) == outcome_for(one_of_four(), seed)
 }
