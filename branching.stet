@@ -37,12 +37,15 @@ pub fn Tree.advance(
 ) -> Progress {
   var branch = @waiting.pop() else return :exhausted
   effort.take_steps(1)
-  effort.handle(4 * bundles.size + budget.items_in(budgets))
-  if budgets.any(capped => capped.room(branch.is_taken) < 0) { return :unfinished }
-
+  effort.handle(4 * bundles.size)
+  for capped in budgets { branch.bar_what_would_exceed(capped, edit effort) }
   standing = branch.standing(@rivals, edit effort)
-  if standing.min_by(options => options.size) is some(options) {
-    if options.is_empty() { return :unfinished }
+  if standing.any(options => options.is_empty()) { return :unfinished }
+  for capped in budgets {
+    if branch.has_to_exceed(capped, standing, edit effort) { return :unfinished }
+  }
+
+  if standing.first() is some(options) {
     position = most_promising(options, standing, bundles)
     var without = copy branch
     without.is_barred[position] = true
@@ -60,7 +63,35 @@ pub fn Tree.advance(
   :unfinished
 }
 
-// For each rival that no taken bundle rules out, the bundles that still could.
+fn Branch.bar_what_would_exceed(edit self, capped: Budget, edit effort: Effort) {
+  effort.handle(@is_taken.size + 2 * capped.charges.size)
+  room = capped.room(@is_taken)
+  for position, amount in capped.amounts(@is_taken.size) {
+    if amount > room and not @is_taken[position] { @is_barred[position] = true }
+  }
+}
+
+// Whether ruling out the standing rivals is sure to take more than is left of the budget.
+//
+// Each rival takes at least what the least of its options uses. That much is then taken off all its
+// options, so that it isn't counted again if one of them rules out another rival too.
+fn Branch.has_to_exceed(self, capped: Budget, standing: [List<Size>], edit effort: Effort) -> Bool {
+  effort.handle(
+    @is_taken.size + 2 * capped.charges.size + standing.sum(options => 2 + options.size)
+  )
+  var room = capped.room(@is_taken), uncounted = capped.amounts(@is_taken.size)
+  for options in standing {
+    least = options.min_by(position => uncounted[position]) else continue
+    amount = uncounted[least]
+    room -= amount
+    for position in options { uncounted[position] -= amount }
+  }
+
+  room < 0
+}
+
+// For each rival that no taken bundle rules out, the bundles that still could. Those with the
+// fewest come first.
 fn Branch.standing(self, rivals: [Rival], edit effort: Effort) -> List<List<Size>> {
   var standing = List<List<Size>>()
   effort.handle(rivals.sum(rival => 8 + rival.against.size))
@@ -69,6 +100,7 @@ fn Branch.standing(self, rivals: [Rival], edit effort: Effort) -> List<List<Size
     standing.push(rival.against.filter(position => not @is_barred[position]))
   }
 
+  standing.sort_by_int(options => options.size)
   standing
 }
 

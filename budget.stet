@@ -46,6 +46,13 @@ pub fn Budget.room(self, is_taken: [Bool]) -> Int {
   @limit - @charges.sum(charge => if is_taken[charge.bundle] { charge.amount } else { 0 })
 }
 
+// What each bundle would use of it.
+pub fn Budget.amounts(self, bundle_count: Size) -> List<Int> {
+  var amounts = List.filled(bundle_count, 0)
+  for charge in @charges { amounts[charge.bundle] += charge.amount }
+  amounts
+}
+
 // Whether choosing the bundles at these positions keeps every budget.
 pub fn are_kept(
   budgets: [Budget],

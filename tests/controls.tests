@@ -132,3 +132,17 @@ test "a cap on a kind that no clue has restricts nothing" (seed: Int) {
   given.add_cap(:of_kind(each("Negative", "")), 0)
   expect outcome_for(given, seed) == outcome_for(one_of_four(), seed)
 }
+
+test "one clue too few for forty separate variables is seen without trying every choice" {
+  var given = Puzzle {}
+  for _ in 0..40 {
+    bit = given.add_variable("", 0, 1, answer: 0)
+    for cost in 1..=2 {
+      given.add_clue("", has_value(bit, 0), u32(cost), kinds: ["bit"])
+    }
+  }
+
+  given.add_cap(each(:all_clues, :total_cost, :of_kind("bit")), 39)
+  expect clues.choose(given, Options { max_steps: 1_000_000 }) is :caps_unmet(impasse)
+    and impasse.rivals.size == 40
+}
