@@ -6,7 +6,7 @@
 
 import ./budget { Budget }
 import ./bundle { Bundle }
-import ./picking
+import ./picking { Progress }
 import ./puzzle { Puzzle }
 import ./search/effort { Effort }
 
@@ -18,12 +18,8 @@ data Branch { is_taken: List<Bool>, is_barred: List<Bool> }
 
 pub type Tree { waiting: List<Branch>, pub readonly rivals: List<Rival> }
 
-// `enough` has the positions of bundles that keep the budgets and leave no rival.
-pub type Progress = enough(List<Size>) | exhausted | unfinished
-
 pub fn Tree.new(bundle_count: Size, required: [Size]) -> Tree {
-  var is_taken = List.filled(bundle_count, false)
-  for position in required { is_taken[position] = true }
+  is_taken = bundle.marks_at(required, bundle_count)
   Tree { waiting: [Branch { is_taken, is_barred: List.filled(bundle_count, false) }], rivals: [] }
 }
 

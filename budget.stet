@@ -61,8 +61,7 @@ pub fn are_kept(
   edit effort: Effort,
 ) -> Bool {
   effort.handle(bundle_count + items_in(budgets))
-  var is_taken = List.filled(bundle_count, false)
-  for position in chosen { is_taken[position] = true }
+  is_taken = bundle.marks_at(chosen, bundle_count)
   budgets.all(budget => budget.room(is_taken) >= 0)
 }
 

@@ -98,6 +98,13 @@ pub fn homes(bundles: [Bundle], pool_size: Size) -> List<Size?> {
   found
 }
 
+// For each bundle, whether it's at one of these positions.
+pub fn marks_at(positions: [Size], bundle_count: Size) -> List<Bool> {
+  var is_marked = List.filled(bundle_count, false)
+  for position in positions { is_marked[position] = true }
+  is_marked
+}
+
 // The positions of the bundles that are marked.
 pub fn positions_where(is_marked: [Bool]) -> List<Size> {
   var positions = List<Size>()

@@ -20,6 +20,10 @@ const sampling_steps = 300_000
 // `survivor` has a rival that fits every bundle.
 pub type Picks = enough(List<Size>) | survivor(List<Int>)
 
+// How a search under caps stands. `enough` has the positions of bundles that keep the caps and
+// leave no rival, including the required ones.
+pub type Progress = enough(List<Size>) | exhausted | unfinished
+
 // A bundle that can't be spared, and a rival that it alone rules out.
 pub data Needed { bundle: Size, rival: List<Int> }
 
@@ -43,7 +47,7 @@ pub fn pick(given: Puzzle, bundles: [Bundle], required: [Size], edit effort: Eff
   // For each rival that has been found and is still standing, the bundles that would rule it out.
   var sample = List<List<Size>>(), wanted = sample_size
   loop {
-    search = solver_for(given, conditions_with(given, bundles, required + picked), edit effort)
+    search = solver_for(given, conditions_with(given, bundles, required + copy picked), edit effort)
     deadline = effort.search_steps() + sampling_steps
     while sample.is_empty() or sample.size < wanted and effort.search_steps() < deadline {
       rival = search.find_rival(:anywhere, edit effort) else return :enough(picked)
@@ -188,7 +192,7 @@ pub fn prune(
     invariant doubted.size <= cheapest_first.size and doubted == cheapest_first[..doubted.size]
 
     doubted.pop()
-    others = required + needed.map(entry => entry.bundle) + doubted
+    others = required + needed.map(entry => entry.bundle) + copy doubted
     if rival_without(given, bundles, tried, others, edit effort) is some(rival) {
       effort.handle(workload.to_hand_out(rival, bundles[tried].members.size))
       needed.push(Needed { bundle: tried, rival })
