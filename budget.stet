@@ -41,6 +41,14 @@ fn shares_of(clue: Clue, edit effort: Effort) -> Map<Quantity, Size> {
   shares
 }
 
+// A budget that only choices that cost less than these bundles keep.
+pub fn cheaper_than(chosen: [Size], bundles: [Bundle]) -> Budget {
+  Budget {
+    limit: chosen.sum(position => bundles[position].cost) - 1,
+    charges: List.filled_by(bundles.size, at => Charge { bundle: at, amount: bundles[at].cost }),
+  }
+}
+
 // What's left of it after these bundles, which is negative if they exceed it.
 pub fn Budget.room(self, is_taken: [Bool]) -> Int {
   @limit - @charges.sum(charge => if is_taken[charge.bundle] { charge.amount } else { 0 })

@@ -152,3 +152,31 @@ test "the random puzzles come to every outcome, and often have to be chosen for 
 
   expect seen.size == 5 and seen["chosen again"] >= 15 and seen["unmet"] >= 15
 }
+
+test "where caps force another choice from a small pool, it's the cheapest" (seed: Int) {
+  set_time_limit(120s)
+  var given = capped_puzzle(seed)
+  given.caps.clear()
+  outcome = clues.choose(given, Options { seed }) catch InvalidPuzzle(_) { return }
+  :unique(uncapped) = outcome else return
+
+  // Caps that the choice keeps don't change it.
+  counts =
+    kinds.map(kind => uncapped.clues.count(clue => given.pool[clue.position].kinds.has(kind)))
+  for at, kind in kinds { given.add_cap(:of_kind(kind), counts[at]) }
+  expect clues.choose(given, Options { seed }) == outcome
+
+  most = counts.find_max_by(count => count) else panic("there are three kinds")
+  if counts[most] == 0 { return }
+  given.caps = [Cap { on: :of_kind(kinds[most]), limit: counts[most] - 1 }]
+  rivals = samples.solutions(given, []).filter(values => values != given.answer().values)
+  cheapest = allowed_choices(given)
+    .filter(choice => not rivals.any(rival => lets_through(given, choice, rival)))
+    .map(choice => choice.sum(position => Int(given.pool[position].cost)))
+    .min()
+
+  match clues.choose(given, Options { seed }) {
+    :unique(selection) => expect selection.cost == cheapest
+    else => expect cheapest is none
+  }
+}

@@ -146,3 +146,15 @@ test "one clue too few for forty separate variables is seen without trying every
   expect clues.choose(given, Options { max_steps: 1_000_000 }) is :caps_unmet(impasse)
     and impasse.rivals.size == 40
 }
+
+test "a capped kind is spent where it saves the most" {
+  var given = Puzzle {}
+  for at in 0..12 {
+    bit = given.add_variable("", 0, 1, answer: 0)
+    given.add_clue("", has_value(bit, 0), kinds: ["easy"])
+    given.add_clue("", has_value(bit, 0), cost: if at % 2 == 0 { 5 } else { 1_000_000 })
+  }
+
+  given.add_cap(:of_kind("easy"), 6)
+  expect selection_for(given, each(0..10)).cost == 6 + 6 * 5
+}
