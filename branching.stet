@@ -60,6 +60,7 @@ pub fn Tree.advance(
 }
 
 fn Branch.bar_what_would_exceed(edit self, capped: Budget, edit effort: Effort) {
+  effort.take_steps(1)
   effort.handle(@is_taken.size + 2 * capped.charges.size)
   room = capped.room(@is_taken)
   for position, amount in capped.amounts(@is_taken.size) {
@@ -72,6 +73,7 @@ fn Branch.bar_what_would_exceed(edit self, capped: Budget, edit effort: Effort) 
 // Each rival takes at least what the least of its options uses. That much is then taken off all its
 // options, so that it isn't counted again if one of them rules out another rival too.
 fn Branch.has_to_exceed(self, capped: Budget, standing: [List<Size>], edit effort: Effort) -> Bool {
+  effort.take_steps(1)
   effort.handle(
     @is_taken.size + 2 * capped.charges.size + standing.sum(options => 2 + options.size)
   )

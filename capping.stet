@@ -33,7 +33,7 @@ pub fn meet_caps(
   bargaining_steps = max(effort.steps, least_bargaining_steps)
   var race = Race {
     tree: Tree.new(bundles.size, required),
-    walk: Walk.new(bundles, start),
+    walk: Walk.new(bundles, required, start),
     lead: 0,
   }
 

@@ -24,6 +24,7 @@ type Threat { against: List<Size>, weight: Int }
 
 pub type Walk {
   is_taken: List<Bool>,
+  is_required: List<Bool>,
   moved_at: List<Int>,  // The turn on which each bundle was last added or dropped.
   turn: Int,            // Each turn adds one bundle, and drops any that that pushes out.
   threats: List<Threat>,
@@ -31,9 +32,10 @@ pub type Walk {
   rates: List<F64>,  // The same, for a unit of each budget.
 }
 
-pub fn Walk.new(bundles: [Bundle], start: [Size]) -> Walk {
+pub fn Walk.new(bundles: [Bundle], required: [Size], start: [Size]) -> Walk {
   Walk {
     is_taken: bundle.marks_at(start, bundles.size),
+    is_required: bundle.marks_at(required, bundles.size),
     moved_at: List.filled(bundles.size, -1),
     turn: 0,
     threats: [],
@@ -60,7 +62,7 @@ pub fn Walk.advance(
   )
   @rates.grow_to(budgets.size, 0.0)
   if budgets.find_where(capped => capped.room(@is_taken) < 0) is some(exceeded) {
-    @drop_worst(exceeded, given, bundles, budgets)
+    @drop_worst(exceeded, bundles, budgets)
     return :unfinished
   }
 
@@ -87,13 +89,11 @@ pub fn Walk.advance(
 }
 
 // Drops the worst buy that uses the exceeded budget, sparing this turn's if there's another.
-fn Walk.drop_worst(edit self, exceeded: Size, given: Puzzle, bundles: [Bundle], budgets: [Budget]) {
+fn Walk.drop_worst(edit self, exceeded: Size, bundles: [Bundle], budgets: [Budget]) {
   amounts = budgets[exceeded].amounts(bundles.size)
   buys = @buys(bundles, budgets)
   worst = bundle.positions_where(@is_taken)
-      .filter(
-        position => amounts[position] > 0 and not bundles[position].has_required_clue(given.pool)
-      )
+      .filter(position => amounts[position] > 0 and not @is_required[position])
       .min_by(position => (@moved_at[position] == @turn, buys[position], @moved_at[position]))
     else return
 

@@ -179,6 +179,64 @@ fn many_variables() -> Puzzle {
   puzzle
 }
 
+// Bits that each need a clue of some kind, where the kinds' caps come to one too few. The clue that
+// settles them all gets the search past the uncapped choice at once.
+fn add_hopeless_caps(edit puzzle: Puzzle, limits: [Size] = [10, 10, 9]) {
+  bits = zeros(edit puzzle, limits.sum() + 1, 1)
+  puzzle.add_clue("", condition.sum(bits, span.exactly(0)), cost: 0, kinds: ["giveaway"])
+  puzzle.add_cap(:of_kind("giveaway"), 0)
+  for kind, limit in limits {
+    for bit in bits {
+      puzzle.add_clue("", has_value(bit, 0), kinds: ["kind {kind}"])
+    }
+
+    puzzle.add_cap(:of_kind("kind {kind}"), limit)
+  }
+}
+
+// Hopeless caps, with this many more variables, and more clues that each have capped kinds of their
+// own.
+fn hopeless_with(variables: Size = 0, more_clues: Size = 0, kinds_each: Size = 0) -> Puzzle {
+  var puzzle = Puzzle {}
+  add_hopeless_caps(edit puzzle)
+  _ = zeros(edit puzzle, variables, 0)
+  for at in 0..more_clues {
+    kinds = List.filled_by(kinds_each, kind => "{at} {kind}")
+    for kind in kinds { puzzle.add_cap(:of_kind(kind), 0) }
+    puzzle.add_clue("", has_value(Variable { index: at % 30 }, 0), cost: 2, kinds: kinds)
+  }
+
+  puzzle
+}
+
+// Checking any one cap here is too little work to count as a step.
+fn many_caps_on_few_clues() -> Puzzle {
+  var puzzle = Puzzle {}
+  add_hopeless_caps(edit puzzle, [4, 4])
+  for at in 0..50_000 {
+    puzzle.pool[0].kinds.push("{at}")
+    puzzle.add_cap(:of_kind("{at}"), 0)
+  }
+
+  puzzle
+}
+
+// Each rival is ruled out by many clues, and the search gathers a great many rivals.
+fn many_rivals() -> Puzzle {
+  var puzzle = Puzzle {}
+  places = List.filled_by(12, at => puzzle.add_variable("", 0, 11, answer: at))
+  puzzle.add_rule(condition.all_different(places))
+  for at, place in places {
+    for earlier in places[..at] {
+      puzzle.add_clue("", condition.apart(earlier, place, at - earlier.index))
+      puzzle.add_clue("", condition.less(earlier, place))
+    }
+  }
+
+  puzzle.add_cap(:all_clues, 5)
+  puzzle
+}
+
 // The ways in which a puzzle can be large. The last three are about one condition.
 table Measure  | small: Size | large: Size {
   variables    | 0           | 32_000
@@ -186,6 +244,11 @@ table Measure  | small: Size | large: Size {
   rules        | 0           | 32_000
   clues        | 0           | 32_000
   tied_clues   | 0           | 32_000
+  required     | 0           | 32_000
+  kinds        | 0           | 32_000
+  caps         | 0           | 32_000
+  name_size    | 0           | 1000
+  tight_caps   | 0           | 1
   depth        | 0           | 9000
   width        | 0           | 100_000
   stored_words | 1           | 10_000_000
@@ -209,6 +272,15 @@ fn grown_in(grown: [Measure], is_rule: Bool) -> Puzzle {
   for _ in 0..Measure.rules.size(grown) { puzzle.add_rule(trivial) }
   for _ in 0..Measure.clues.size(grown) { puzzle.add_clue("", trivial) }
   for _ in 0..Measure.tied_clues.size(grown) { puzzle.add_clue("", trivial, tie: 1) }
+  for _ in 0..Measure.required.size(grown) { puzzle.add_clue("", trivial, is_required: true) }
+
+  prefix = "k".repeat(Measure.name_size.size(grown))
+  puzzle.pool[0].kinds = List.filled_by(Measure.kinds.size(grown), at => "{prefix}{at}")
+  for at in 0..Measure.caps.size(grown) {
+    puzzle.add_cap(if at % 2 == 0 { :all_clues } else { :of_kind("{prefix}{at}") }, 1_000_000)
+  }
+
+  if grown.has(:tight_caps) { add_hopeless_caps(edit puzzle) }
 
   words = List.filled(Measure.stored_words.size(grown), 0)
   var parts = List.filled(Measure.width.size(grown), trivial)
@@ -292,6 +364,14 @@ fn main() -> u8 {
     passes("many deductions", many_deductions(), usual),
     passes("many rules on one variable", many_watchers(), usual),
     passes("many variables", many_variables(), usual),
+    passes("hopeless caps", hopeless_with(), usual),
+    passes("hopeless caps on many variables", hopeless_with(variables: 20_000), usual),
+    passes("hopeless caps on a large pool", hopeless_with(more_clues: 20_000), usual),
+    passes("a cap for each clue", hopeless_with(more_clues: 5000, kinds_each: 1), usual),
+    passes("100,000 caps", hopeless_with(more_clues: 100, kinds_each: 1000), usual),
+    passes("a million caps", hopeless_with(more_clues: 1000, kinds_each: 1000), usual),
+    passes("many caps on few clues", many_caps_on_few_clues(), usual),
+    passes("many rivals under a cap", many_rivals(), usual),
     passes_every_two_measures(usual),
   ]
 
