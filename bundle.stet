@@ -12,6 +12,7 @@ pub fn usable_bundles(pool: [Clue], answer: [Int]) -> List<Bundle> {
   }
 
   claim every bundle in result { bundle.costs_its_clues(pool) }
+  claim are_disjoint(result)
   claim every position in 0..pool.size {
     is_usable(pool, position, answer) == is_bundled(position, result)
   }
@@ -25,11 +26,13 @@ fn all_bundles(pool: [Clue]) -> List<Bundle> {
   claim every bundle in result { bundle.is_whole_tie(pool, pool.size) }
   claim every bundle in result { bundle.costs_its_clues(pool) }
   claim every position in 0..pool.size { is_bundled(position, result) }
+  claim are_disjoint(result)
 
   var bundles = List<Bundle>(), bundle_of_tie = Map<Int, Size>()
   for position, clue in pool {
     invariant every bundle in bundles { bundle.is_whole_tie(pool, position) }
     invariant every bundle in bundles { bundle.costs_its_clues(pool) }
+    invariant are_disjoint(bundles)
     invariant every seen in 0..position { is_bundled(seen, bundles) }
     invariant every seen in 0..position {
       if pool[seen].tie is some(tie) { bundle_of_tie.has(tie) }
@@ -169,4 +172,13 @@ pub spec fn Bundle.has(self, position: Int) -> Bool {
 
 pub spec fn is_bundled(position: Int, bundles: [Bundle]) -> Bool {
   any bundle in bundles { bundle.has(position) }
+}
+
+// No clue is in two of them.
+pub spec fn are_disjoint(bundles: [Bundle]) -> Bool {
+  every at, bundle in bundles {
+    every earlier in 0..at {
+      every member in bundle.members { not bundles[earlier].has(member) }
+    }
+  }
 }

@@ -268,10 +268,22 @@ proof fn clues_do_as_bundles_do(
     tie.is_whole_tie(given.pool, given.pool.size) and tie.is_true(given.pool, given.intended())
   }
 
+  require bundle.are_disjoint(bundles)
   require picking.leaves_no_rival(given, bundles, picking.bundles_of(kept))
   require every entry in kept { entry.is_judged(given, bundles, picking.bundles_of(kept)) }
   claim has_one_answer(given, chosen)
   claim keeps_ties(given, chosen)
   claim has_real_rivals(given, chosen)
   claim has_real_spares(given, chosen)
+
+  prove every entry in kept {
+    every values: List<Int> {
+      every position in 0..given.pool.size {
+        if holds_clue(entry, position, bundles)
+            and is_rival_without(given, chosen, position, values) {
+          picking.fits_all_but(given, bundles, picking.bundles_of(kept), entry.bundle, values)
+        }
+      }
+    }
+  }
 }

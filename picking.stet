@@ -32,7 +32,7 @@ pub data Kept { bundle: Size, rival: List<Int>? }
 
 pub fn pick(given: Puzzle, bundles: [Bundle], required: [Size], edit effort: Effort) -> Picks {
   claim if given.has_answer_in_range() and succeeds and result is :enough(positions) {
-    leaves_no_rival(given, bundles, required + positions)
+    if are_positions(required, bundles) { leaves_no_rival(given, bundles, required + positions) }
   }
 
   claim if given.has_answer_in_range() and succeeds and result is :survivor(values) {
@@ -207,23 +207,62 @@ pub fn with_required(
   given: Puzzle,
   bundles: [Bundle],
   required: [Size],
-  take needed: List<Needed>,
+  needed: [Needed],
   edit effort: Effort,
 ) -> List<Kept> {
-  chosen = required + needed.map(entry => entry.bundle)
-  var kept = List<Kept>()
-  for entry in take needed { kept.push(Kept { bundle: entry.bundle, rival: entry.rival }) }
-  for tried in required {
-    others = chosen.filter(position => position != tried)
-    rival = rival_without(given, bundles, tried, others, edit effort)
-    if rival is some(values) {
-      effort.handle(workload.to_hand_out(values, bundles[tried].members.size))
-    }
+  spec all = required + positions_of(needed)
+  spec is_enough = given.has_answer_in_range()
+    and leaves_no_rival(given, bundles, all)
+    and (every entry in needed { entry.is_shown(given, bundles, all) })
+    and every position in required { bundles[position].is_required(given.pool) }
 
-    kept.push(Kept { bundle: tried, rival })
+  claim if succeeds { bundles_of(result) == all }
+  claim if is_enough and succeeds {
+    every entry in result { entry.is_judged(given, bundles, all) }
   }
 
-  kept
+  claim effort.max_steps == old effort.max_steps and (succeeds or effort.max_steps is not none)
+
+  chosen = required + needed.map(entry => entry.bundle)
+  var kept = List<Kept>()
+  for at, tried in required {
+    invariant bundles_of(kept) == required[..at]
+    invariant every entry in kept {
+      if is_enough { entry.is_judged(given, bundles, all) }
+    }
+
+    kept.push(judge(given, bundles, tried, chosen, edit effort))
+  }
+
+  kept + needed.map(entry => Kept { bundle: entry.bundle, rival: entry.rival })
+}
+
+// Finds whether a required bundle is spare among those that are chosen.
+fn judge(
+  given: Puzzle,
+  bundles: [Bundle],
+  tried: Size,
+  chosen: [Size],
+  edit effort: Effort,
+) -> Kept {
+  claim if succeeds { result.bundle == tried }
+  claim if succeeds
+      and given.has_answer_in_range()
+      and leaves_no_rival(given, bundles, chosen)
+      and tried < bundles.size
+      and bundles[tried].is_required(given.pool) {
+    result.is_judged(given, bundles, chosen)
+  }
+
+  claim effort.max_steps == old effort.max_steps and (succeeds or effort.max_steps is not none)
+
+  others = chosen.filter(position => position != tried)
+  rival = rival_without(given, bundles, tried, others, edit effort)
+  if rival is some(values) {
+    effort.handle(workload.to_hand_out(values, bundles[tried].members.size))
+  }
+
+  Kept { bundle: tried, rival }
 }
 
 // Looks for a rival that fits the other bundles and breaks the one that's tried. If they leave no
@@ -298,8 +337,12 @@ pub spec fn fits_all(given: Puzzle, bundles: [Bundle], picked: [Int], values: [I
   every position in picked { fits_bundle(given, bundles, position, values) }
 }
 
+pub spec fn are_positions(picked: [Int], bundles: [Bundle]) -> Bool {
+  every position in picked { 0 <= position < bundles.size }
+}
+
 pub spec fn leaves_no_rival(given: Puzzle, bundles: [Bundle], picked: [Int]) -> Bool {
-  (every position in picked { 0 <= position < bundles.size }) and every values: List<Int> {
+  are_positions(picked, bundles) and every values: List<Int> {
     not (given.is_rival(values) and fits_all(given, bundles, picked, values))
   }
 }

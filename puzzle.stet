@@ -189,14 +189,29 @@ fn find_false_required(pool: [Clue], answer: [Int]) -> Size? {
 
   if not pool.any(clue => clue.is_required) { return none }
   var false_ties = Set<Int>()
-  for clue in pool {
+  for at, clue in pool {
+    invariant every tie: Int {
+      false_ties.has(tie) == any earlier in 0..at {
+        pool[earlier].tie == tie and not is_true_at(pool, earlier, answer)
+      }
+    }
+
     if clue.tie is some(tie) and not clue.condition.holds(answer) { false_ties.add(tie) }
   }
 
-  pool.find_where(clue => {
-    clue.is_required
-      and if clue.tie is some(tie) { false_ties.has(tie) } else { not clue.condition.holds(answer) }
-  })
+  for at, clue in pool {
+    if not clue.is_required { continue }
+    is_false = if clue.tie is some(tie) {
+      false_ties.has(tie)
+    } else {
+      not clue.condition.holds(answer)
+    }
+
+    prove is_false == not is_usable(pool, at, answer)
+    if is_false { return at }
+  }
+
+  none
 }
 
 // `levels` is how many more counts may be nested here.
