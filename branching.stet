@@ -6,8 +6,8 @@
 
 import ./budget { Budget }
 import ./bundle { Bundle }
-import ./picking { Progress }
-import ./puzzle { Puzzle }
+import ./picking { Progress, are_good, are_positions }
+import ./puzzle { Puzzle, is_marked }
 import ./search/effort { Effort }
 
 // `against` has the positions of the bundles that rule it out.
@@ -18,9 +18,11 @@ data Branch { is_taken: List<Bool>, is_barred: List<Bool> }
 
 pub type Tree { waiting: List<Branch>, pub readonly rivals: List<Rival> }
 
-pub fn Tree.new(bundle_count: Size, required: [Size]) -> Tree {
-  is_taken = bundle.marks_at(required, bundle_count)
-  Tree { waiting: [Branch { is_taken, is_barred: List.filled(bundle_count, false) }], rivals: [] }
+pub fn Tree.new(bundles: [Bundle], required: [Size]) -> Tree {
+  claim if are_positions(required, bundles) { result.has_all(required, bundles) }
+
+  is_taken = bundle.marks_at(required, bundles.size)
+  Tree { waiting: [Branch { is_taken, is_barred: List.filled(bundles.size, false) }], rivals: [] }
 }
 
 // Deals with one branch.
@@ -31,6 +33,17 @@ pub fn Tree.advance(
   budgets: [Budget],
   edit effort: Effort,
 ) -> Progress {
+  claim every required: List<Size> {
+    if (old self).has_all(required, bundles) and succeeds {
+      @has_all(required, bundles)
+        and if given.has_answer_in_range() and result is :enough(taken) {
+          are_good(given, bundles, budgets, required, taken)
+        }
+    }
+  }
+
+  claim effort.max_steps == old effort.max_steps and (succeeds or effort.max_steps is not none)
+
   var branch = @waiting.pop() else return :exhausted
   effort.take_steps(1)
   effort.handle(4 * bundles.size)
@@ -60,6 +73,9 @@ pub fn Tree.advance(
 }
 
 fn Branch.bar_what_would_exceed(edit self, capped: Budget, edit effort: Effort) {
+  claim @is_taken == old @is_taken
+  claim effort.max_steps == old effort.max_steps and (succeeds or effort.max_steps is not none)
+
   effort.take_steps(1)
   effort.handle(@is_taken.size + 2 * capped.charges.size)
   room = capped.room(@is_taken)
@@ -73,12 +89,17 @@ fn Branch.bar_what_would_exceed(edit self, capped: Budget, edit effort: Effort) 
 // Each rival takes at least what the least of its options uses. That much is then taken off all its
 // options, so that it isn't counted again if one of them rules out another rival too.
 fn Branch.has_to_exceed(self, capped: Budget, standing: [List<Size>], edit effort: Effort) -> Bool {
+  claim if succeeds and not result { capped.spent(@is_taken) <= capped.limit }
+  claim effort.max_steps == old effort.max_steps and (succeeds or effort.max_steps is not none)
+
   effort.take_steps(1)
   effort.handle(
     @is_taken.size + 2 * capped.charges.size + standing.sum(options => 2 + options.size)
   )
   var room = capped.room(@is_taken), uncounted = capped.amounts(@is_taken.size)
   for options in standing {
+    invariant room <= capped.limit - capped.spent(@is_taken)
+
     least = options.min_by(position => uncounted[position]) else continue
     amount = uncounted[least]
     room -= amount
@@ -108,4 +129,12 @@ fn most_promising(options: [Size], standing: [List<Size>], bundles: [Bundle]) ->
   var option_hits = List.filled(bundles.size, 0)
   for position in options { option_hits[position] = hits[position] }
   picking.best_buy(bundles, option_hits)
+}
+
+// Each branch has taken the required bundles.
+pub spec fn Tree.has_all(self, required: [Int], bundles: [Bundle]) -> Bool {
+  every branch in @waiting {
+    branch.is_taken.size == bundles.size
+      and every position in required { is_marked(branch.is_taken, position) }
+  }
 }

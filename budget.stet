@@ -1,7 +1,7 @@
 // Turns a puzzle's caps into budgets, which say what each bundle would use of each cap.
 
-import ./bundle { Bundle }
-import ./puzzle { Clue, Puzzle, Quantity }
+import ./bundle { Bundle, marks_of, stand_for }
+import ./puzzle { Cap, Clue, Puzzle, Quantity, is_marked, share_of, total_of }
 import ./search/effort { Effort }
 import ./search/workload
 
@@ -12,32 +12,132 @@ pub data Budget { limit: Int, charges: List<Charge> }
 
 // Returns a budget for each capped quantity, apart from those that no choice could exceed.
 pub fn budgets_for(given: Puzzle, bundles: [Bundle], edit effort: Effort) -> List<Budget> {
+  claim if succeeds { match_caps(result, given, bundles) }
+  claim effort.max_steps == old effort.max_steps and (succeeds or effort.max_steps is not none)
+
+  var budgets = tightest(given.caps, edit effort)
+  spec uncharged = budgets
+  homes = bundle.homes(bundles, given.pool.size)
+  for position, home in homes {
+    invariant every quantity: Quantity {
+      budgets.get(quantity)?.limit == uncharged.get(quantity)?.limit
+    }
+
+    invariant every is_taken: List<Bool> {
+      every choice: List<Bool> {
+        every quantity: Quantity {
+          if stand_for(bundles, is_taken, choice) and budgets.get(quantity) is some(budget) {
+            budget.spent(is_taken) == total_of(quantity, given.pool, choice, position)
+          }
+        }
+      }
+    }
+
+    if home is some(at) {
+      charge_for(given.pool[position], at, edit budgets, edit effort)
+    }
+  }
+
+  all = budgets.values()
+  prove match_caps(all, given, bundles)
+  those_that_can_bind(all)
+}
+
+// For each quantity that's capped, a budget with the lowest of its limits, and no charges yet.
+fn tightest(caps: [Cap], edit effort: Effort) -> Map<Quantity, Budget> {
+  claim if succeeds { are_tightest(result, caps) }
+  claim effort.max_steps == old effort.max_steps and (succeeds or effort.max_steps is not none)
+
   var budgets = Map<Quantity, Budget>()
-  for cap in given.caps {
+  for at, cap in caps {
+    invariant are_tightest(budgets, caps[..at])
+
     effort.handle(workload.to_look_up(if cap.on is :of_kind(name) { name.size } else { 0 }))
     edit budget = budgets.get_or_insert(cap.on, Budget { limit: cap.limit, charges: [] })
     budget.limit = min(budget.limit, cap.limit)
   }
 
-  for position, home in bundle.homes(bundles, given.pool.size) {
-    at = home else continue
-    for quantity, amount in shares_of(given.pool[position], edit effort) {
-      if edit budgets.get(quantity) is some(budget) {
-        budget.charges.push(Charge { bundle: at, amount })
+  budgets
+}
+
+// Charges a bundle for one of its clues, in each budget that the clue counts toward.
+fn charge_for(clue: Clue, home: Size, edit budgets: Map<Quantity, Budget>, edit effort: Effort) {
+  claim every quantity: Quantity {
+    budgets.get(quantity)?.limit == (old budgets).get(quantity)?.limit
+  }
+
+  claim every is_taken: List<Bool> {
+    every quantity: Quantity {
+      if succeeds
+          and budgets.get(quantity) is some(after)
+          and (old budgets).get(quantity) is some(before) {
+        after.spent(is_taken)
+          == before.spent(is_taken)
+            + if is_marked(is_taken, home) { share_of(quantity, clue) } else { 0 }
       }
     }
   }
 
-  budgets.values().filter(budget => budget.charges.sum(charge => charge.amount) > budget.limit)
+  claim effort.max_steps == old effort.max_steps and (succeeds or effort.max_steps is not none)
+
+  shares = shares_of(clue, edit effort)
+  for quantity, amount in shares {
+    invariant every other: Quantity { budgets.get(other)?.limit == (old budgets).get(other)?.limit }
+    invariant every is_taken: List<Bool> {
+      every other: Quantity {
+        if budgets.get(other) is some(after) and (old budgets).get(other) is some(before) {
+          after.spent(is_taken)
+            == before.spent(is_taken)
+              + if is_marked(is_taken, home) and not _rest.has(other) {
+                share_of(other, clue)
+              } else {
+                0
+              }
+        }
+      }
+    }
+
+    if edit budgets.get(quantity) is some(budget) {
+      budget.charges.push(Charge { bundle: home, amount })
+    }
+  }
+}
+
+fn those_that_can_bind(budgets: [Budget]) -> List<Budget> {
+  claim every is_taken: List<Bool> { all_kept(result, is_taken) == all_kept(budgets, is_taken) }
+
+  prove every is_taken: List<Bool> {
+    every budget in budgets {
+      budget.spent(is_taken) <= budget.charges.sum(charge => charge.amount)
+    }
+  }
+
+  budgets.filter(budget => budget.charges.sum(charge => charge.amount) > budget.limit)
 }
 
 // What a clue adds to each quantity that it counts toward.
 fn shares_of(clue: Clue, edit effort: Effort) -> Map<Quantity, Size> {
+  claim every quantity: Quantity {
+    if succeeds { (result.get(quantity) else 0) == share_of(quantity, clue) }
+  }
+
+  claim effort.max_steps == old effort.max_steps and (succeeds or effort.max_steps is not none)
+
   effort.handle(2 * workload.to_look_up(0) + clue.kinds.sum(name => workload.to_look_up(name.size)))
   var shares = Map<Quantity, Size>()
   shares[:all_clues] = 1
   shares[:total_cost] = clue.cost
-  for name in clue.kinds { shares[:of_kind(name)] = 1 }
+  for at, name in clue.kinds {
+    invariant shares.get(:all_clues) == 1
+      and shares.get(:total_cost) is some(cost)
+      and cost == clue.cost
+    invariant every other: Text {
+      (shares.get(:of_kind(other)) else 0) == if clue.kinds[..at].has(other) { 1 } else { 0 }
+    }
+
+    shares[:of_kind(name)] = 1
+  }
+
   shares
 }
 
@@ -51,12 +151,14 @@ pub fn cheaper_than(chosen: [Size], bundles: [Bundle]) -> Budget {
 
 // What's left of it after these bundles, which is negative if they exceed it.
 pub fn Budget.room(self, is_taken: [Bool]) -> Int {
+  claim result == @limit - @spent(is_taken)
+
   @limit - @charges.sum(charge => if is_taken[charge.bundle] { charge.amount } else { 0 })
 }
 
 // What each bundle would use of it.
-pub fn Budget.amounts(self, bundle_count: Size) -> List<Int> {
-  var amounts = List.filled(bundle_count, 0)
+pub fn Budget.amounts(self, bundle_count: Size) -> List<Size> {
+  var amounts: List<Size> = List.filled(bundle_count, 0)
   for charge in @charges { amounts[charge.bundle] += charge.amount }
   amounts
 }
@@ -68,9 +170,56 @@ pub fn are_kept(
   chosen: [Size],
   edit effort: Effort,
 ) -> Bool {
+  claim if succeeds { result == all_kept(budgets, marks_of(chosen, bundle_count)) }
+  claim effort.max_steps == old effort.max_steps and (succeeds or effort.max_steps is not none)
+
   effort.handle(bundle_count + items_in(budgets))
   is_taken = bundle.marks_at(chosen, bundle_count)
   budgets.all(budget => budget.room(is_taken) >= 0)
 }
 
 pub fn items_in(budgets: [Budget]) -> Size { budgets.sum(budget => 1 + budget.charges.size) }
+
+pub spec fn Budget.spent(self, is_taken: [Bool]) -> Int {
+  @charges.sum(charge => if is_marked(is_taken, charge.bundle) { Int(charge.amount) } else { 0 })
+}
+
+pub spec fn all_kept(budgets: [Budget], is_taken: [Bool]) -> Bool {
+  every budget in budgets { budget.spent(is_taken) <= budget.limit }
+}
+
+// Bundles keep the budgets just when their clues keep the caps.
+pub spec fn match_caps(budgets: [Budget], given: Puzzle, bundles: [Bundle]) -> Bool {
+  every is_taken: List<Bool> {
+    every choice: List<Bool> {
+      if stand_for(bundles, is_taken, choice) {
+        all_kept(budgets, is_taken) == given.keeps_caps(choice)
+      }
+    }
+  }
+}
+
+spec fn are_tightest(budgets: Map<Quantity, Budget>, caps: [Cap]) -> Bool {
+  (every cap in caps {
+    budgets.get(cap.on) is some(budget) and budget.limit <= cap.limit
+  })
+    and every quantity: Quantity {
+      if budgets.get(quantity) is some(budget) {
+        budget.charges.is_empty()
+          and any cap in caps { cap.on == quantity and cap.limit == budget.limit }
+      }
+    }
+}
+
+pub spec fn is_subset(fewer: [Bool], more: [Bool]) -> Bool {
+  every at, is_taken in fewer {
+    if is_taken { is_marked(more, at) }
+  }
+}
+
+pub proof fn fewer_are_kept(budgets: [Budget], fewer: [Bool], more: [Bool]) {
+  require is_subset(fewer, more)
+  claim if all_kept(budgets, more) { all_kept(budgets, fewer) }
+
+  prove every budget in budgets { budget.spent(fewer) <= budget.spent(more) }
+}

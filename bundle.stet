@@ -1,6 +1,6 @@
 // Sorts a pool into bundles, which are what's kept or dropped: a clue with all those tied to it.
 
-import ./puzzle { Clue, are_tied, cost_at, is_required_at, is_true_at, is_usable }
+import ./puzzle { Clue, are_tied, cost_at, is_marked, is_required_at, is_true_at, is_usable }
 
 // The members are positions in the pool.
 pub data Bundle { members: List<Size>, cost: Int }
@@ -93,9 +93,29 @@ pub fn required(bundles: [Bundle], pool: [Clue]) -> List<Size> {
 
 // For each clue in the pool, the position of the bundle that has it.
 pub fn homes(bundles: [Bundle], pool_size: Size) -> List<Size?> {
+  claim result.size == pool_size
+  claim every position, home in result {
+    if home is some(at) {
+      at < bundles.size and bundles[at].has(position)
+    } else {
+      not is_bundled(position, bundles)
+    }
+  }
+
   var found: List<Size?> = List.filled(pool_size, none)
   for at, bundle in bundles {
-    for member in bundle.members { found[member] = at }
+    for done, member in bundle.members {
+      invariant every position, home in found {
+        if home is some(k) {
+          k < bundles.size and bundles[k].has(position)
+        } else {
+          not is_bundled(position, bundles[..at])
+            and every earlier in bundle.members[..done] { earlier != position }
+        }
+      }
+
+      found[member] = at
+    }
   }
 
   found
@@ -103,16 +123,21 @@ pub fn homes(bundles: [Bundle], pool_size: Size) -> List<Size?> {
 
 // For each bundle, whether it's at one of these positions.
 pub fn marks_at(positions: [Size], bundle_count: Size) -> List<Bool> {
-  var is_marked = List.filled(bundle_count, false)
-  for position in positions { is_marked[position] = true }
-  is_marked
+  claim result == marks_of(positions, bundle_count)
+
+  var marks = List.filled(bundle_count, false)
+  for position in positions { marks[position] = true }
+  marks
 }
 
 // The positions of the bundles that are marked.
-pub fn positions_where(is_marked: [Bool]) -> List<Size> {
+pub fn positions_where(marks: [Bool]) -> List<Size> {
+  claim every at: Size { result.has(at) == is_marked(marks, at) }
+  claim marks_of(result, marks.size) == marks
+
   var positions = List<Size>()
-  for at in 0..is_marked.size {
-    if is_marked[at] { positions.push(at) }
+  for at in 0..marks.size {
+    if marks[at] { positions.push(at) }
   }
 
   positions
@@ -181,4 +206,18 @@ pub spec fn are_disjoint(bundles: [Bundle]) -> Bool {
       every member in bundle.members { not bundles[earlier].has(member) }
     }
   }
+}
+
+pub spec fn marks_of(positions: [Int], count: Int) -> [Bool] {
+  range_list(0, count).map(at => positions.has(at))
+}
+
+// The choice has just the clues of the bundles that are taken.
+pub spec fn stand_for(bundles: [Bundle], is_taken: [Bool], choice: [Bool]) -> Bool {
+  (every at, bundle in bundles {
+    every member in bundle.members { is_marked(choice, member) == is_marked(is_taken, at) }
+  })
+    and every position, is_chosen in choice {
+      if is_chosen { is_bundled(position, bundles) }
+    }
 }

@@ -1,9 +1,9 @@
 // Looks for another choice when the one that's made without the caps would exceed them.
 
 import ./branching { Tree }
-import ./budget { Budget }
-import ./bundle { Bundle }
-import ./picking { Needed, Progress }
+import ./budget { Budget, all_kept }
+import ./bundle { Bundle, marks_of, stand_for }
+import ./picking { Needed, Progress, are_good, positions_of }
 import ./puzzle { Puzzle, Solution }
 import ./search/effort { Effort }
 import ./search/workload
@@ -23,16 +23,30 @@ pub fn meet_caps(
   take uncapped: List<Needed>,
   edit effort: Effort,
 ) -> Verdict {
+  spec is_ready = given.has_answer_in_range()
+    and (every at: Size {
+      required.has(at) == (at < bundles.size and bundles[at].is_required(given.pool))
+    })
+    and picking.are_pruned(given, bundles, required, old uncapped)
+
+  claim if is_ready and succeeds and result is :met(needed) {
+    picking.are_pruned(given, bundles, required, needed)
+      and keep_caps(given, bundles, required + positions_of(needed))
+  }
+
+  claim effort.max_steps == old effort.max_steps and (succeeds or effort.max_steps is not none)
+
   if given.caps.is_empty() { return :met(uncapped) }
   budgets = budget.budgets_for(given, bundles, edit effort)
   start = required + uncapped.map(entry => entry.bundle)
+  prove start == required + positions_of(uncapped)
   if budget.are_kept(budgets, bundles.size, start, edit effort) { return :met(uncapped) }
   if not budget.are_kept(budgets, bundles.size, required, edit effort) { return :unmet([]) }
 
   // Looking for a cheaper choice may take as long as the uncapped one did.
   bargaining_steps = max(effort.steps, least_bargaining_steps)
   var race = Race {
-    tree: Tree.new(bundles.size, required),
+    tree: Tree.new(bundles, required),
     walk: Walk.new(bundles, required, start),
     lead: 0,
   }
@@ -44,7 +58,14 @@ pub fn meet_caps(
 
   taken = race.cheapen(found, bargaining_steps, given, bundles, budgets, edit effort)
   picked = taken.filter(position => not bundles[position].has_required_clue(given.pool))
-  :met(picking.prune(given, bundles, required, picked, edit effort))
+  prove if is_ready { picking.leaves_no_rival(given, bundles, required + picked) }
+  needed = picking.prune(given, bundles, required, picked, edit effort)
+  spec left = marks_of(required + positions_of(needed), bundles.size)
+  prove if is_ready { all_kept(budgets, left) } by {
+    budget.fewer_are_kept(budgets, left, marks_of(taken, bundles.size))
+  }
+
+  :met(needed)
 }
 
 // Two searches that share the steps evenly, since there's no telling which will settle the caps.
@@ -59,6 +80,17 @@ fn Race.first_choice(
   budgets: [Budget],
   edit effort: Effort,
 ) -> List<Size>? {
+  claim every required: List<Size> {
+    if (old self).has_all(required, bundles) and succeeds {
+      @has_all(required, bundles)
+        and if given.has_answer_in_range() and result is some(taken) {
+          are_good(given, bundles, budgets, required, taken)
+        }
+    }
+  }
+
+  claim effort.max_steps == old effort.max_steps and (succeeds or effort.max_steps is not none)
+
   loop {
     match @advance(given, bundles, budgets, edit effort) {
       :enough(taken) => return taken
@@ -79,9 +111,30 @@ fn Race.cheapen(
   budgets: [Budget],
   edit effort: Effort,
 ) -> List<Size> {
+  claim every required: List<Size> {
+    if (old self).has_all(required, bundles)
+        and succeeds
+        and given.has_answer_in_range()
+        and are_good(given, bundles, budgets, required, old best) {
+      are_good(given, bundles, budgets, required, result)
+    }
+  }
+
+  claim effort.max_steps == old effort.max_steps and (succeeds or effort.max_steps is not none)
+
   deadline = effort.steps + steps
   var tighter = budgets + [budget.cheaper_than(best, bundles)]
   while effort.steps < deadline {
+    invariant tighter.size == budgets.size + 1
+      and every at, capped in budgets { tighter[at] == capped }
+    invariant every required: List<Size> {
+      if (old self).has_all(required, bundles)
+          and given.has_answer_in_range()
+          and are_good(given, bundles, budgets, required, old best) {
+        @has_all(required, bundles) and are_good(given, bundles, budgets, required, best)
+      }
+    }
+
     match @advance(given, bundles, tighter, edit effort) {
       :enough(taken) => {
         best = taken
@@ -102,6 +155,17 @@ fn Race.advance(
   budgets: [Budget],
   edit effort: Effort,
 ) -> Progress {
+  claim every required: List<Size> {
+    if (old self).has_all(required, bundles) and succeeds {
+      @has_all(required, bundles)
+        and if given.has_answer_in_range() and result is :enough(taken) {
+          are_good(given, bundles, budgets, required, taken)
+        }
+    }
+  }
+
+  claim effort.max_steps == old effort.max_steps and (succeeds or effort.max_steps is not none)
+
   start = effort.steps
   if @lead > 0 {
     progress = @tree.advance(given, bundles, budgets, edit effort)
@@ -112,4 +176,15 @@ fn Race.advance(
   progress = @walk.advance(given, bundles, budgets, edit effort)
   @lead += effort.steps - start
   progress
+}
+
+spec fn Race.has_all(self, required: [Int], bundles: [Bundle]) -> Bool {
+  @tree.has_all(required, bundles) and @walk.has_all(required, bundles)
+}
+
+// The clues of the bundles at these positions keep every cap.
+pub spec fn keep_caps(given: Puzzle, bundles: [Bundle], chosen: [Int]) -> Bool {
+  every choice: List<Bool> {
+    if stand_for(bundles, marks_of(chosen, bundles.size), choice) { given.keeps_caps(choice) }
+  }
 }

@@ -70,6 +70,10 @@ pub fn choose(given: Puzzle, options: Options = Options {}) -> Outcome
       and has_real_spares(given, selection.clues)
   }
 
+  claim if succeeds and result is :unique(selection) {
+    given.keeps_caps(choice_of(given, selection.clues))
+  }
+
   claim if succeeds and result is :insufficient(shortfall) {
     given.is_rival(shortfall.rival.values) and every position in 0..given.pool.size {
       if is_usable(given.pool, position, given.intended()) {
@@ -186,6 +190,11 @@ pub spec fn is_chosen(position: Int, chosen: [ChosenClue]) -> Bool {
   any clue in chosen { clue.position == position }
 }
 
+// For each clue in the pool, whether it's one of these.
+pub spec fn choice_of(given: Puzzle, chosen: [ChosenClue]) -> [Bool] {
+  range_list(0, given.pool.size).map(position => is_chosen(position, chosen))
+}
+
 // Each clue's rival fits the rules, and all the chosen clues that aren't tied to that one.
 pub spec fn has_real_rivals(given: Puzzle, chosen: [ChosenClue]) -> Bool {
   every clue in chosen {
@@ -275,6 +284,11 @@ proof fn clues_do_as_bundles_do(
   claim keeps_ties(given, chosen)
   claim has_real_rivals(given, chosen)
   claim has_real_spares(given, chosen)
+  claim bundle.stand_for(
+    bundles,
+    bundle.marks_of(picking.bundles_of(kept), bundles.size),
+    choice_of(given, chosen),
+  )
 
   prove every entry in kept {
     every values: List<Int> {

@@ -1,6 +1,7 @@
 // Picks bundles of clues until no rival is left, and then drops those that turn out to be spare.
 
-import ./bundle { Bundle }
+import ./budget { Budget, all_kept }
+import ./bundle { Bundle, marks_of }
 import ./condition { Condition, all_true }
 import ./puzzle { Puzzle }
 import ./search/effort { Effort }
@@ -79,6 +80,19 @@ pub fn near_rival(
   picked: [Size],
   edit effort: Effort,
 ) -> List<Int>? {
+  claim if given.has_answer_in_range() and succeeds and result is some(rival) {
+    given.is_rival(rival) and fits_all(given, bundles, picked, rival)
+  }
+
+  claim if given.has_answer_in_range()
+      and are_positions(picked, bundles)
+      and succeeds
+      and result is none {
+    leaves_no_rival(given, bundles, picked)
+  }
+
+  claim effort.max_steps == old effort.max_steps and (succeeds or effort.max_steps is not none)
+
   search = solver_for(given, conditions_with(given, bundles, picked), edit effort)
   search.find_rival(:near_answer, edit effort)
 }
@@ -154,6 +168,10 @@ pub fn prune(
   spec is_enough =
     given.has_answer_in_range() and leaves_no_rival(given, bundles, required + picked)
 
+  claim if succeeds {
+    every entry in result { picked.has(entry.bundle) }
+  }
+
   claim if is_enough and succeeds {
     leaves_no_rival(given, bundles, required + positions_of(result))
   }
@@ -189,6 +207,7 @@ pub fn prune(
       if is_enough { entry.fits_cheaper(given, bundles, picked) }
     }
 
+    invariant every entry in needed { picked.has(entry.bundle) }
     invariant doubted.size <= cheapest_first.size and doubted == cheapest_first[..doubted.size]
 
     doubted.pop()
@@ -212,8 +231,7 @@ pub fn with_required(
 ) -> List<Kept> {
   spec all = required + positions_of(needed)
   spec is_enough = given.has_answer_in_range()
-    and leaves_no_rival(given, bundles, all)
-    and (every entry in needed { entry.is_shown(given, bundles, all) })
+    and are_pruned(given, bundles, required, needed)
     and every position in required { bundles[position].is_required(given.pool) }
 
   claim if succeeds { bundles_of(result) == all }
@@ -347,7 +365,32 @@ pub spec fn leaves_no_rival(given: Puzzle, bundles: [Bundle], picked: [Int]) -> 
   }
 }
 
+// The picks include the required bundles, keep the budgets and leave no rival.
+pub spec fn are_good(
+  given: Puzzle,
+  bundles: [Bundle],
+  budgets: [Budget],
+  required: [Int],
+  picked: [Int],
+) -> Bool {
+  (every position in required { picked.has(position) })
+    and all_kept(budgets, marks_of(picked, bundles.size))
+    and leaves_no_rival(given, bundles, picked)
+}
+
 pub spec fn positions_of(needed: [Needed]) -> [Int] { needed.map(entry => Int(entry.bundle)) }
+
+// Along with the required bundles they leave no rival, and each has a rival of its own.
+pub spec fn are_pruned(
+  given: Puzzle,
+  bundles: [Bundle],
+  required: [Int],
+  needed: [Needed],
+) -> Bool {
+  leaves_no_rival(given, bundles, required + positions_of(needed)) and every entry in needed {
+    entry.is_shown(given, bundles, required + positions_of(needed))
+  }
+}
 
 pub spec fn bundles_of(kept: [Kept]) -> [Int] { kept.map(entry => Int(entry.bundle)) }
 

@@ -395,3 +395,31 @@ pub spec fn is_usable(pool: [Clue], position: Int, answer: [Int]) -> Bool {
     if are_tied(pool, position, other) { is_true_at(pool, other, answer) }
   }
 }
+
+// A *choice* says of each clue in the pool whether it's chosen.
+pub spec fn Puzzle.keeps_caps(self, choice: [Bool]) -> Bool {
+  every cap in @caps { total_of(cap.on, @pool, choice, @pool.size) <= cap.limit }
+}
+
+// What the quantity comes to, over those of the pool's first `count` clues that are chosen.
+pub spec fn total_of(quantity: Quantity, pool: [Clue], choice: [Bool], count: Int) -> Int {
+  range_list(0, count).sum(position => {
+    if is_marked(choice, position) and pool.get(position) is some(clue) {
+      share_of(quantity, clue)
+    } else {
+      0
+    }
+  })
+}
+
+pub spec fn share_of(quantity: Quantity, clue: Clue) -> Int {
+  match quantity {
+    :of_kind(name) => if clue.kinds.has(name) { 1 } else { 0 }
+    :all_clues => 1
+    :total_cost => Int(clue.cost)
+  }
+}
+
+pub spec fn is_marked(marks: [Bool], position: Int) -> Bool {
+  0 <= position < marks.size and marks[position]
+}

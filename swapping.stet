@@ -9,8 +9,8 @@
 
 import ./budget { Budget }
 import ./bundle { Bundle }
-import ./picking { Progress }
-import ./puzzle { Puzzle }
+import ./picking { Progress, are_good, are_positions }
+import ./puzzle { Puzzle, is_marked }
 import ./search/effort { Effort }
 
 // The share of the prices that passes to a budget each time that it's exceeded.
@@ -33,6 +33,10 @@ pub type Walk {
 }
 
 pub fn Walk.new(bundles: [Bundle], required: [Size], start: [Size]) -> Walk {
+  claim if are_positions(required, bundles) and every position in required { start.has(position) } {
+    result.has_all(required, bundles)
+  }
+
   Walk {
     is_taken: bundle.marks_at(start, bundles.size),
     is_required: bundle.marks_at(required, bundles.size),
@@ -54,6 +58,18 @@ pub fn Walk.advance(
   budgets: [Budget],
   edit effort: Effort,
 ) -> Progress {
+  claim every required: List<Size> {
+    if (old self).has_all(required, bundles) and succeeds {
+      @has_all(required, bundles)
+        and if given.has_answer_in_range() and result is :enough(taken) {
+          are_good(given, bundles, budgets, required, taken)
+        }
+    }
+  }
+
+  claim if succeeds { result != :exhausted }
+  claim effort.max_steps == old effort.max_steps and (succeeds or effort.max_steps is not none)
+
   effort.take_steps(1)
   effort.handle(
     8 * bundles.size
@@ -90,6 +106,10 @@ pub fn Walk.advance(
 
 // Drops the worst buy that uses the exceeded budget, sparing this turn's if there's another.
 fn Walk.drop_worst(edit self, exceeded: Size, bundles: [Bundle], budgets: [Budget]) {
+  claim every required: List<Size> {
+    if (old self).has_all(required, bundles) { @has_all(required, bundles) }
+  }
+
   amounts = budgets[exceeded].amounts(bundles.size)
   buys = @buys(bundles, budgets)
   worst = bundle.positions_where(@is_taken)
@@ -106,6 +126,10 @@ fn Walk.drop_worst(edit self, exceeded: Size, bundles: [Bundle], budgets: [Budge
 
 // Adds the best buy against a threat, passing over those just dropped if there's another.
 fn Walk.add_best(edit self, threat: Size, bundles: [Bundle], budgets: [Budget]) {
+  claim every required: List<Size> {
+    if (old self).has_all(required, bundles) { @has_all(required, bundles) }
+  }
+
   buys = @buys(bundles, budgets)
   best = @threats[threat].against
       .filter(position => buys[position] > 0.0)
@@ -141,4 +165,11 @@ fn Walk.buys(self, bundles: [Bundle], budgets: [Budget]) -> List<F64> {
   }
 
   List.filled_by(bundles.size, position => F64(weights[position]) / prices[position])
+}
+
+// It has taken the required bundles, and knows not to drop them.
+pub spec fn Walk.has_all(self, required: [Int], bundles: [Bundle]) -> Bool {
+  @is_taken.size == bundles.size and every position in required {
+    is_marked(@is_taken, position) and is_marked(@is_required, position)
+  }
 }
