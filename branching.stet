@@ -4,7 +4,7 @@
 // bundles could still rule out, and splits on whether one of those is chosen. It only looks for a
 // new rival when it has a choice that rules out all the known ones.
 
-import ./budget { Budget }
+import ./budget { Budget, all_kept, is_subset, weight_of }
 import ./bundle { Bundle }
 import ./picking { Progress, are_good, are_positions }
 import ./puzzle { Puzzle, is_marked }
@@ -19,7 +19,11 @@ data Branch { is_taken: List<Bool>, is_barred: List<Bool> }
 pub type Tree { waiting: List<Branch>, pub readonly rivals: List<Rival> }
 
 pub fn Tree.new(bundles: [Bundle], required: [Size]) -> Tree {
-  claim if are_positions(required, bundles) { result.has_all(required, bundles) }
+  claim if are_positions(required, bundles) { result.has_all(required, bundles.size) }
+  claim result.rivals.is_empty()
+  claim every choice: List<Bool> {
+    if every position in required { is_marked(choice, position) } { result.has_ahead(choice) }
+  }
 
   is_taken = bundle.marks_at(required, bundles.size)
   Tree { waiting: [Branch { is_taken, is_barred: List.filled(bundles.size, false) }], rivals: [] }
@@ -34,84 +38,256 @@ pub fn Tree.advance(
   edit effort: Effort,
 ) -> Progress {
   claim every required: List<Size> {
-    if (old self).has_all(required, bundles) and succeeds {
-      @has_all(required, bundles)
+    if (old self).has_all(required, bundles.size) and succeeds {
+      @has_all(required, bundles.size)
         and if given.has_answer_in_range() and result is :enough(taken) {
           are_good(given, bundles, budgets, required, taken)
         }
     }
   }
 
+  claim every required: List<Size> {
+    if given.has_answer_in_range()
+        and (old self).has_all(required, bundles.size)
+        and are_real(old @rivals, given, bundles, required) {
+      are_real(@rivals, given, bundles, required)
+    }
+  }
+
+  // No choice is passed over that keeps the budgets and might be enough.
+  claim every choice: List<Bool> {
+    if succeeds and all_kept(budgets, choice) and (old self).has_ahead(choice) {
+      @has_ahead(choice) and if result == :exhausted { not rules_out_all(choice, @rivals) }
+    }
+  }
+
   claim effort.max_steps == old effort.max_steps and (succeeds or effort.max_steps is not none)
 
   var branch = @waiting.pop() else return :exhausted
-  effort.take_steps(1)
-  effort.handle(4 * bundles.size)
-  for capped in budgets { branch.bar_what_would_exceed(capped, edit effort) }
-  standing = branch.standing(@rivals, edit effort)
-  if standing.any(options => options.is_empty()) { return :unfinished }
-  for capped in budgets {
-    if branch.has_to_exceed(capped, standing, edit effort) { return :unfinished }
-  }
-
+  standing = branch.narrow(@rivals, budgets, edit effort) else return :unfinished
   if standing.first() is some(options) {
-    position = most_promising(options, standing, bundles)
-    var without = copy branch
-    without.is_barred[position] = true
-    branch.is_taken[position] = true
-    @waiting.push(without)
-    @waiting.push(branch)
+    @split(branch, most_promising(options, standing, bundles))
     return :unfinished
   }
 
   taken = bundle.positions_where(branch.is_taken)
   @waiting.push(branch)
-  values = picking.near_rival(given, bundles, taken, edit effort) else return :enough(taken)
+  if @find_new_rival(given, bundles, taken, edit effort) { :unfinished } else { :enough(taken) }
+}
+
+// Makes two branches of one, of which the next to be dealt with takes this bundle.
+fn Tree.split(edit self, take branch: Branch, position: Size) {
+  claim @rivals == old @rivals
+  claim every choice: List<Bool> {
+    if (old self).has_waiting(choice) or (old branch).admits(choice) { @has_waiting(choice) }
+  }
+
+  claim every required: List<Size> {
+    every count: Size {
+      if (old self).has_all(required, count) and (old branch).has_all(required, count) {
+        @has_all(required, count)
+      }
+    }
+  }
+
+  var without = copy branch
+  without.is_barred[position] = true
+  branch.is_taken[position] = true
+  @waiting.push(without)
+  @waiting.push(branch)
+}
+
+// Looks for a rival that fits these bundles, and adds it to those that are known.
+fn Tree.find_new_rival(
+  edit self,
+  given: Puzzle,
+  bundles: [Bundle],
+  taken: [Size],
+  edit effort: Effort,
+) -> Bool {
+  claim @waiting == old @waiting
+  claim every rival in old @rivals { @rivals.has(rival) }
+  claim if given.has_answer_in_range()
+      and are_positions(taken, bundles)
+      and succeeds
+      and not result {
+    picking.leaves_no_rival(given, bundles, taken)
+  }
+
+  claim every required: List<Size> {
+    if given.has_answer_in_range()
+        and are_real(old @rivals, given, bundles, required)
+        and (every position in required { taken.has(position) })
+        and every rival in old @rivals {
+          any position in rival.against { taken.has(position) }
+        } {
+      are_real(@rivals, given, bundles, required)
+    }
+  }
+
+  claim effort.max_steps == old effort.max_steps and (succeeds or effort.max_steps is not none)
+
+  values = picking.near_rival(given, bundles, taken, edit effort) else return false
   against = picking.ruled_out_by(values, given, bundles, edit effort)
   @rivals.push(Rival { values, against })
-  :unfinished
+  true
+}
+
+// Bars the bundles that no longer fit, and returns the options against each standing rival. Returns
+// none if no choice in the branch can rule them all out within the budgets.
+fn Branch.narrow(
+  edit self,
+  rivals: [Rival],
+  budgets: [Budget],
+  edit effort: Effort,
+) -> List<List<Size>>? {
+  claim @is_taken == old @is_taken
+  claim every choice: List<Bool> {
+    if succeeds
+        and (old self).admits(choice)
+        and all_kept(budgets, choice)
+        and rules_out_all(choice, rivals) {
+      result is not none and @admits(choice)
+    }
+  }
+
+  claim if succeeds and result is some(standing) {
+    all_kept(budgets, @is_taken) and if standing.is_empty() { rules_out_all(@is_taken, rivals) }
+  }
+
+  claim effort.max_steps == old effort.max_steps and (succeeds or effort.max_steps is not none)
+
+  effort.take_steps(1)
+  effort.handle(4 * @is_taken.size)
+  for capped in budgets { @bar_what_would_exceed(capped, edit effort) }
+  standing = @standing(rivals, edit effort)
+  if standing.any(options => options.is_empty()) { return none }
+  for capped in budgets {
+    if @has_to_exceed(capped, standing, edit effort) { return none }
+  }
+
+  standing
 }
 
 fn Branch.bar_what_would_exceed(edit self, capped: Budget, edit effort: Effort) {
   claim @is_taken == old @is_taken
+  claim every choice: List<Bool> {
+    if (old self).admits(choice) and capped.spent(choice) <= capped.limit { @admits(choice) }
+  }
+
   claim effort.max_steps == old effort.max_steps and (succeeds or effort.max_steps is not none)
 
   effort.take_steps(1)
   effort.handle(@is_taken.size + 2 * capped.charges.size)
   room = capped.room(@is_taken)
-  for position, amount in capped.amounts(@is_taken.size) {
+  amounts = capped.amounts(@is_taken.size)
+  for position, amount in amounts {
+    invariant every choice: List<Bool> {
+      if (old self).admits(choice) and capped.spent(choice) <= capped.limit { @admits(choice) }
+    }
+
+    prove every choice: List<Bool> {
+      if is_subset(@is_taken, choice)
+          and is_marked(choice, position)
+          and not is_marked(@is_taken, position) {
+        capped.spent(@is_taken) + amount <= capped.spent(choice)
+      }
+    } by {
+      budget.spends_on_the_rest(capped, @is_taken, choice)
+      prove amount <= weight_of(budget.rest_of(choice, @is_taken), amounts)
+    }
+
     if amount > room and not @is_taken[position] { @is_barred[position] = true }
   }
 }
 
 // Whether ruling out the standing rivals is sure to take more than is left of the budget.
-//
-// Each rival takes at least what the least of its options uses. That much is then taken off all its
-// options, so that it isn't counted again if one of them rules out another rival too.
 fn Branch.has_to_exceed(self, capped: Budget, standing: [List<Size>], edit effort: Effort) -> Bool {
   claim if succeeds and not result { capped.spent(@is_taken) <= capped.limit }
+  claim every choice: List<Bool> {
+    if succeeds and result and is_subset(@is_taken, choice) and @is_completed_by(choice, standing) {
+      capped.spent(choice) > capped.limit
+    }
+  }
+
   claim effort.max_steps == old effort.max_steps and (succeeds or effort.max_steps is not none)
 
   effort.take_steps(1)
   effort.handle(
     @is_taken.size + 2 * capped.charges.size + standing.sum(options => 2 + options.size)
   )
-  var room = capped.room(@is_taken), uncounted = capped.amounts(@is_taken.size)
-  for options in standing {
-    invariant room <= capped.limit - capped.spent(@is_taken)
-
-    least = options.min_by(position => uncounted[position]) else continue
-    amount = uncounted[least]
-    room -= amount
-    for position in options { uncounted[position] -= amount }
+  amounts = capped.amounts(@is_taken.size)
+  least = least_needed(standing, amounts)
+  prove every choice: List<Bool> {
+    if is_subset(@is_taken, choice) and @is_completed_by(choice, standing) {
+      capped.spent(@is_taken) + least <= capped.spent(choice)
+    }
+  } by {
+    budget.spends_on_the_rest(capped, @is_taken, choice)
+    prove every options in standing { has_one_of(options, budget.rest_of(choice, @is_taken)) }
+    prove least <= weight_of(budget.rest_of(choice, @is_taken), amounts)
   }
 
-  room < 0
+  least > capped.room(@is_taken)
+}
+
+// A lower bound on the amounts of any bundles that include one from each list of options.
+//
+// Each list takes at least its smallest amount. That much is then taken off all its options, so
+// that it isn't counted again if one of them is in another list too.
+fn least_needed(lists: [List<Size>], amounts: [Size]) -> Size {
+  claim every choice: List<Bool> {
+    if every options in lists { has_one_of(options, choice) } {
+      result <= weight_of(choice, amounts)
+    }
+  }
+
+  var total: Size = 0, uncounted = copy amounts
+  for at, options in lists {
+    invariant every choice: List<Bool> {
+      if every earlier in lists[..at] { has_one_of(earlier, choice) } {
+        total + weight_of(choice, uncounted) <= weight_of(choice, amounts)
+      }
+    }
+
+    smallest = options.min_by(position => uncounted[position]) else continue
+    amount = uncounted[smallest]
+    total += amount
+    take_off(amount, options, edit uncounted)
+  }
+
+  total
+}
+
+fn take_off(amount: Size, options: [Size], edit amounts: List<Size>) {
+  claim every choice: List<Bool> {
+    if has_one_of(options, choice) {
+      weight_of(choice, amounts) + amount <= weight_of(choice, old amounts)
+    }
+  }
+
+  for at, position in options {
+    invariant every choice: List<Bool> {
+      weight_of(choice, amounts) + (if has_one_of(options[..at], choice) { amount } else { 0 })
+        <= weight_of(choice, old amounts)
+    }
+
+    amounts[position] -= amount
+  }
 }
 
 // For each rival that no taken bundle rules out, the bundles that still could. Those with the
 // fewest come first.
 fn Branch.standing(self, rivals: [Rival], edit effort: Effort) -> List<List<Size>> {
+  claim if succeeds and result.is_empty() { rules_out_all(@is_taken, rivals) }
+  claim every choice: List<Bool> {
+    if succeeds and @admits(choice) and rules_out_all(choice, rivals) {
+      @is_completed_by(choice, result)
+    }
+  }
+
+  claim effort.max_steps == old effort.max_steps and (succeeds or effort.max_steps is not none)
+
   var standing = List<List<Size>>()
   effort.handle(rivals.sum(rival => 8 + rival.against.size))
   for rival in rivals {
@@ -131,10 +307,53 @@ fn most_promising(options: [Size], standing: [List<Size>], bundles: [Bundle]) ->
   picking.best_buy(bundles, option_hits)
 }
 
-// Each branch has taken the required bundles.
-pub spec fn Tree.has_all(self, required: [Int], bundles: [Bundle]) -> Bool {
-  every branch in @waiting {
-    branch.is_taken.size == bundles.size
-      and every position in required { is_marked(branch.is_taken, position) }
+// Each branch has taken the required bundles, out of this many.
+pub spec fn Tree.has_all(self, required: [Int], count: Int) -> Bool {
+  every branch in @waiting { branch.has_all(required, count) }
+}
+
+spec fn Branch.has_all(self, required: [Int], count: Int) -> Bool {
+  @is_taken.size == count and every position in required { is_marked(@is_taken, position) }
+}
+
+// In the rest of these, a choice says of each bundle whether it's chosen.
+
+// The search will still come to this choice, unless it lets a known rival through.
+pub spec fn Tree.has_ahead(self, choice: [Bool]) -> Bool {
+  @has_waiting(choice) or not rules_out_all(choice, @rivals)
+}
+
+spec fn Tree.has_waiting(self, choice: [Bool]) -> Bool {
+  any branch in @waiting { branch.admits(choice) }
+}
+
+spec fn Branch.admits(self, choice: [Bool]) -> Bool {
+  is_subset(@is_taken, choice)
+    and every position, is_barred in @is_barred { not (is_barred and is_marked(choice, position)) }
+}
+
+// The choice has one from each list of options, and the branch has taken none of those.
+spec fn Branch.is_completed_by(self, choice: [Bool], standing: [List<Size>]) -> Bool {
+  every options in standing {
+    has_one_of(options, choice) and not has_one_of(options, @is_taken)
+  }
+}
+
+pub spec fn rules_out_all(choice: [Bool], rivals: [Rival]) -> Bool {
+  every rival in rivals { has_one_of(rival.against, choice) }
+}
+
+pub spec fn has_one_of(options: [Int], choice: [Bool]) -> Bool {
+  any position in options { is_marked(choice, position) }
+}
+
+// They all differ, each fits the rules and the required bundles, and each lists just the bundles
+// that rule it out.
+pub spec fn are_real(rivals: [Rival], given: Puzzle, bundles: [Bundle], required: [Int]) -> Bool {
+  every at, rival in rivals {
+    given.is_rival(rival.values)
+      and picking.fits_all(given, bundles, required, rival.values)
+      and picking.are_against(rival.against, rival.values, given, bundles)
+      and every earlier in 0..at { rivals[earlier].values != rival.values }
   }
 }

@@ -158,8 +158,17 @@ pub fn Budget.room(self, is_taken: [Bool]) -> Int {
 
 // What each bundle would use of it.
 pub fn Budget.amounts(self, bundle_count: Size) -> List<Size> {
+  claim every is_taken: List<Bool> { weight_of(is_taken, result) == @spent(is_taken) }
+
   var amounts: List<Size> = List.filled(bundle_count, 0)
-  for charge in @charges { amounts[charge.bundle] += charge.amount }
+  for at, charge in @charges {
+    invariant every is_taken: List<Bool> {
+      weight_of(is_taken, amounts) == total_charged(@charges[..at], is_taken)
+    }
+
+    amounts[charge.bundle] += charge.amount
+  }
+
   amounts
 }
 
@@ -180,8 +189,19 @@ pub fn are_kept(
 
 pub fn items_in(budgets: [Budget]) -> Size { budgets.sum(budget => 1 + budget.charges.size) }
 
-pub spec fn Budget.spent(self, is_taken: [Bool]) -> Int {
-  @charges.sum(charge => if is_marked(is_taken, charge.bundle) { Int(charge.amount) } else { 0 })
+pub spec fn Budget.spent(self, is_taken: [Bool]) -> Int { total_charged(@charges, is_taken) }
+
+spec fn total_charged(charges: [Charge], is_taken: [Bool]) -> Int {
+  charges.sum(charge => if is_marked(is_taken, charge.bundle) { Int(charge.amount) } else { 0 })
+}
+
+// The sum of the amounts of the bundles that are taken.
+pub spec fn weight_of(is_taken: [Bool], amounts: [Size]) -> Int {
+  range_list(0, amounts.size).sum(at => if is_marked(is_taken, at) and 0 <= at < amounts.size {
+    Int(amounts[at])
+  } else {
+    0
+  })
 }
 
 pub spec fn all_kept(budgets: [Budget], is_taken: [Bool]) -> Bool {
@@ -222,4 +242,13 @@ pub proof fn fewer_are_kept(budgets: [Budget], fewer: [Bool], more: [Bool]) {
   claim if all_kept(budgets, more) { all_kept(budgets, fewer) }
 
   prove every budget in budgets { budget.spent(fewer) <= budget.spent(more) }
+}
+
+pub spec fn rest_of(more: [Bool], fewer: [Bool]) -> [Bool] {
+  range_list(0, more.size).map(at => is_marked(more, at) and not is_marked(fewer, at))
+}
+
+pub proof fn spends_on_the_rest(budget: Budget, fewer: [Bool], more: [Bool]) {
+  require is_subset(fewer, more)
+  claim budget.spent(more) == budget.spent(fewer) + budget.spent(rest_of(more, fewer))
 }

@@ -1,10 +1,10 @@
 // Looks for another choice when the one that's made without the caps would exceed them.
 
-import ./branching { Tree }
+import ./branching { Rival, Tree, are_real, rules_out_all }
 import ./budget { Budget, all_kept }
 import ./bundle { Bundle, marks_of, stand_for }
 import ./picking { Needed, Progress, are_good, positions_of }
-import ./puzzle { Puzzle, Solution }
+import ./puzzle { Puzzle, Solution, is_marked }
 import ./search/effort { Effort }
 import ./search/workload
 import ./swapping { Walk }
@@ -34,6 +34,10 @@ pub fn meet_caps(
       and keep_caps(given, bundles, required + positions_of(needed))
   }
 
+  claim if is_ready and succeeds and result is :unmet(rivals) {
+    show_impasse(rivals, given, bundles, required)
+  }
+
   claim effort.max_steps == old effort.max_steps and (succeeds or effort.max_steps is not none)
 
   if given.caps.is_empty() { return :met(uncapped) }
@@ -41,7 +45,17 @@ pub fn meet_caps(
   start = required + uncapped.map(entry => entry.bundle)
   prove start == required + positions_of(uncapped)
   if budget.are_kept(budgets, bundles.size, start, edit effort) { return :met(uncapped) }
-  if not budget.are_kept(budgets, bundles.size, required, edit effort) { return :unmet([]) }
+  if not budget.are_kept(budgets, bundles.size, required, edit effort) {
+    prove every is_taken: List<Bool> {
+      if every position in required { is_marked(is_taken, position) } {
+        not all_kept(budgets, is_taken)
+      }
+    } by {
+      budget.fewer_are_kept(budgets, marks_of(required, bundles.size), is_taken)
+    }
+
+    return :unmet([])
+  }
 
   // Looking for a cheaper choice may take as long as the uncapped one did.
   bargaining_steps = max(effort.steps, least_bargaining_steps)
@@ -53,7 +67,12 @@ pub fn meet_caps(
 
   found = race.first_choice(given, bundles, budgets, edit effort) else {
     effort.handle(race.tree.rivals.sum(rival => workload.to_hand_out(rival.values, 1)))
-    return :unmet(race.tree.rivals.map(rival => Solution { values: rival.values }))
+    shown = race.tree.rivals.map(rival => Solution { values: rival.values })
+    prove if is_ready { show_impasse(shown, given, bundles, required) } by {
+      exhausted_rivals_show_impasse(race.tree.rivals, shown, given, bundles, budgets, required)
+    }
+
+    return :unmet(shown)
   }
 
   taken = race.cheapen(found, bargaining_steps, given, bundles, budgets, edit effort)
@@ -89,9 +108,38 @@ fn Race.first_choice(
     }
   }
 
+  claim every required: List<Size> {
+    if succeeds
+        and given.has_answer_in_range()
+        and (old self).has_all(required, bundles)
+        and are_real(old @tree.rivals, given, bundles, required) {
+      are_real(@tree.rivals, given, bundles, required)
+    }
+  }
+
+  claim every choice: List<Bool> {
+    if succeeds and all_kept(budgets, choice) and (old @tree).has_ahead(choice) {
+      if result is none { not rules_out_all(choice, @tree.rivals) }
+    }
+  }
+
   claim effort.max_steps == old effort.max_steps and (succeeds or effort.max_steps is not none)
 
   loop {
+    invariant every required: List<Size> {
+      if (old self).has_all(required, bundles) {
+        @has_all(required, bundles)
+          and if given.has_answer_in_range()
+              and are_real(old @tree.rivals, given, bundles, required) {
+                are_real(@tree.rivals, given, bundles, required)
+              }
+      }
+    }
+
+    invariant every choice: List<Bool> {
+      if all_kept(budgets, choice) and (old @tree).has_ahead(choice) { @tree.has_ahead(choice) }
+    }
+
     match @advance(given, bundles, budgets, edit effort) {
       :enough(taken) => return taken
       :exhausted => return none
@@ -164,6 +212,21 @@ fn Race.advance(
     }
   }
 
+  claim every required: List<Size> {
+    if given.has_answer_in_range()
+        and (old self).has_all(required, bundles)
+        and are_real(old @tree.rivals, given, bundles, required) {
+      are_real(@tree.rivals, given, bundles, required)
+    }
+  }
+
+  claim every choice: List<Bool> {
+    if succeeds and all_kept(budgets, choice) and (old @tree).has_ahead(choice) {
+      @tree.has_ahead(choice)
+        and if result == :exhausted { not rules_out_all(choice, @tree.rivals) }
+    }
+  }
+
   claim effort.max_steps == old effort.max_steps and (succeeds or effort.max_steps is not none)
 
   start = effort.steps
@@ -179,12 +242,72 @@ fn Race.advance(
 }
 
 spec fn Race.has_all(self, required: [Int], bundles: [Bundle]) -> Bool {
-  @tree.has_all(required, bundles) and @walk.has_all(required, bundles)
+  @tree.has_all(required, bundles.size) and @walk.has_all(required, bundles)
 }
 
 // The clues of the bundles at these positions keep every cap.
 pub spec fn keep_caps(given: Puzzle, bundles: [Bundle], chosen: [Int]) -> Bool {
   every choice: List<Bool> {
     if stand_for(bundles, marks_of(chosen, bundles.size), choice) { given.keeps_caps(choice) }
+  }
+}
+
+// What `:unmet` promises, in terms of bundles.
+pub spec fn show_impasse(
+  rivals: [Solution],
+  given: Puzzle,
+  bundles: [Bundle],
+  required: [Int],
+) -> Bool {
+  (every at, rival in rivals {
+    given.is_rival(rival.values)
+      and picking.fits_all(given, bundles, required, rival.values)
+      and every earlier in 0..at { rivals[earlier].values != rival.values }
+  })
+    and (rivals.is_empty() or keep_caps(given, bundles, required))
+    and every is_taken: List<Bool> {
+      every choice: List<Bool> {
+        if stand_for(bundles, is_taken, choice)
+            and given.keeps_caps(choice)
+            and every position in required { is_marked(is_taken, position) } {
+          any rival in rivals { slips_past(rival.values, is_taken, given, bundles) }
+        }
+      }
+    }
+}
+
+pub spec fn slips_past(values: [Int], is_taken: [Bool], given: Puzzle, bundles: [Bundle]) -> Bool {
+  every at, tied in bundles {
+    if is_marked(is_taken, at) { tied.is_true(given.pool, values) }
+  }
+}
+
+proof fn exhausted_rivals_show_impasse(
+  rivals: [Rival],
+  shown: [Solution],
+  given: Puzzle,
+  bundles: [Bundle],
+  budgets: [Budget],
+  required: [Size],
+) {
+  require shown.size == rivals.size, every at, rival in rivals { shown[at].values == rival.values }
+  require are_real(rivals, given, bundles, required)
+  require budget.match_caps(budgets, given, bundles)
+  require all_kept(budgets, marks_of(required, bundles.size))
+  require every is_taken: List<Bool> {
+    if all_kept(budgets, is_taken)
+        and every position in required { is_marked(is_taken, position) } {
+      not rules_out_all(is_taken, rivals)
+    }
+  }
+
+  claim show_impasse(shown, given, bundles, required)
+
+  prove keep_caps(given, bundles, required)
+  prove every is_taken: List<Bool> {
+    every at, rival in rivals {
+      branching.has_one_of(rival.against, is_taken)
+        or slips_past(shown[at].values, is_taken, given, bundles)
+    }
   }
 }

@@ -8,7 +8,9 @@ pub module
 import ./bundle { Bundle }
 import ./capping
 import ./picking { Kept }
-import ./puzzle { are_tied, cost_at, is_compulsory, is_required_at, is_true_at, is_usable }
+import ./puzzle {
+  are_tied, cost_at, is_compulsory, is_marked, is_required_at, is_true_at, is_usable,
+}
 import ./search/effort { Effort }
 
 pub type Limit = puzzle.Limit
@@ -92,6 +94,14 @@ pub fn choose(given: Puzzle, options: Options = Options {}) -> Outcome
     is_set_aside(given, shortfall.set_aside)
   }
 
+  // The caps are only blamed if the whole pool is enough, and no allowed choice is.
+  claim if succeeds and result is :caps_unmet(impasse) {
+    is_pool_enough(given)
+      and defeat_every_allowed_choice(given, impasse.rivals)
+      and are_fit_to_show(given, impasse.rivals)
+      and is_set_aside(given, impasse.set_aside)
+  }
+
   // A puzzle is refused just when it has a mistake, and the failure names a real one.
   claim (fails InvalidPuzzle) == not given.is_valid()
   claim if fails InvalidPuzzle(mistake) { given.has_mistake(mistake) }
@@ -116,7 +126,10 @@ pub fn choose(given: Puzzle, options: Options = Options {}) -> Outcome
   uncapped = picking.prune(given, bundles, required, picked, edit work)
   needed = match capping.meet_caps(given, bundles, required, uncapped, edit work) {
     :met(entries) => entries
-    :unmet(rivals) => return :caps_unmet(Impasse { rivals, set_aside })
+    :unmet(rivals) => {
+      proof impasse_holds_of_clues(given, bundles, required, rivals)
+      return :caps_unmet(Impasse { rivals, set_aside })
+    }
   }
 
   kept = picking.with_required(given, bundles, required, needed, edit work)
@@ -247,6 +260,36 @@ pub spec fn is_set_aside(given: Puzzle, positions: [Size]) -> Bool {
   }
 }
 
+// No rival fits all the clues that aren't set aside.
+pub spec fn is_pool_enough(given: Puzzle) -> Bool {
+  every values: List<Int> {
+    if given.is_rival(values) {
+      any position in 0..given.pool.size {
+        is_usable(given.pool, position, given.intended())
+          and not is_true_at(given.pool, position, values)
+      }
+    }
+  }
+}
+
+pub spec fn defeat_every_allowed_choice(given: Puzzle, rivals: [Solution]) -> Bool {
+  every choice: List<Bool> {
+    if given.is_allowed(choice) {
+      any rival in rivals { given.lets_through(choice, rival.values) }
+    }
+  }
+}
+
+// They're real rivals that all differ, and fit the required clues and their ties. There are none if
+// those alone exceed a cap.
+pub spec fn are_fit_to_show(given: Puzzle, rivals: [Solution]) -> Bool {
+  (rivals.is_empty() or given.keeps_caps(given.least_choice())) and every at, rival in rivals {
+    given.is_rival(rival.values)
+      and given.lets_through(given.least_choice(), rival.values)
+      and every earlier in 0..at { rivals[earlier].values != rival.values }
+  }
+}
+
 // The clues are just the members of these bundles, each with its bundle's rival.
 spec fn are_members(chosen: [ChosenClue], kept: [Kept], bundles: [Bundle]) -> Bool {
   (every clue in chosen {
@@ -299,5 +342,49 @@ proof fn clues_do_as_bundles_do(
         }
       }
     }
+  }
+}
+
+proof fn impasse_holds_of_clues(
+  given: Puzzle,
+  bundles: [Bundle],
+  required: [Size],
+  rivals: [Solution],
+) {
+  require every tie in bundles { tie.is_whole_tie(given.pool, given.pool.size) }
+  require every position in 0..given.pool.size {
+    is_usable(given.pool, position, given.intended()) == bundle.is_bundled(position, bundles)
+      and if is_required_at(given.pool, position) { bundle.is_bundled(position, bundles) }
+  }
+
+  require every at: Size {
+    required.has(at) == (at < bundles.size and bundles[at].is_required(given.pool))
+  }
+
+  require capping.show_impasse(rivals, given, bundles, required)
+  claim defeat_every_allowed_choice(given, rivals)
+  claim are_fit_to_show(given, rivals)
+
+  // A clue is compulsory just when its bundle is required.
+  prove every tie in bundles {
+    every member in tie.members {
+      is_marked(given.least_choice(), member) == tie.is_required(given.pool)
+    }
+  }
+
+  prove every at, tie in bundles {
+    is_marked(bundle.marks_of(required, bundles.size), at) == tie.is_required(given.pool)
+  }
+
+  prove bundle.stand_for(bundles, bundle.marks_of(required, bundles.size), given.least_choice())
+  prove every choice: List<Bool> {
+    if given.is_allowed(choice) {
+      any rival in rivals { given.lets_through(choice, rival.values) }
+    }
+  } by {
+    is_taken = bundles.map(tie => any member in tie.members { is_marked(choice, member) })
+    prove bundle.stand_for(bundles, is_taken, choice)
+    prove every position in required { is_marked(is_taken, position) }
+    prove any rival in rivals { capping.slips_past(rival.values, is_taken, given, bundles) }
   }
 }

@@ -103,6 +103,9 @@ pub fn ruled_out_by(
   bundles: [Bundle],
   edit effort: Effort,
 ) -> List<Size> {
+  claim if succeeds { are_against(result, rival, given, bundles) }
+  claim effort.max_steps == old effort.max_steps and (succeeds or effort.max_steps is not none)
+
   effort.handle(bundles.sum(offered => items_to_test(given, offered)))
   bundles_against(rival, given, bundles)
 }
@@ -113,6 +116,7 @@ fn items_to_test(given: Puzzle, tied: Bundle) -> Size {
 
 fn bundles_against(rival: [Int], given: Puzzle, bundles: [Bundle]) -> List<Size> {
   claim result.is_empty() == every offered in bundles { offered.is_true(given.pool, rival) }
+  claim are_against(result, rival, given, bundles)
 
   var against = List<Size>()
   for position, candidate in bundles {
@@ -353,6 +357,18 @@ pub spec fn fits_bundle(given: Puzzle, bundles: [Bundle], position: Int, values:
 
 pub spec fn fits_all(given: Puzzle, bundles: [Bundle], picked: [Int], values: [Int]) -> Bool {
   every position in picked { fits_bundle(given, bundles, position, values) }
+}
+
+// The positions are just those of the bundles that rule these values out.
+pub spec fn are_against(
+  positions: [Size],
+  values: [Int],
+  given: Puzzle,
+  bundles: [Bundle],
+) -> Bool {
+  every at: Size {
+    positions.has(at) == (at < bundles.size and not fits_bundle(given, bundles, at, values))
+  }
 }
 
 pub spec fn are_positions(picked: [Int], bundles: [Bundle]) -> Bool {

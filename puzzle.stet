@@ -401,6 +401,30 @@ pub spec fn Puzzle.keeps_caps(self, choice: [Bool]) -> Bool {
   every cap in @caps { total_of(cap.on, @pool, choice, @pool.size) <= cap.limit }
 }
 
+// It has no clue that's set aside, keeps ties whole, has every required clue and keeps every cap.
+pub spec fn Puzzle.is_allowed(self, choice: [Bool]) -> Bool {
+  choice.size == @pool.size and @keeps_caps(choice) and every position, is_chosen in choice {
+    if is_chosen {
+      is_usable(@pool, position, @intended()) and every other in 0..@pool.size {
+        if are_tied(@pool, position, other) { is_marked(choice, other) }
+      }
+    } else {
+      not is_required_at(@pool, position)
+    }
+  }
+}
+
+pub spec fn Puzzle.lets_through(self, choice: [Bool], values: [Int]) -> Bool {
+  every position, is_chosen in choice {
+    if is_chosen { is_true_at(@pool, position, values) }
+  }
+}
+
+// The choice of just the required clues and their ties.
+pub spec fn Puzzle.least_choice(self) -> [Bool] {
+  range_list(0, @pool.size).map(position => is_compulsory(@pool, position))
+}
+
 // What the quantity comes to, over those of the pool's first `count` clues that are chosen.
 pub spec fn total_of(quantity: Quantity, pool: [Clue], choice: [Bool], count: Int) -> Int {
   range_list(0, count).sum(position => {
