@@ -1,6 +1,6 @@
 # clues
 
-A Stet package that chooses a small set of clues that leaves a puzzle with exactly one solution. You give it the variables, the base rules, the intended answer and a pool of clues with costs. It finds rival solutions, picks the clues that rule out the most of them for their cost, and then drops the spare ones. Each clue comes back with a rival that would slip through without it and any clues that are tied to it.
+A Stet package that chooses a small set of clues that leaves a puzzle with exactly one solution. You give it the variables, the base rules, the intended answer and a pool of clues with costs. It finds rival solutions, picks the clues that rule out the most of them for their cost, and then drops the spare ones. Each clue comes back with a rival that would slip through without it and any clues that are tied to it. You can also require clues, and cap how many of each kind are chosen.
 
 Add it to your project with `stet add DIR puzzles/clues`, where DIR is this folder.
 
@@ -31,10 +31,14 @@ fn main() {
 
   match clues.choose(puzzle) {
     :unique(selection) => for clue in selection.clues {
-      Console.print("{clue.text}\n    Without it: {puzzle.describe(clue.rival)}")
+      Console.print(clue.text)
+      if clue.rival is some(rival) { Console.print("    Without it: {puzzle.describe(rival)}") }
     }
     :insufficient(shortfall) =>
       Console.print("No clue rules out: {puzzle.describe(shortfall.rival)}")
+    :caps_unmet(impasse) => for rival in impasse.rivals {
+      Console.print("To meet the caps, write a clue against: {puzzle.describe(rival)}")
+    }
   }
 }
 ```
@@ -56,7 +60,8 @@ That's demo/race.stet. demo/sudoku.stet uses ties to make symmetric sudokus: bui
 |-|-|
 | `add_variable(name, low, high, answer)` | A whole number from low to high, including both, and its intended value. |
 | `add_rule(condition)` | A base rule, which the answer has to fit. |
-| `add_clue(text, condition, cost: 1, tie: none)` | A clue for the pool. Clues with the same `tie` number are kept or dropped together. |
+| `add_clue(text, condition, cost: 1, tie: none, is_required: false, kinds: [])` | A clue for the pool. Clues with the same `tie` number are kept or dropped together. |
+| `add_cap(on, limit)` | A limit, from 0 up, on `:of_kind(name)`, `:all_clues` or `:total_cost`. |
 
 Conditions come from the module `condition`. A span is `span.exactly(n)`, `span.at_least(n)`, `span.at_most(n)` or `Span { low, high }`, from the module `span`.
 
@@ -68,16 +73,40 @@ Conditions come from the module `condition`. A span is `span.exactly(n)`, `span.
 | Other conditions | `negation(a)`, `all_of(parts)`, `any_of(parts)`, `count(parts, span)`, `implies(a, b)`, `equivalent(a, b)` |
 | Anything else | `satisfies(xs, f)`, where f is a named function from their values to a Bool |
 
+## Required clues and caps
+```stet
+puzzle.add_clue("Cy fell, and didn't win.", negation(has_value(cy, 1)), is_required: true, kinds: ["negative"])
+puzzle.add_cap(:of_kind("negative"), 2)
+puzzle.add_cap(:all_clues, 4)
+puzzle.add_cap(:total_cost, 7)
+```
+`stet run demo/story.stet` shows these at work, and what comes back when the caps are too tight.
+
+- A required clue is always chosen, with its whole tie, and counts toward the cost and the caps. If the other chosen clues would leave one answer without it and its tie, they're kept and marked as *spare*. Each is judged with all the others in place, so two that say the same are both spare.
+- A clue may have any number of kinds, and one that's given twice counts once. Each clue of a tie counts, toward its own kinds.
+- A cap may be reached exactly. Two caps on the same thing both apply, and one on a kind that no clue has restricts nothing. Caps never set a clue aside.
+- An *allowed choice* has no clue that was set aside, keeps ties whole, has every required clue and keeps every cap. If one leaves a single answer, you get such a choice, whatever the seed, and cheap clues are still preferred.
+
+**Tight caps may take very long to settle,** most of all when they only just can or can't be met. That work counts as steps, so set `max_steps` if you can't wait.
+
 ## What comes back
-`clues.choose(puzzle)` returns one of two outcomes.
-- `:unique(selection)` has the chosen `clues` in the pool's order, and their total `cost`. Each has its `position` in the pool, its `text` and its `rival`. Read a rival with `rival.value(x)` or `puzzle.describe(rival)`.
-- `:insufficient(shortfall)` has a `rival` that the whole pool can't rule out.
+`clues.choose(puzzle)` returns one of three outcomes.
+- `:unique(selection)` has the chosen `clues` in the pool's order, and their total `cost`. Each has its `position` in the pool, its `text` and its `rival`, which is none just when the clue `is_spare()`. Read a rival with `rival.value(x)` or `puzzle.describe(rival)`.
+- `:insufficient(shortfall)` has a `rival` that the whole pool can't rule out. You get it whatever the caps are.
+- `:caps_unmet(impasse)` says that the pool is enough, but no allowed choice is. Its `rivals` are what to write clues against: each fits the rules, the required clues and their ties, and every allowed choice lets at least one of them through. There are none if the required clues and their ties alone exceed a cap.
 
-Both have `set_aside`, the positions of the clues that are false of the answer or are tied to one that is. Those are never chosen.
+All three have `set_aside`, the positions of the clues that are false of the answer or are tied to one that is. Those are never chosen.
 
-It fails with `InvalidPuzzle` if the answer is out of range or breaks a rule, a condition names a missing variable, has a row of the wrong size or is nested more than 10,000 deep, or a variable or a sum could go beyond ±10^18. For a sum, that's judged by adding up each term at its largest, without signs, and taking each variable to reach at least 1. The conditions on two variables are sums too, so the two ranges mustn't reach beyond 10^18 together. Each condition that holds others adds a level of nesting, or two for `equivalent` and for the premise of `implies`, and `apart` is a level too.
+It fails with `InvalidPuzzle` if the answer is out of range or breaks a rule, a condition names a missing variable, has a row of the wrong size or is nested more than 10,000 deep, or a variable or a sum could go beyond ±10^18. For a sum, that's judged by adding up each term at its largest, without signs, and taking each variable to reach at least 1. The conditions on two variables are sums too, so the two ranges mustn't reach beyond 10^18 together. Each condition that holds others adds a level of nesting, or two for `equivalent` and for the premise of `implies`, and `apart` is a level too. If it has none of those mistakes, it's still invalid when a required clue is false of the answer or is tied to one that is, and the failure names the first such required clue.
 
-A second argument sets options, as in `clues.Options { seed: 2, max_steps: 50_000_000 }`. No tie and no untied clue is spare, but the set isn't always the cheapest, so try a few seeds if that matters. A search that reaches `max_steps` fails with `OutOfSteps`. By default there's no limit.
+A second argument sets options, as in `clues.Options { seed: 2, max_steps: 50_000_000 }`. No tie and no untied clue is spare unless it's required, but the set isn't always the cheapest, so cap the cost or try a few seeds if that matters. A search that reaches `max_steps` fails with `OutOfSteps`. By default there's no limit.
+
+## If you used it before it had caps
+A puzzle with no caps and no required clues gets the same clues and rivals for each seed, in the same number of steps. Your code may need these changes.
+- A chosen clue's `rival` is now optional. Write `if clue.rival is some(rival) { … }`. It's always there if you require no clues.
+- A full match on an `Outcome` needs an arm for `:caps_unmet`, and one on `InvalidPuzzle` needs one for `:false_required_clue`.
+- `Clue` has the new fields `is_required` and `kinds`, and `Puzzle` has `caps`. They have defaults, so only a pattern that lists every field has to change.
+- In a proof, `has_real_rivals` now covers the clues that have a rival, and `has_real_spares` the rest.
 
 ## Speed
 | Puzzle | Clues chosen | Typical time on one core |
@@ -85,11 +114,14 @@ A second argument sets options, as in `clues.Options { seed: 2, max_steps: 50_00
 | 9 by 9 sudoku | About 22 of 81, or 25 with symmetry | Under 0.1 s |
 | 16 by 16 sudoku | About 85 of 256 | 1 to 5 s |
 | Logic grid with 8 houses and 8 kinds of thing | About 70 of 10,000 | Under 1 s |
+| Symmetric 9 by 9 sudoku, capped at 3 in each box and 25 in all | About 24 of 81 | 0.1 to 0.2 s |
+| Logic grid with 5 houses, capped at 6 of each kind and 20 in all | About 19 of 650 | Under 0.1 s |
 | 20 by 20 mosaic, whose clues are sums of blocks | About 140 of 800 | 3 s on average, but it varies widely |
 
 Showing that no rival exists can take exponential time, so set `max_steps` if you can't wait. A million steps take about a quarter of a second at most. A large rule, clue, pool or outcome counts as many steps, by its worst case, so some puzzles use them up far sooner than that. With a long `all_different` or a long negated sum, that can be in a millisecond. Two things come on top: a pass over the puzzle to check it, and the time in your own `satisfies` functions, whose calls are counted as if they were quick.
 
 These are slow:
+- Tight caps. It first chooses as if there were none, and if that exceeds one, it may have to go through every allowed choice. Showing that a sudoku needs more than 17 symmetric givens takes 0.2 s, but whether 6 clues can do for a logic grid with 4 houses wasn't settled in 100 million steps.
 - A 25 by 25 sudoku, which didn't finish in 100 s.
 - `all_different` over values that span more than 64. Pinning down an ordering of 64 things takes 0.2 s, 100 take 7 s, and 200 didn't finish in 20 s.
 - Thousands of variables that each need a clue. 500 take a few seconds, and the time grows with the cube.
@@ -100,25 +132,29 @@ These are slow:
 These hold for every puzzle, whenever `choose` returns an outcome.
 - If the outcome is `:unique`, the intended answer fits the rules and the chosen clues, and nothing else in the variables' ranges does. That covers the whole search for rivals.
 - A clue that's tied to a chosen one is chosen too.
-- Each chosen clue's rival differs from the answer, and fits the ranges, the rules and all the chosen clues that aren't tied to that one. So no untied clue can be dropped, and no whole tie. One clue of a tie can be spare, and is kept with the rest.
+- The chosen clues include every required one, and keep every cap.
+- Each chosen clue's rival differs from the answer, and fits the ranges, the rules and all the chosen clues that aren't tied to that one. So a clue that has a rival can't be dropped with its tie. A tie is judged as a whole, so one of its clues may add nothing.
+- A clue that has no rival, and so is marked as spare, is required or is tied to one that is, and the other chosen clues leave no rival without it and its tie.
 - The chosen clues are in the pool's order, none is listed twice, each has its own `text`, and `cost` is the sum of their costs.
 - If the outcome is `:insufficient`, the rival differs from the answer, and fits the ranges, the rules and every clue that wasn't set aside.
+- If the outcome is `:caps_unmet`, the whole pool is enough, and every allowed choice lets one of the rivals through. They differ from the answer and from each other, and fit the ranges, the rules, the required clues and their ties. There are none if those clues alone exceed a cap.
 - `set_aside` has just the clues that are false of the answer or are tied to one that is, in order and once each.
 
 About its failures:
-- It fails with `InvalidPuzzle` just when the puzzle has one of the mistakes above, and the mistake that it names is really there.
+- It fails with `InvalidPuzzle` just when the puzzle has one of the mistakes above, and the mistake that it names is really there. If that's a required clue, it's the first such one, and there's no other kind of mistake.
 - It never fails with `OutOfSteps` unless you set a limit. It makes one counter of steps, with your seed and limit, and that counter refuses just the steps that would pass the limit.
 
 About the parts:
 - Each `add_` method adds just what it was given, and changes nothing else.
 - Each function in the table of conditions builds one that's true just when its name says. For `less`, that's for values within ±10^18, as a valid puzzle's are. For `satisfies`, it's that your variables and function are stored as given.
-- Pruning only keeps a clue or a tie if it has a rival that fits all the cheaper ones that were picked, where a tie costs the sum of its clues.
+- Pruning only keeps a clue or a tie that isn't required if it has a rival that fits all the cheaper ones that were picked, where a tie costs the sum of its clues.
 
 **Where the proofs stop.** They say nothing of a call that panics or never ends. They assume that a function given to `satisfies` returns, and are checked with a stand-in for yours, which looks its answer up in any list (proved.stet). To prove a claim of your own from them, your function has to be one that can't panic.
 
 The rest is only tested:
-- That `choose` finishes without a panic, and only calls your function with values in range. That's tried on small random puzzles, whose outcomes are compared with trying every assignment. test/deep.stet checks that the deepest condition fits on a native program's stack.
-- That it prefers cheap clues that rule out many rivals, and that another seed can give other clues. Given many weak clues and a few strong ones, at any prices, its choice is tested to cost at most four times the cheaper kind alone.
+- That `choose` finishes without a panic, and only calls your function with values in range. That's tried on small random puzzles, whose outcomes are compared with trying every assignment and, under caps, every choice. test/deep.stet checks that the deepest condition fits on a native program's stack.
+- That it prefers cheap clues that rule out many rivals, and that another seed can give other clues. Given many weak clues and a few strong ones, at any prices, its choice is tested to cost at most four times the cheaper kind alone. Where a cap forces another choice from a pool of up to 9 clues, that's tested to be the cheapest.
+- That caps don't change a choice that keeps them, and that the two capped puzzles in the table above come back within 10 s (test/capped.stet).
 - That all the work is counted as steps, so that `max_steps` bounds the wait. test/waits.stet times puzzles that each put their work in a different place, and others that are large in two ways at once, and fails if a step takes four times as long as a sudoku's.
 - `describe`, and the failures' messages.
 - That a program which imports the package and passes its own function to `satisfies` still proves, builds and runs (test/importer.sh), and can prove its own claim from the package's (slow/importer_claim.sh, which is run by hand).
