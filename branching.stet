@@ -182,10 +182,6 @@ fn Branch.bar_what_would_exceed(edit self, capped: Budget, edit effort: Effort) 
   room = capped.room(@is_taken)
   amounts = capped.amounts(@is_taken.size)
   for position, amount in amounts {
-    invariant every choice: List<Bool> {
-      if (old self).admits(choice) and capped.spent(choice) <= capped.limit { @admits(choice) }
-    }
-
     prove every choice: List<Bool> {
       if is_subset(@is_taken, choice)
           and is_marked(choice, position)
@@ -225,7 +221,6 @@ fn Branch.has_to_exceed(self, capped: Budget, standing: [List<Size>], edit effor
   } by {
     budget.spends_on_the_rest(capped, @is_taken, choice)
     prove every options in standing { has_one_of(options, budget.rest_of(choice, @is_taken)) }
-    prove least <= weight_of(budget.rest_of(choice, @is_taken), amounts)
   }
 
   least > capped.room(@is_taken)

@@ -106,12 +106,6 @@ fn charge_for(clue: Clue, home: Size, edit budgets: Map<Quantity, Budget>, edit 
 fn those_that_can_bind(budgets: [Budget]) -> List<Budget> {
   claim every is_taken: List<Bool> { all_kept(result, is_taken) == all_kept(budgets, is_taken) }
 
-  prove every is_taken: List<Bool> {
-    every budget in budgets {
-      budget.spent(is_taken) <= budget.charges.sum(charge => charge.amount)
-    }
-  }
-
   budgets.filter(budget => budget.charges.sum(charge => charge.amount) > budget.limit)
 }
 
@@ -240,8 +234,6 @@ pub spec fn is_subset(fewer: [Bool], more: [Bool]) -> Bool {
 pub proof fn fewer_are_kept(budgets: [Budget], fewer: [Bool], more: [Bool]) {
   require is_subset(fewer, more)
   claim if all_kept(budgets, more) { all_kept(budgets, fewer) }
-
-  prove every budget in budgets { budget.spent(fewer) <= budget.spent(more) }
 }
 
 pub spec fn rest_of(more: [Bool], fewer: [Bool]) -> [Bool] {

@@ -126,16 +126,6 @@ fn Race.first_choice(
   claim effort.max_steps == old effort.max_steps and (succeeds or effort.max_steps is not none)
 
   loop {
-    invariant every required: List<Size> {
-      if (old self).has_all(required, bundles) {
-        @has_all(required, bundles)
-          and if given.has_answer_in_range()
-              and are_real(old @tree.rivals, given, bundles, required) {
-                are_real(@tree.rivals, given, bundles, required)
-              }
-      }
-    }
-
     invariant every choice: List<Bool> {
       if all_kept(budgets, choice) and (old @tree).has_ahead(choice) { @tree.has_ahead(choice) }
     }
@@ -303,7 +293,6 @@ proof fn exhausted_rivals_show_impasse(
 
   claim show_impasse(shown, given, bundles, required)
 
-  prove keep_caps(given, bundles, required)
   prove every is_taken: List<Bool> {
     every at, rival in rivals {
       branching.has_one_of(rival.against, is_taken)

@@ -207,7 +207,6 @@ fn find_false_required(pool: [Clue], answer: [Int]) -> Size? {
       not clue.condition.holds(answer)
     }
 
-    prove is_false == not is_usable(pool, at, answer)
     if is_false { return at }
   }
 
