@@ -23,6 +23,6 @@ None.
 - The rivals that show that the caps can't be met needn't be the fewest that would.
 - `apart` ignores the sign of its distance.
 - If the rules alone leave one answer, the outcome is `:unique` with just the required clues and their ties, all spare, so long as they keep the caps.
-- The same puzzle and seed give the same outcome. `max_steps` can only turn it into `OutOfSteps`, even if the steps ran out while pruning clues that were already enough.
+- The same puzzle and seed give the same outcome. `max_steps` can only turn it into `OutOfSteps`, even if the steps ran out while pruning clues that were already enough, or while looking for cheaper ones that keep the caps.
 - A search may take exactly `max_steps`. Work is counted before it's done, so one very large rule can give `OutOfSteps` at once. A puzzle with a mistake fails with `InvalidPuzzle`, whatever the limit.
 - A function given to `satisfies` may be called with any values in its variables' ranges, even those that the rules forbid, but with no others.
