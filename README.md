@@ -121,7 +121,7 @@ A puzzle with no caps and no required clues gets the same clues and rivals for e
 Showing that no rival exists can take exponential time, so set `max_steps` if you can't wait. A million steps take about a quarter of a second at most. A large rule, clue, pool or outcome counts as many steps, by its worst case, so some puzzles use them up far sooner than that. With a long `all_different` or a long negated sum, that can be in a millisecond. Two things come on top: a pass over the puzzle to check it, and the time in your own `satisfies` functions, whose calls are counted as if they were quick.
 
 These are slow:
-- Tight caps. It first chooses as if there were none, and if that exceeds one, it may have to go through every allowed choice. Showing that one sudoku needs more than 17 symmetric givens takes 0.2 s, but whether 6 clues can do for a logic grid with 4 houses wasn't settled in 100 million steps.
+- Tight caps. It first chooses as if there were none, and if that exceeds one, it may have to go through every allowed choice. Showing that one sudoku needs more than 17 symmetric givens takes 0.2 s, but showing that a logic grid with 4 houses needs more than 6 clues can take 40 s. With 5 houses, a cap of 6 or 8 wasn't settled in 20 s. Nor were three kinds whose caps together came to one clue too few for 30 variables.
 - A 25 by 25 sudoku, which didn't finish in 100 s.
 - `all_different` over values that span more than 64. Pinning down an ordering of 64 things takes 0.2 s, 100 take 7 s, and 200 didn't finish in 20 s.
 - Thousands of variables that each need a clue. 500 take a few seconds, and the time grows with the cube.

@@ -267,7 +267,16 @@ fn take_off(amount: Size, options: [Size], edit amounts: List<Size>) {
         <= weight_of(choice, old amounts)
     }
 
+    spec before = amounts
     amounts[position] -= amount
+
+    // The weight falls by the amount for each choice that has this option, and stays for the rest.
+    prove every choice: List<Bool> {
+      weight_of(choice, amounts)
+        == weight_of(choice, before) - if is_marked(choice, position) { Int(amount) } else { 0 }
+    } by {
+      budget.one_amount_changes(choice, before, amounts, position)
+    }
   }
 }
 

@@ -160,7 +160,17 @@ pub fn Budget.amounts(self, bundle_count: Size) -> List<Size> {
       weight_of(is_taken, amounts) == total_charged(@charges[..at], is_taken)
     }
 
+    spec before = amounts
     amounts[charge.bundle] += charge.amount
+
+    // An importer's claim has to prove this again, without the search that's saved in proofs/.
+    prove every is_taken: List<Bool> {
+      weight_of(is_taken, amounts)
+        == weight_of(is_taken, before)
+          + if is_marked(is_taken, charge.bundle) { Int(charge.amount) } else { 0 }
+    } by {
+      one_amount_changes(is_taken, before, amounts, charge.bundle)
+    }
   }
 
   amounts
@@ -191,11 +201,11 @@ spec fn total_charged(charges: [Charge], is_taken: [Bool]) -> Int {
 
 // The sum of the amounts of the bundles that are taken.
 pub spec fn weight_of(is_taken: [Bool], amounts: [Size]) -> Int {
-  range_list(0, amounts.size).sum(at => if is_marked(is_taken, at) and 0 <= at < amounts.size {
-    Int(amounts[at])
-  } else {
-    0
-  })
+  range_list(0, amounts.size).sum(at => amount_taken(is_taken, amounts, at))
+}
+
+spec fn amount_taken(is_taken: [Bool], amounts: [Size], at: Int) -> Int {
+  if is_marked(is_taken, at) and 0 <= at < amounts.size { Int(amounts[at]) } else { 0 }
 }
 
 pub spec fn all_kept(budgets: [Budget], is_taken: [Bool]) -> Bool {
@@ -243,4 +253,19 @@ pub spec fn rest_of(more: [Bool], fewer: [Bool]) -> [Bool] {
 pub proof fn spends_on_the_rest(budget: Budget, fewer: [Bool], more: [Bool]) {
   require is_subset(fewer, more)
   claim budget.spent(more) == budget.spent(fewer) + budget.spent(rest_of(more, fewer))
+}
+
+pub proof fn one_amount_changes(is_taken: [Bool], before: [Size], after: [Size], changed: Int) {
+  require 0 <= changed < before.size, after.size == before.size
+  require every at, amount in before { at == changed or after[at] == amount }
+  claim weight_of(is_taken, after) - weight_of(is_taken, before)
+    == if is_marked(is_taken, changed) { after[changed] - before[changed] } else { 0 }
+
+  // The two sums have the same terms, but for that one.
+  sum_differs_at(
+    range_list(0, before.size),
+    changed,
+    at => amount_taken(is_taken, after, at),
+    at => amount_taken(is_taken, before, at),
+  )
 }

@@ -1,6 +1,8 @@
 // Sorts a pool into bundles, which are what's kept or dropped: a clue with all those tied to it.
 
-import ./puzzle { Clue, are_tied, cost_at, is_marked, is_required_at, is_true_at, is_usable }
+import ./puzzle {
+  Clue, Puzzle, are_tied, cost_at, is_marked, is_required_at, is_true_at, is_usable,
+}
 
 // The members are positions in the pool.
 pub data Bundle { members: List<Size>, cost: Int }
@@ -220,4 +222,32 @@ pub spec fn stand_for(bundles: [Bundle], is_taken: [Bool], choice: [Bool]) -> Bo
     and every position, is_chosen in choice {
       if is_chosen { is_bundled(position, bundles) }
     }
+}
+
+pub proof fn required_stand_for_least_choice(given: Puzzle, bundles: [Bundle], positions: [Size]) {
+  require every tie in bundles { tie.is_whole_tie(given.pool, given.pool.size) }
+  require every position in 0..given.pool.size {
+    if is_required_at(given.pool, position) { is_bundled(position, bundles) }
+  }
+
+  require every at: Size {
+    positions.has(at) == (at < bundles.size and bundles[at].is_required(given.pool))
+  }
+
+  require bundles.size <= 1 << 48
+  claim stand_for(bundles, marks_of(positions, bundles.size), given.least_choice())
+
+  // Both sides come down to whether the bundle has a required clue.
+  prove every tie in bundles {
+    every member in tie.members {
+      is_marked(given.least_choice(), member) == tie.is_required(given.pool)
+    }
+  }
+
+  // This is the other side.
+  prove every at: Size {
+    if at < bundles.size {
+      is_marked(marks_of(positions, bundles.size), at) == positions.has(at)
+    }
+  }
 }

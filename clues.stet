@@ -361,22 +361,13 @@ proof fn impasse_holds_of_clues(
     required.has(at) == (at < bundles.size and bundles[at].is_required(given.pool))
   }
 
+  require bundles.size <= 1 << 48
   require capping.show_impasse(rivals, given, bundles, required)
   claim defeat_every_allowed_choice(given, rivals)
   claim are_fit_to_show(given, rivals)
 
   // A clue is compulsory just when its bundle is required.
-  prove every tie in bundles {
-    every member in tie.members {
-      is_marked(given.least_choice(), member) == tie.is_required(given.pool)
-    }
-  }
-
-  prove every at, tie in bundles {
-    is_marked(bundle.marks_of(required, bundles.size), at) == tie.is_required(given.pool)
-  }
-
-  prove bundle.stand_for(bundles, bundle.marks_of(required, bundles.size), given.least_choice())
+  bundle.required_stand_for_least_choice(given, bundles, required)
   prove every choice: List<Bool> {
     if given.is_allowed(choice) {
       any rival in rivals { given.lets_through(choice, rival.values) }
