@@ -73,7 +73,7 @@ pub fn Bundle.holds(self, pool: [Clue], values: [Int]) -> Bool {
   @members.all(member => pool[member].condition.holds(values))
 }
 
-pub fn Bundle.has_required_clue(self, pool: [Clue]) -> Bool {
+fn Bundle.has_required_clue(self, pool: [Clue]) -> Bool {
   claim result == @is_required(pool)
 
   @members.any(member => pool[member].is_required)

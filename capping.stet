@@ -21,13 +21,11 @@ pub fn meet_caps(
   bundles: [Bundle],
   required: [Size],
   take uncapped: List<Needed>,
+  uncapped_steps: Size,
   edit effort: Effort,
 ) -> Verdict {
-  spec is_ready = given.has_answer_in_range()
-    and (every at: Size {
-      required.has(at) == (at < bundles.size and bundles[at].is_required(given.pool))
-    })
-    and picking.are_pruned(given, bundles, required, old uncapped)
+  spec is_ready =
+    given.has_answer_in_range() and picking.are_pruned(given, bundles, required, old uncapped)
 
   claim if is_ready and succeeds and result is :met(needed) {
     picking.are_pruned(given, bundles, required, needed)
@@ -58,7 +56,7 @@ pub fn meet_caps(
   }
 
   // Looking for a cheaper choice may take as long as the uncapped one did.
-  bargaining_steps = max(effort.steps, least_bargaining_steps)
+  bargaining_steps = max(uncapped_steps, least_bargaining_steps)
   var race = Race {
     tree: Tree.new(bundles, required),
     walk: Walk.new(bundles, required, start),
@@ -76,7 +74,8 @@ pub fn meet_caps(
   }
 
   taken = race.cheapen(found, bargaining_steps, given, bundles, budgets, edit effort)
-  picked = taken.filter(position => not bundles[position].has_required_clue(given.pool))
+  is_required = bundle.marks_at(required, bundles.size)
+  picked = taken.filter(position => not is_required[position])
   prove if is_ready { picking.leaves_no_rival(given, bundles, required + picked) }
   needed = picking.prune(given, bundles, required, picked, edit effort)
   spec left = marks_of(required + positions_of(needed), bundles.size)

@@ -7,6 +7,7 @@ pub module
 
 import ./bundle { Bundle }
 import ./capping
+import ./choosing
 import ./picking { Kept }
 import ./puzzle {
   are_tied, cost_at, is_compulsory, is_marked, is_required_at, is_true_at, is_usable,
@@ -118,14 +119,9 @@ pub fn choose(given: Puzzle, options: Options = Options {}) -> Outcome
   set_aside = bundle.left_out(bundles, given.pool.size)
   required = bundle.required(bundles, given.pool)
   var work = Effort.new(options.seed, options.max_steps)
-  picked = match picking.pick(given, bundles, required, edit work) {
-    :enough(positions) => positions
-    :survivor(values) => return :insufficient(Shortfall { rival: Solution { values }, set_aside })
-  }
-
-  uncapped = picking.prune(given, bundles, required, picked, edit work)
-  needed = match capping.meet_caps(given, bundles, required, uncapped, edit work) {
+  needed = match choosing.around(given, bundles, required, edit work) {
     :met(entries) => entries
+    :survivor(values) => return :insufficient(Shortfall { rival: Solution { values }, set_aside })
     :unmet(rivals) => {
       proof impasse_holds_of_clues(given, bundles, required, rivals)
       return :caps_unmet(Impasse { rivals, set_aside })

@@ -1,0 +1,46 @@
+// Puts the searches in order: it picks bundles, prunes them and then meets the caps.
+
+import ./bundle { Bundle }
+import ./capping
+import ./picking { Needed, are_positions, positions_of }
+import ./puzzle { Puzzle, Solution }
+import ./search/effort { Effort }
+
+// `met` and `unmet` are as in a capping.Verdict. `survivor` has a rival that fits every bundle.
+pub type Finding = met(List<Needed>) | unmet(List<Solution>) | survivor(List<Int>)
+
+// Finds the bundles that are needed along with the required ones.
+pub fn around(given: Puzzle, bundles: [Bundle], required: [Size], edit effort: Effort) -> Finding {
+  claim if given.has_answer_in_range() and are_positions(required, bundles) and succeeds {
+    result.is_sound(given, bundles, required)
+  }
+
+  claim effort.max_steps == old effort.max_steps and (succeeds or effort.max_steps is not none)
+
+  start = effort.steps
+  picked = match picking.pick(given, bundles, required, edit effort) {
+    :enough(positions) => positions
+    :survivor(values) => return :survivor(values)
+  }
+
+  uncapped = picking.prune(given, bundles, required, picked, edit effort)
+  uncapped_steps = effort.steps - start
+  match capping.meet_caps(given, bundles, required, uncapped, uncapped_steps, edit effort) {
+    :met(needed) => :met(needed)
+    :unmet(rivals) => :unmet(rivals)
+  }
+}
+
+pub spec fn Finding.is_sound(self, given: Puzzle, bundles: [Bundle], required: [Int]) -> Bool {
+  match self {
+    :met(needed) => picking.are_pruned(given, bundles, required, needed)
+      and capping.keep_caps(given, bundles, required + positions_of(needed))
+    :unmet(rivals) => capping.show_impasse(rivals, given, bundles, required)
+      and every values: List<Int> { not survives(values, given, bundles) }
+    :survivor(values) => survives(values, given, bundles)
+  }
+}
+
+pub spec fn survives(values: [Int], given: Puzzle, bundles: [Bundle]) -> Bool {
+  given.is_rival(values) and every offered in bundles { offered.is_true(given.pool, values) }
+}
