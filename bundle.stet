@@ -79,6 +79,10 @@ fn Bundle.has_required_clue(self, pool: [Clue]) -> Bool {
   @members.any(member => pool[member].is_required)
 }
 
+fn Bundle.has_favorite(self, pool: [Clue]) -> Bool {
+  @members.any(member => pool[member].is_favorite)
+}
+
 // Returns the positions of the bundles that have a required clue.
 pub fn required(bundles: [Bundle], pool: [Clue]) -> List<Size> {
   claim every at: Size {
@@ -88,6 +92,16 @@ pub fn required(bundles: [Bundle], pool: [Clue]) -> List<Size> {
   var positions = List<Size>()
   for at, bundle in bundles {
     if bundle.has_required_clue(pool) { positions.push(at) }
+  }
+
+  positions
+}
+
+// Returns the positions of the bundles that have a favorite, and no required clue.
+pub fn favorites(bundles: [Bundle], pool: [Clue]) -> List<Size> {
+  var positions = List<Size>()
+  for at, bundle in bundles {
+    if bundle.has_favorite(pool) and not bundle.has_required_clue(pool) { positions.push(at) }
   }
 
   positions

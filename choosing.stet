@@ -1,4 +1,5 @@
-// Puts the searches in order: it picks bundles, prunes them and then meets the caps.
+// Puts the searches in order: it picks bundles, prunes them and then meets the caps. It does that
+// around the favorites if it can.
 
 import ./bundle { Bundle }
 import ./capping
@@ -9,8 +10,42 @@ import ./search/effort { Effort }
 // `met` and `unmet` are as in a capping.Verdict. `survivor` has a rival that fits every bundle.
 pub type Finding = met(List<Needed>) | unmet(List<Solution>) | survivor(List<Int>)
 
-// Finds the bundles that are needed along with the required ones.
-pub fn around(given: Puzzle, bundles: [Bundle], required: [Size], edit effort: Effort) -> Finding {
+// Chooses as if the favorites were required, and then drops those that are spare. If the caps can't
+// be met that way, it starts again without them.
+pub fn favoring(
+  given: Puzzle,
+  bundles: [Bundle],
+  required: [Size],
+  favorites: [Size],
+  edit effort: Effort,
+) -> Finding {
+  claim if given.has_answer_in_range()
+      and are_positions(required + favorites, bundles)
+      and succeeds {
+    result.is_sound(given, bundles, required)
+  }
+
+  claim effort.max_steps == old effort.max_steps and (succeeds or effort.max_steps is not none)
+
+  if favorites.is_empty() { return around(given, bundles, required, edit effort) }
+
+  // In the pool's order, a seed gives the same search as if they really were required.
+  held = (required + favorites).sorted()
+  others = match around(given, bundles, held, edit effort) {
+    :met(needed) => needed
+    :unmet(_) => return around(given, bundles, required, edit effort)
+    :survivor(values) => return :survivor(values)
+  }
+
+  // Two favorites can each make the other spare, and dropping both could let a rival in. Pruning
+  // drops them one at a time.
+  settled = required + others.map(entry => entry.bundle)
+  helpful = picking.prune(given, bundles, settled, favorites, edit effort)
+  :met(others + helpful)
+}
+
+// Finds the bundles that are needed along with those that it's told to treat as required.
+fn around(given: Puzzle, bundles: [Bundle], required: [Size], edit effort: Effort) -> Finding {
   claim if given.has_answer_in_range() and are_positions(required, bundles) and succeeds {
     result.is_sound(given, bundles, required)
   }

@@ -118,8 +118,9 @@ pub fn choose(given: Puzzle, options: Options = Options {}) -> Outcome
   bundles = bundle.usable_bundles(given.pool, given.answer().values)
   set_aside = bundle.left_out(bundles, given.pool.size)
   required = bundle.required(bundles, given.pool)
+  favorites = bundle.favorites(bundles, given.pool)
   var work = Effort.new(options.seed, options.max_steps)
-  needed = match choosing.around(given, bundles, required, edit work) {
+  needed = match choosing.favoring(given, bundles, required, favorites, edit work) {
     :met(entries) => entries
     :survivor(values) => return :insufficient(Shortfall { rival: Solution { values }, set_aside })
     :unmet(rivals) => {

@@ -22,6 +22,7 @@ pub data Clue {
   tie: Int? = none,
   is_required: Bool = false,  // It's always chosen, with its whole tie, even if it's spare.
   kinds: List<Text> = [],     // Names that a cap can refer to. One that's given twice counts once.
+  is_favorite: Bool = false,  // It's chosen, with its tie, unless it's spare or caps prevent that.
 }
 
 // What a cap is on: how many chosen clues have a kind, how many there are, or what they cost.
@@ -73,14 +74,16 @@ pub fn Puzzle.add_clue(
   tie: Int? = none,
   is_required: Bool = false,
   kinds: List<Text> = [],
+  is_favorite: Bool = false,
 ) {
   claim identical(
     @pool,
-    old @pool + [Clue { text, condition: old condition, cost, tie, is_required, kinds }],
+    old @pool
+      + [Clue { text, condition: old condition, cost, tie, is_required, kinds, is_favorite }],
   )
   claim identical(self, Puzzle { ..old self, pool: @pool })
 
-  @pool.push(Clue { text, condition, cost, tie, is_required, kinds })
+  @pool.push(Clue { text, condition, cost, tie, is_required, kinds, is_favorite })
 }
 
 pub fn Puzzle.add_cap(edit self, on: Quantity, limit: Limit) {

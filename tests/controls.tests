@@ -7,7 +7,7 @@ import clues/span
 const x = Variable { index: 0 }
 
 // A number from 1 to 4, which is meant to be 1.
-fn one_of_four(required: [Size] = [], tied: [Size] = []) -> Puzzle {
+pub fn one_of_four(required: [Size] = [], tied: [Size] = [], favorites: [Size] = []) -> Puzzle {
   var given = Puzzle {}
   _ = given.add_variable("x", 1, 4, answer: 1)
   for wrong in 2..=4 {
@@ -18,20 +18,21 @@ fn one_of_four(required: [Size] = [], tied: [Size] = []) -> Puzzle {
   given.add_clue("x is 1", has_value(x, 1), cost: 9, kinds: ["direct"])
   for position in required { given.pool[position].is_required = true }
   for position in tied { given.pool[position].tie = 1 }
+  for position in favorites { given.pool[position].is_favorite = true }
   given
 }
 
-fn outcome_for(given: Puzzle, seed: Int) -> Outcome { clues.choose(given, Options { seed }) }
+pub fn outcome_for(given: Puzzle, seed: Int) -> Outcome { clues.choose(given, Options { seed }) }
 
-fn selection_for(given: Puzzle, seed: Int) -> Selection {
+pub fn selection_for(given: Puzzle, seed: Int) -> Selection {
   :unique(selection) = outcome_for(given, seed) else panic("some allowed choice is enough")
   selection
 }
 
-fn positions(selection: Selection) -> List<Size> { selection.clues.map(clue => clue.position) }
+pub fn positions(selection: Selection) -> List<Size> { selection.clues.map(clue => clue.position) }
 
 // The value of x in each clue's rival.
-fn rival_values(selection: Selection) -> List<Int?> {
+pub fn rival_values(selection: Selection) -> List<Int?> {
   selection.clues.map(clue => clue.rival.map(rival => rival.value(x)))
 }
 
@@ -70,7 +71,7 @@ test "a pool that isn't enough is reported as such, whatever the caps" (seed: In
 }
 
 // The values of x in the rivals that show that the caps can't be met.
-fn impasse_for(given: Puzzle, seed: Int) -> List<Int> {
+pub fn impasse_for(given: Puzzle, seed: Int) -> List<Int> {
   :caps_unmet(impasse) = outcome_for(given, seed) else panic("no allowed choice is enough")
   impasse.rivals.map(rival => rival.value(x)).sorted()
 }
