@@ -45,6 +45,14 @@ fn capped_puzzle(seed: Int) -> Puzzle {
   given
 }
 
+// The same puzzle with some favorites, which may be few of its clues or nearly all.
+pub fn puzzle_with_favorites(seed: Int) -> Puzzle {
+  var rng = random.new(~seed), given = capped_puzzle(seed)
+  share = rng.float()
+  for edit clue in given.pool { clue.is_favorite = rng.chance(share) }
+  given
+}
+
 fn is_kept(cap: Cap, given: Puzzle, choice: [Int]) -> Bool {
   cap.limit >= match cap.on {
     :of_kind(name) => choice.count(position => given.pool[position].kinds.has(name))
@@ -54,7 +62,7 @@ fn is_kept(cap: Cap, given: Puzzle, choice: [Int]) -> Bool {
 }
 
 // The clues that aren't set aside, and those that are required or tied to one that is.
-fn usable_and_compulsory(given: Puzzle) -> (List<Int>, List<Int>) {
+pub fn usable_and_compulsory(given: Puzzle) -> (List<Int>, List<Int>) {
   everything = List.filled_by(given.pool.size, position => position)
   answer = given.answer().values
   (
@@ -86,7 +94,7 @@ fn lets_through(given: Puzzle, choice: [Int], values: [Int]) -> Bool {
 
 test "the outcome stands up to trying every choice" (seed: Int) {
   set_time_limit(120s)
-  given = capped_puzzle(seed)
+  given = each(capped_puzzle(seed), puzzle_with_favorites(seed))
   (usable, compulsory) = usable_and_compulsory(given)
   unusable = List.filled_by(given.pool.size, at => Size(at)).filter(at => not usable.has(at))
   if unusable.first_where(at => given.pool[at].is_required) is some(first) {
@@ -127,7 +135,7 @@ test "the outcome stands up to trying every choice" (seed: Int) {
 }
 
 test "a limit on steps gives the same outcome under caps, or none at all" (seed: Int, limit: u16) {
-  var given = capped_puzzle(seed)
+  given = each(capped_puzzle(seed), puzzle_with_favorites(seed))
   given.validate() catch _ { return }
   limited = clues.choose(given, Options { seed, max_steps: limit }) catch clues.OutOfSteps(e) {
     expect e.max_steps == limit
