@@ -179,6 +179,14 @@ fn many_variables() -> Puzzle {
   puzzle
 }
 
+// Nothing has to be picked, so all the work is in dropping the favorites that are spare.
+fn many_favorites() -> Puzzle {
+  var puzzle = Puzzle {}
+  bit = zeros(edit puzzle, 1, 1)[0]
+  for _ in 0..5000 { puzzle.add_clue("", has_value(bit, 0), is_favorite: true) }
+  puzzle
+}
+
 // Bits that each need a clue of some kind, where the kinds' caps come to one too few. The clue that
 // settles them all gets the search past the uncapped choice at once.
 fn add_hopeless_caps(edit puzzle: Puzzle, limits: [Size] = [10, 10, 9]) {
@@ -245,6 +253,7 @@ table Measure  | small: Size | large: Size {
   clues        | 0           | 32_000
   tied_clues   | 0           | 32_000
   required     | 0           | 32_000
+  favorites    | 0           | 32_000
   kinds        | 0           | 32_000
   caps         | 0           | 32_000
   name_size    | 0           | 1000
@@ -273,6 +282,7 @@ fn grown_in(grown: [Measure], is_rule: Bool) -> Puzzle {
   for _ in 0..Measure.clues.size(grown) { puzzle.add_clue("", trivial) }
   for _ in 0..Measure.tied_clues.size(grown) { puzzle.add_clue("", trivial, tie: 1) }
   for _ in 0..Measure.required.size(grown) { puzzle.add_clue("", trivial, is_required: true) }
+  for _ in 0..Measure.favorites.size(grown) { puzzle.add_clue("", trivial, is_favorite: true) }
 
   prefix = "k".repeat(Measure.name_size.size(grown))
   puzzle.pool[0].kinds = List.filled_by(Measure.kinds.size(grown), at => "{prefix}{at}")
@@ -364,6 +374,7 @@ fn main() -> u8 {
     passes("many deductions", many_deductions(), usual),
     passes("many rules on one variable", many_watchers(), usual),
     passes("many variables", many_variables(), usual),
+    passes("many favorites", many_favorites(), usual),
     passes("hopeless caps", hopeless_with(), usual),
     passes("hopeless caps on many variables", hopeless_with(variables: 20_000), usual),
     passes("hopeless caps on a large pool", hopeless_with(more_clues: 20_000), usual),
