@@ -16,12 +16,13 @@ const least_bargaining_steps = 100_000
 // has rivals, of which every allowed choice lets one through.
 pub type Verdict = met(List<Needed>) | unmet(List<Solution>)
 
+// `started_at` is what the count of steps was when work on the uncapped choice began.
 pub fn meet_caps(
   given: Puzzle,
   bundles: [Bundle],
   required: [Size],
   take uncapped: List<Needed>,
-  uncapped_steps: Size,
+  started_at: Size,
   edit effort: Effort,
 ) -> Verdict {
   spec is_ready =
@@ -56,7 +57,7 @@ pub fn meet_caps(
   }
 
   // Looking for a cheaper choice may take as long as the uncapped one did.
-  bargaining_steps = max(uncapped_steps, least_bargaining_steps)
+  bargaining_steps = max(effort.steps - started_at, least_bargaining_steps)
   var race = Race {
     tree: Tree.new(bundles, required),
     walk: Walk.new(bundles, required, start),

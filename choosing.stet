@@ -52,15 +52,14 @@ fn around(given: Puzzle, bundles: [Bundle], required: [Size], edit effort: Effor
 
   claim effort.max_steps == old effort.max_steps and (succeeds or effort.max_steps is not none)
 
-  start = effort.steps
+  started_at = effort.steps
   picked = match picking.pick(given, bundles, required, edit effort) {
     :enough(positions) => positions
     :survivor(values) => return :survivor(values)
   }
 
   uncapped = picking.prune(given, bundles, required, picked, edit effort)
-  uncapped_steps = effort.steps - start
-  match capping.meet_caps(given, bundles, required, uncapped, uncapped_steps, edit effort) {
+  match capping.meet_caps(given, bundles, required, uncapped, started_at, edit effort) {
     :met(needed) => :met(needed)
     :unmet(rivals) => :unmet(rivals)
   }

@@ -1,4 +1,5 @@
-// Meets tight caps on puzzles of a real size, for many seeds, each within 10 seconds.
+// Meets tight caps on puzzles of a real size, for many seeds, each within 10 seconds. It also
+// checks that the seeds still give the outcomes that they did before there were favorites.
 
 import clues { Cap, ChosenClue, Options, Puzzle }
 import clues/condition { Variable, all_different, apart, less, negation, same }
@@ -92,6 +93,30 @@ fn passes(name: Str, puzzle: Puzzle, can_be_met: Bool) -> Bool {
   longest <= 10s
 }
 
+// A hash of the clues and rivals that the first few seeds give.
+fn fingerprint(puzzle: Puzzle) -> Int {
+  var hash = 0
+  for seed in 0..5 {
+    :unique(selection) = clues.choose(puzzle, Options { seed }) else panic("the caps can be met")
+    for clue in selection.clues {
+      hash = hash *% 31 +% Int(clue.position)
+      rival = clue.rival else continue
+      for value in rival.values { hash = hash *% 31 +% value }
+    }
+  }
+
+  hash
+}
+
+fn is_unchanged(name: Str, puzzle: Puzzle, recorded: Int) -> Bool {
+  found = fingerprint(puzzle)
+  if found != recorded {
+    Log.line("{name}: its outcomes' hash is {found}, and was {recorded}")
+  }
+
+  found == recorded
+}
+
 fn main() -> u8 {
   results = [
     passes("a sudoku of 25 spread givens", spread_sudoku(25), can_be_met: true),
@@ -99,6 +124,9 @@ fn main() -> u8 {
 
     // No sudoku has fewer than 17.
     passes("a sudoku of 16 givens", spread_sudoku(16), can_be_met: false),
+
+    is_unchanged("the sudoku", spread_sudoku(25), -1225101036591270623),
+    is_unchanged("the logic grid", mixed_logic_grid(), -7742228266269325181),
   ]
 
   if results.has(false) { 1 } else { 0 }
