@@ -1,7 +1,7 @@
 // Sorts a pool into bundles, which are what's kept or dropped: a clue with all those tied to it.
 
 import ./puzzle {
-  Clue, Puzzle, are_tied, cost_at, is_marked, is_required_at, is_true_at, is_usable,
+  Clue, Puzzle, are_tied, cost_at, is_favorite_at, is_marked, is_required_at, is_true_at, is_usable,
 }
 
 // The members are positions in the pool.
@@ -80,6 +80,8 @@ fn Bundle.has_required_clue(self, pool: [Clue]) -> Bool {
 }
 
 fn Bundle.has_favorite(self, pool: [Clue]) -> Bool {
+  claim result == @is_favorite(pool)
+
   @members.any(member => pool[member].is_favorite)
 }
 
@@ -99,6 +101,11 @@ pub fn required(bundles: [Bundle], pool: [Clue]) -> List<Size> {
 
 // Returns the positions of the bundles that have a favorite, and no required clue.
 pub fn favorites(bundles: [Bundle], pool: [Clue]) -> List<Size> {
+  claim every at: Size {
+    result.has(at)
+      == (at < bundles.size and bundles[at].is_favorite(pool) and not bundles[at].is_required(pool))
+  }
+
   var positions = List<Size>()
   for at, bundle in bundles {
     if bundle.has_favorite(pool) and not bundle.has_required_clue(pool) { positions.push(at) }
@@ -195,6 +202,10 @@ pub spec fn Bundle.is_required(self, pool: [Clue]) -> Bool {
   any member in @members { is_required_at(pool, member) }
 }
 
+pub spec fn Bundle.is_favorite(self, pool: [Clue]) -> Bool {
+  any member in @members { is_favorite_at(pool, member) }
+}
+
 // Of the pool's first `count` clues, it has just those that are tied to any one of its members.
 pub spec fn Bundle.is_whole_tie(self, pool: [Clue], count: Int) -> Bool {
   every member in @members {
@@ -221,6 +232,13 @@ pub spec fn are_disjoint(bundles: [Bundle]) -> Bool {
     every earlier in 0..at {
       every member in bundle.members { not bundles[earlier].has(member) }
     }
+  }
+}
+
+// Their clues are all in a pool of this size, and none is in two of them.
+pub spec fn divide(bundles: [Bundle], pool_size: Int) -> Bool {
+  are_disjoint(bundles) and every bundle in bundles {
+    every member in bundle.members { member < pool_size }
   }
 }
 

@@ -300,3 +300,26 @@ proof fn exhausted_rivals_show_impasse(
     }
   }
 }
+
+pub proof fn fewer_keep_caps(given: Puzzle, bundles: [Bundle], fewer: [Int], more: [Int]) {
+  require bundle.divide(bundles, given.pool.size), keep_caps(given, bundles, more)
+  require every position in fewer { more.has(position) }
+  claim keep_caps(given, bundles, fewer)
+
+  larger = range_list(0, given.pool.size).map(position => {
+    any at, tied in bundles { more.has(at) and tied.has(position) }
+  })
+
+  prove stand_for(bundles, marks_of(more, bundles.size), larger)
+  prove given.keeps_caps(larger)
+  prove every choice: List<Bool> {
+    if stand_for(bundles, marks_of(fewer, bundles.size), choice) { given.keeps_caps(choice) }
+  } by {
+    fewer_clues_keep_caps(given, choice, larger)
+  }
+}
+
+proof fn fewer_clues_keep_caps(given: Puzzle, fewer: [Bool], more: [Bool]) {
+  require budget.is_subset(fewer, more), given.keeps_caps(more)
+  claim given.keeps_caps(fewer)
+}

@@ -19,12 +19,11 @@ pub fn favoring(
   favorites: [Size],
   edit effort: Effort,
 ) -> Finding {
-  claim if given.has_answer_in_range()
-      and are_positions(required + favorites, bundles)
-      and succeeds {
-    result.is_sound(given, bundles, required)
-  }
+  spec is_ready = given.has_answer_in_range()
+    and bundle.divide(bundles, given.pool.size)
+    and are_positions(required + favorites, bundles)
 
+  claim if is_ready and succeeds { result.is_sound(given, bundles, required) }
   claim effort.max_steps == old effort.max_steps and (succeeds or effort.max_steps is not none)
 
   if favorites.is_empty() { return around(given, bundles, required, edit effort) }
@@ -32,7 +31,7 @@ pub fn favoring(
   // In the pool's order, a seed gives the same search as if they really were required.
   held = (required + favorites).sorted()
   others = match around(given, bundles, held, edit effort) {
-    :met(needed) => needed
+    :met(entries) => entries
     :unmet(_) => return around(given, bundles, required, edit effort)
     :survivor(values) => return :survivor(values)
   }
@@ -41,6 +40,23 @@ pub fn favoring(
   // drops them one at a time.
   settled = required + others.map(entry => entry.bundle)
   helpful = picking.prune(given, bundles, settled, favorites, edit effort)
+  spec needed = others + helpful
+  prove if is_ready { picking.are_pruned(given, bundles, required, needed) } by {
+    prove settled == required + positions_of(others)
+    both_are_pruned(given, bundles, required, held, others, helpful)
+  }
+
+  prove if is_ready {
+    capping.keep_caps(given, bundles, required + positions_of(needed))
+  } by {
+    capping.fewer_keep_caps(
+      given,
+      bundles,
+      required + positions_of(needed),
+      held + positions_of(others),
+    )
+  }
+
   :met(others + helpful)
 }
 
@@ -77,4 +93,23 @@ pub spec fn Finding.is_sound(self, given: Puzzle, bundles: [Bundle], required: [
 
 pub spec fn survives(values: [Int], given: Puzzle, bundles: [Bundle]) -> Bool {
   given.is_rival(values) and every offered in bundles { offered.is_true(given.pool, values) }
+}
+
+// The others' rivals fit all that was held, so they still fit what's left of it.
+proof fn both_are_pruned(
+  given: Puzzle,
+  bundles: [Bundle],
+  required: [Size],
+  held: [Size],
+  others: [Needed],
+  helpful: [Needed],
+) {
+  require picking.are_pruned(given, bundles, held, others)
+  require picking.are_pruned(given, bundles, required + positions_of(others), helpful)
+  require every position in required { held.has(position) }
+  require every entry in helpful { held.has(entry.bundle) }
+  claim picking.are_pruned(given, bundles, required, others + helpful)
+
+  prove required + positions_of(others + helpful)
+    == required + positions_of(others) + positions_of(helpful)
 }

@@ -377,6 +377,10 @@ pub spec fn is_required_at(pool: [Clue], position: Int) -> Bool {
   0 <= position < pool.size and pool[position].is_required
 }
 
+pub spec fn is_favorite_at(pool: [Clue], position: Int) -> Bool {
+  0 <= position < pool.size and pool[position].is_favorite
+}
+
 // The clue is required, or is tied to one that is.
 pub spec fn is_compulsory(pool: [Clue], position: Int) -> Bool {
   any other in 0..pool.size {
