@@ -4,7 +4,7 @@
 import ./bundle { Bundle }
 import ./capping
 import ./picking { Needed, are_positions, positions_of }
-import ./puzzle { Puzzle, Solution }
+import ./puzzle { Puzzle, Solution, is_marked }
 import ./search/effort { Effort }
 
 // `met` and `unmet` are as in a capping.Verdict. `survivor` has a rival that fits every bundle.
@@ -24,6 +24,11 @@ pub fn favoring(
     and are_positions(required + favorites, bundles)
 
   claim if is_ready and succeeds { result.is_sound(given, bundles, required) }
+  claim if is_ready and succeeds and result is :met(entries) {
+    only_fill_gaps(entries, given, bundles, required + favorites)
+      or leave_no_room(given, bundles, required + favorites)
+  }
+
   claim effort.max_steps == old effort.max_steps and (succeeds or effort.max_steps is not none)
 
   if favorites.is_empty() { return around(given, bundles, required, edit effort) }
@@ -93,6 +98,33 @@ pub spec fn Finding.is_sound(self, given: Puzzle, bundles: [Bundle], required: [
 
 pub spec fn survives(values: [Int], given: Puzzle, bundles: [Bundle]) -> Bool {
   given.is_rival(values) and every offered in bundles { offered.is_true(given.pool, values) }
+}
+
+// Each of them that isn't held has a rival that fits all those that are.
+pub spec fn only_fill_gaps(
+  needed: [Needed],
+  given: Puzzle,
+  bundles: [Bundle],
+  held: [Int],
+) -> Bool {
+  every entry in needed {
+    held.has(entry.bundle) or picking.fits_all(given, bundles, held, entry.rival)
+  }
+}
+
+// Every choice that has these bundles and keeps the caps lets a rival through.
+pub spec fn leave_no_room(given: Puzzle, bundles: [Bundle], held: [Int]) -> Bool {
+  every is_taken: List<Bool> {
+    every choice: List<Bool> {
+      if bundle.stand_for(bundles, is_taken, choice)
+          and given.keeps_caps(choice)
+          and every position in held { is_marked(is_taken, position) } {
+        any values: List<Int> {
+          given.is_rival(values) and capping.slips_past(values, is_taken, given, bundles)
+        }
+      }
+    }
+  }
 }
 
 // The others' rivals fit all that was held, so they still fit what's left of it.

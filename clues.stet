@@ -8,7 +8,7 @@ pub module
 import ./bundle { Bundle }
 import ./capping
 import ./choosing
-import ./picking { Kept }
+import ./picking { Kept, Needed }
 import ./puzzle {
   are_tied, cost_at, is_compulsory, is_marked, is_required_at, is_true_at, is_usable,
 }
@@ -103,6 +103,11 @@ pub fn choose(given: Puzzle, options: Options = Options {}) -> Outcome
       and is_set_aside(given, impasse.set_aside)
   }
 
+  // Unless the caps leave no room for the favorites, no other clue does a job that they would.
+  claim if succeeds and result is :unique(selection) {
+    puts_favorites_first(given, selection.clues) or has_no_room_for_favorites(given)
+  }
+
   // A puzzle is refused just when it has a mistake, and the failure names a real one.
   claim (fails InvalidPuzzle) == not given.is_valid()
   claim if fails InvalidPuzzle(mistake) { given.has_mistake(mistake) }
@@ -132,6 +137,7 @@ pub fn choose(given: Puzzle, options: Options = Options {}) -> Outcome
   kept = picking.with_required(given, bundles, required, needed, edit work)
   chosen = clues_in(kept, given, bundles)
   proof clues_do_as_bundles_do(given, bundles, kept, chosen)
+  proof favorites_hold_of_clues(given, bundles, required + favorites, needed, kept, chosen)
   cost = chosen.sum(clue => Int(given.pool[clue.position].cost))
   :unique(Selection { clues: chosen, cost, set_aside })
 }
@@ -236,6 +242,35 @@ pub spec fn is_rival_without(
 pub spec fn has_required_clues(given: Puzzle, chosen: [ChosenClue]) -> Bool {
   every position in 0..given.pool.size {
     if is_required_at(given.pool, position) { is_chosen(position, chosen) }
+  }
+}
+
+// Apart from required clues, favorites and their ties, each clue has a rival that fits all the
+// favorites and their ties, even those that were left out as spare.
+pub spec fn puts_favorites_first(given: Puzzle, chosen: [ChosenClue]) -> Bool {
+  every clue in chosen {
+    is_compulsory(given.pool, clue.position)
+      or given.favors(clue.position)
+      or clue.rival is some(rival) and every position in 0..given.pool.size {
+        if given.favors(position) { is_true_at(given.pool, position, rival.values) }
+      }
+  }
+}
+
+// Every allowed choice that has all the favorites lets a rival through.
+pub spec fn has_no_room_for_favorites(given: Puzzle) -> Bool {
+  every choice: List<Bool> {
+    if given.is_allowed(choice) and has_favorites(given, choice) {
+      any values: List<Int> {
+        given.is_rival(values) and given.lets_through(choice, values)
+      }
+    }
+  }
+}
+
+pub spec fn has_favorites(given: Puzzle, choice: [Bool]) -> Bool {
+  every position in 0..given.pool.size {
+    if given.favors(position) { is_marked(choice, position) }
   }
 }
 
@@ -374,5 +409,56 @@ proof fn impasse_holds_of_clues(
     prove bundle.stand_for(bundles, is_taken, choice)
     prove every position in required { is_marked(is_taken, position) }
     prove any rival in rivals { capping.slips_past(rival.values, is_taken, given, bundles) }
+  }
+}
+
+// `held` has the positions of the bundles that are required or are favorites.
+proof fn favorites_hold_of_clues(
+  given: Puzzle,
+  bundles: [Bundle],
+  held: [Int],
+  needed: [Needed],
+  kept: [Kept],
+  chosen: [ChosenClue],
+) {
+  require every tie in bundles { tie.is_whole_tie(given.pool, given.pool.size) }
+  require every position in 0..given.pool.size {
+    is_usable(given.pool, position, given.intended()) == bundle.is_bundled(position, bundles)
+  }
+
+  require picking.are_positions(held, bundles)
+  require every at, tie in bundles {
+    held.has(at) == (tie.is_required(given.pool) or tie.is_favorite(given.pool))
+  }
+
+  require every entry in kept { held.has(entry.bundle) or entry.is_one_of(needed) }
+  require are_members(chosen, kept, bundles)
+  claim if choosing.only_fill_gaps(needed, given, bundles, held) {
+    puts_favorites_first(given, chosen)
+  }
+
+  claim if choosing.leave_no_room(given, bundles, held) { has_no_room_for_favorites(given) }
+
+  prove every at, tie in bundles {
+    every member in tie.members {
+      held.has(at) == (is_compulsory(given.pool, member) or given.favors(member))
+    }
+  }
+
+  prove every choice: List<Bool> {
+    if choosing.leave_no_room(given, bundles, held)
+        and given.is_allowed(choice)
+        and has_favorites(given, choice) {
+      any values: List<Int> {
+        given.is_rival(values) and given.lets_through(choice, values)
+      }
+    }
+  } by {
+    is_taken = bundles.map(tie => any member in tie.members { is_marked(choice, member) })
+    prove bundle.stand_for(bundles, is_taken, choice)
+    prove every position in held { is_marked(is_taken, position) }
+    prove any values: List<Int> {
+      given.is_rival(values) and capping.slips_past(values, is_taken, given, bundles)
+    }
   }
 }

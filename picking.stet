@@ -239,6 +239,10 @@ pub fn with_required(
     and every position in required { bundles[position].is_required(given.pool) }
 
   claim if succeeds { bundles_of(result) == all }
+  claim if succeeds {
+    every entry in result { required.has(entry.bundle) or entry.is_one_of(needed) }
+  }
+
   claim if is_enough and succeeds {
     every entry in result { entry.is_judged(given, bundles, all) }
   }
@@ -433,6 +437,10 @@ pub spec fn Kept.is_judged(self, given: Puzzle, bundles: [Bundle], picked: [Int]
   @bundle < bundles.size
     and bundles[@bundle].is_required(given.pool)
     and every values: List<Int> { not fits_all_but(given, bundles, picked, @bundle, values) }
+}
+
+pub spec fn Kept.is_one_of(self, needed: [Needed]) -> Bool {
+  any entry in needed { entry.bundle == @bundle and @rival == entry.rival }
 }
 
 // Its rival fits every pick that costs less than it does.

@@ -388,6 +388,13 @@ pub spec fn is_compulsory(pool: [Clue], position: Int) -> Bool {
   }
 }
 
+// The clue is a favorite or is tied to one, and isn't set aside.
+pub spec fn Puzzle.favors(self, position: Int) -> Bool {
+  is_usable(@pool, position, @intended()) and any other in 0..@pool.size {
+    are_tied(@pool, position, other) and is_favorite_at(@pool, other)
+  }
+}
+
 // Every clue counts as tied to itself.
 pub spec fn are_tied(pool: [Clue], a: Int, b: Int) -> Bool {
   0 <= a < pool.size
