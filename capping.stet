@@ -311,7 +311,6 @@ pub proof fn fewer_keep_caps(given: Puzzle, bundles: [Bundle], fewer: [Int], mor
   })
 
   prove stand_for(bundles, marks_of(more, bundles.size), larger)
-  prove given.keeps_caps(larger)
   prove every choice: List<Bool> {
     if stand_for(bundles, marks_of(fewer, bundles.size), choice) { given.keeps_caps(choice) }
   } by {
