@@ -1,6 +1,6 @@
 # clues
 
-A Stet package that chooses a small set of clues that leaves a puzzle with exactly one solution. You give it the variables, the base rules, the intended answer and a pool of clues with costs. It finds rival solutions, picks the clues that rule out the most of them for their cost, and then drops the spare ones. Each clue comes back with a rival that would slip through without it and any clues that are tied to it. You can also require clues, and cap how many of each kind are chosen.
+A Stet package that chooses a small set of clues that leaves a puzzle with exactly one solution. You give it the variables, the base rules, the intended answer and a pool of clues with costs. It finds rival solutions, picks the clues that rule out the most of them for their cost, and then drops the spare ones. Each clue comes back with a rival that would slip through without it and any clues that are tied to it. You can also require clues, mark favorites, and cap how many of each kind are chosen.
 
 Add it to your project with `stet add DIR puzzles/clues`, where DIR is this folder.
 
@@ -60,7 +60,7 @@ That's demo/race.stet. demo/sudoku.stet uses ties to make symmetric sudokus: bui
 |-|-|
 | `add_variable(name, low, high, answer)` | A whole number from low to high, including both, and its intended value. |
 | `add_rule(condition)` | A base rule, which the answer has to fit. |
-| `add_clue(text, condition, cost: 1, tie: none, is_required: false, kinds: [])` | A clue for the pool. Clues with the same `tie` number are kept or dropped together. |
+| `add_clue(text, condition, cost: 1, tie: none, is_required: false, kinds: [], is_favorite: false)` | A clue for the pool. Clues with the same `tie` number are kept or dropped together. |
 | `add_cap(on, limit)` | A limit, from 0 up, on `:of_kind(name)`, `:all_clues` or `:total_cost`. |
 
 Conditions come from the module `condition`. A span is `span.exactly(n)`, `span.at_least(n)`, `span.at_most(n)` or `Span { low, high }`, from the module `span`.
@@ -88,6 +88,23 @@ puzzle.add_cap(:total_cost, 7)
 - An *allowed choice* has no clue that was set aside, keeps ties whole, has every required clue and keeps every cap. If one leaves a single answer, you get such a choice, whatever the seed, and cheap clues are still preferred.
 
 **Tight caps may take very long to settle,** most of all when they only just can or can't be met. That work counts as steps, so set `max_steps` if you can't wait.
+
+## Favorites
+```stet
+puzzle.add_clue("Ben beat Ada.", less(ben, ada), cost: 2, is_favorite: true)
+
+// Or keep what you were given last time, before you change the pool.
+for clue in selection.clues { puzzle.pool[clue.position].is_favorite = true }
+```
+A favorite is kept for as long as it helps. Clues are chosen as if every favorite were required, and then the spare favorites are left out, with their ties. The rest are kept however dear they are, and have rivals like any other chosen clue. The cost is that of the clues that remain.
+
+- Favorites can make each other spare, as two that say the same do. If leaving them all out would let in a second answer, they're left out dearest first, and one that's needed by then stays.
+- A favorite that's also required, or is tied to a required clue, is simply required. No other favorite comes back marked as spare. Required clues are judged against the clues that remain.
+- A favorite that's false of the answer, or is tied to one that is, is set aside. The other favorites still count.
+- If the caps couldn't be met with the favorites required, including those that would be spare, all the marks are ignored. The clues needn't then be those that the seed gives with no marks.
+- Favorites never make a puzzle invalid, or change which of the three outcomes you get, unless the steps run out. They can make easy caps tight, and so slow to settle. That work counts as steps.
+
+A puzzle with no favorites gets the same outcome for each seed as it did before there were any, and your calls of `add_clue` work unchanged. Only a pattern that lists every field of `Clue` has to add `is_favorite`.
 
 ## What comes back
 `clues.choose(puzzle)` returns one of three outcomes.
@@ -122,6 +139,8 @@ Showing that no rival exists can take exponential time, so set `max_steps` if yo
 
 These are slow:
 - Tight caps. It first chooses as if there were none, and if that exceeds one, it may have to go through every allowed choice. Showing that one sudoku needs more than 17 symmetric givens takes 0.2 s, but showing that a logic grid with 4 houses needs more than 6 clues can take 40 s. With 5 houses, a cap of 6 or 8 wasn't settled in 20 s. Nor were three kinds whose caps together came to one clue too few for 30 variables.
+- Favorites that only just do or don't fit the caps, since they give way only once it's shown that they can't. A logic grid with 5 houses, capped at 20 clues, took 0.2 s with 12 or 18 favorites, and wasn't settled in 25 s with 15.
+- Thousands of favorites, since the time grows with the square. Marking the whole pool of a logic grid with 8 houses takes 12 s.
 - A 25 by 25 sudoku, which didn't finish in 100 s.
 - `all_different` over values that span more than 64. Pinning down an ordering of 64 things takes 0.2 s, 100 take 7 s, and 200 didn't finish in 20 s.
 - Thousands of variables that each need a clue. 500 take a few seconds, and the time grows with the cube.
@@ -135,6 +154,7 @@ These hold for every puzzle, whenever `choose` returns an outcome.
 - The chosen clues include every required one, and keep every cap.
 - Each chosen clue's rival differs from the answer, and fits the ranges, the rules and all the chosen clues that aren't tied to that one. So a clue that has a rival can't be dropped with its tie. A tie is judged as a whole, so one of its clues may add nothing.
 - A clue that has no rival, and so is marked as spare, is required or is tied to one that is, and the other chosen clues leave no rival without it and its tie.
+- If some allowed choice has all the favorites that weren't set aside and leaves one answer, no other clue does a job that they would. That is, each chosen clue is required, is a favorite, is tied to one of those, or has a rival that fits all those favorites and their ties, even the ones that were left out.
 - The chosen clues are in the pool's order, none is listed twice, each has its own `text`, and `cost` is the sum of their costs.
 - If the outcome is `:insufficient`, the rival differs from the answer, and fits the ranges, the rules and every clue that wasn't set aside.
 - If the outcome is `:caps_unmet`, the whole pool is enough, and every allowed choice lets one of the rivals through. They differ from the answer and from each other, and fit the ranges, the rules, the required clues and their ties. There are none if those clues alone exceed a cap.
@@ -147,14 +167,15 @@ About its failures:
 About the parts:
 - Each `add_` method adds just what it was given, and changes nothing else.
 - Each function in the table of conditions builds one that's true just when its name says. For `less`, that's for values within ±10^18, as a valid puzzle's are. For `satisfies`, it's that your variables and function are stored as given.
-- Pruning only keeps a clue or a tie that isn't required if it has a rival that fits all the cheaper ones that were picked, where a tie costs the sum of its clues.
+- Pruning only keeps a clue or a tie if it has a rival that fits all the cheaper ones that it was asked to prune, where a tie costs the sum of its clues. The picks are pruned first, and then the favorites. Required clues never are.
 
 **Where the proofs stop.** They say nothing of a call that panics or never ends. They assume that a function given to `satisfies` returns, and are checked with a stand-in for yours, which looks its answer up in any list (proved.stet). To prove a claim of your own from them, your function has to be one that can't panic.
 
 The rest is only tested:
 - That `choose` finishes without a panic, and only calls your function with values in range. That's tried on small random puzzles, whose outcomes are compared with trying every assignment and, under caps, every choice. test/deep.stet checks that the deepest condition fits on a native program's stack.
-- That it prefers cheap clues that rule out many rivals, and that another seed can give other clues. Given many weak clues and a few strong ones, at any prices, its choice is tested to cost at most four times the cheaper kind alone. Where a cap forces another choice from a pool of up to 9 clues, that's tested to be the cheapest.
-- That caps don't change a choice that keeps them, and that the two capped puzzles in the table above come back within 10 s (test/capped.stet).
+- That it prefers cheap clues that rule out many rivals, and that another seed can give other clues. Given many weak clues and a few strong ones, at any prices, its choice is tested to cost at most four times the cheaper kind alone. Where a cap forces another choice from a pool of up to 9 clues with no favorites, that's tested to be the cheapest.
+- That favorites give just the clues that you'd get by requiring them and striking out the spare ones, wherever that leaves one answer, and that all the marks are ignored when they give way to the caps. test/capped.stet checks that two puzzles with no favorites still get the outcomes that they did.
+- That caps don't change a choice that keeps them, if there are no favorites, and that the two capped puzzles in the table above come back within 10 s (test/capped.stet).
 - That all the work is counted as steps, so that `max_steps` bounds the wait. test/waits.stet times puzzles that each put their work in a different place, and others that are large in two ways at once, and fails if a step takes four times as long as a sudoku's.
 - `describe`, and the failures' messages.
 - That a program which imports the package and passes its own function to `satisfies` still proves, builds and runs (test/importer.sh), and can prove its own claim from the package's (slow/importer_claim.sh, which is run by hand).

@@ -62,7 +62,8 @@ pub data Shortfall { rival: Solution, set_aside: List<Size> }
 pub data Impasse { rivals: List<Solution>, set_aside: List<Size> }
 
 // Chooses clues from the pool that leave only the intended answer, or shows that none would. Tight
-// caps can take very long to settle, so set `max_steps` if you can't wait.
+// caps can take very long to settle, and favorites make them tighter, so set `max_steps` if you
+// can't wait.
 pub fn choose(given: Puzzle, options: Options = Options {}) -> Outcome
     fails InvalidPuzzle | OutOfSteps {
   claim if succeeds and result is :unique(selection) {
