@@ -154,7 +154,7 @@ These hold for every puzzle, whenever `choose` returns an outcome.
 - The chosen clues include every required one, and keep every cap.
 - Each chosen clue's rival differs from the answer, and fits the ranges, the rules and all the chosen clues that aren't tied to that one. So a clue that has a rival can't be dropped with its tie. A tie is judged as a whole, so one of its clues may add nothing.
 - A clue that has no rival, and so is marked as spare, is required or is tied to one that is, and the other chosen clues leave no rival without it and its tie.
-- If some allowed choice has all the favorites that weren't set aside and leaves one answer, no other clue does a job that they would. That is, each chosen clue is required, is a favorite, is tied to one of those, or has a rival that fits all those favorites and their ties, even the ones that were left out.
+- Favorites come first, if the caps can be met with them required. Apart from required clues, favorites and their ties, a clue is then only chosen to stop a rival that all the favorites and their ties would let through. Favorites that were set aside don't count.
 - The chosen clues are in the pool's order, none is listed twice, each has its own `text`, and `cost` is the sum of their costs.
 - If the outcome is `:insufficient`, the rival differs from the answer, and fits the ranges, the rules and every clue that wasn't set aside.
 - If the outcome is `:caps_unmet`, the whole pool is enough, and every allowed choice lets one of the rivals through. They differ from the answer and from each other, and fit the ranges, the rules, the required clues and their ties. There are none if those clues alone exceed a cap.
@@ -162,19 +162,19 @@ These hold for every puzzle, whenever `choose` returns an outcome.
 
 About its failures:
 - It fails with `InvalidPuzzle` just when the puzzle has one of the mistakes above, and the mistake that it names is really there. If that's a required clue, it's the first such one, and there's no other kind of mistake.
-- It never fails with `OutOfSteps` unless you set a limit. It makes one counter of steps, with your seed and limit, and that counter refuses just the steps that would pass the limit.
+- It never fails with `OutOfSteps` unless you set a limit. All its searches share one count of steps, which may reach your limit but not pass it. That the count matches the work is only tested.
 
 About the parts:
 - Each `add_` method adds just what it was given, and changes nothing else.
 - Each function in the table of conditions builds one that's true just when its name says. For `less`, that's for values within ±10^18, as a valid puzzle's are. For `satisfies`, it's that your variables and function are stored as given.
-- Pruning only keeps a clue or a tie if it has a rival that fits all the cheaper ones that it was asked to prune, where a tie costs the sum of its clues. The picks are pruned first, and then the favorites. Required clues never are.
+- The part that drops spare clues from a list never keeps a clue or a tie whose job the list's cheaper ones would do. A tie costs the sum of its clues. Which lists `choose` gives that part isn't proved, so nothing is proved about how cheap your clues are, beyond your caps.
 
-**Where the proofs stop.** They say nothing of a call that panics or never ends. They assume that a function given to `satisfies` returns, and are checked with a stand-in for yours, which looks its answer up in any list (proved.stet). To prove a claim of your own from them, your function has to be one that can't panic.
+**Where the proofs stop.** They say nothing of a call that panics or never ends. They assume that a function given to `satisfies` returns, and are checked with a stand-in that can give any answers that yours could (proved.stet). To prove a claim of your own from them, your function has to be one that can't panic.
 
 The rest is only tested:
 - That `choose` finishes without a panic, and only calls your function with values in range. That's tried on small random puzzles, whose outcomes are compared with trying every assignment and, under caps, every choice. test/deep.stet checks that the deepest condition fits on a native program's stack.
 - That it prefers cheap clues that rule out many rivals, and that another seed can give other clues. Given many weak clues and a few strong ones, at any prices, its choice is tested to cost at most four times the cheaper kind alone. Where a cap forces another choice from a pool of up to 9 clues with no favorites, that's tested to be the cheapest.
-- That favorites give just the clues that you'd get by requiring them and striking out the spare ones, wherever that leaves one answer, and that all the marks are ignored when they give way to the caps. test/capped.stet checks that two puzzles with no favorites still get the outcomes that they did.
+- That favorites give just the clues that you'd get by requiring them and striking out the spare ones, wherever that leaves one answer. Also that favorites which make each other spare are left out dearest first, and that all the marks are ignored when they give way to the caps. test/capped.stet checks that two puzzles with no favorites still get the outcomes that they did.
 - That caps don't change a choice that keeps them, if there are no favorites, and that the two capped puzzles in the table above come back within 10 s (test/capped.stet).
 - That all the work is counted as steps, so that `max_steps` bounds the wait. test/waits.stet times puzzles that each put their work in a different place, and others that are large in two ways at once, and fails if a step takes four times as long as a sudoku's.
 - `describe`, and the failures' messages.
