@@ -2,7 +2,7 @@
 // checks that the seeds still give the outcomes that they did before there were favorites.
 
 import clues { Cap, ChosenClue, Options, Puzzle }
-import clues/condition { Variable, all_different, apart, less, negation, same }
+import clues/condition { Variable, all_different, apart, has_value, less, negation, same }
 
 import ../demo/sudoku
 
@@ -18,18 +18,18 @@ fn spread_sudoku(givens: Size) -> Puzzle {
   puzzle
 }
 
-// Five houses and five groups of things, with one clue required and at most 6 of each kind.
-fn mixed_logic_grid() -> Puzzle {
+// As many groups of things as houses, and every true clue about a pair of things.
+fn logic_grid(houses: Int, has_required_clue: Bool) -> Puzzle {
   var puzzle = Puzzle {}, things = List<Variable>()
-  for _ in 0..5 {
-    group = List.filled_by(5, house => puzzle.add_variable("thing", 0, 4, house))
+  for _ in 0..houses {
+    group = List.filled_by(houses, house => puzzle.add_variable("thing", 0, houses - 1, house))
     puzzle.add_rule(all_different(group))
     things.extend(group)
   }
 
   for at, b in things {
     for a in things[..at] {
-      gap = b.index % 5 - a.index % 5
+      gap = b.index % houses - a.index % houses
       if gap == 0 {
         puzzle.add_clue("", same(a, b), cost: 3, kinds: ["same house"])
         continue
@@ -40,13 +40,31 @@ fn mixed_logic_grid() -> Puzzle {
       }
 
       puzzle.add_clue("", if gap > 0 { less(a, b) } else { less(b, a) }, cost: 2, kinds: ["left"])
-      is_required = a.index == 0 and b.index == 6
+      is_required = has_required_clue and a.index == 0 and b.index == 6
       puzzle.add_clue("", negation(same(a, b)), is_required: is_required, kinds: [
         "different houses",
       ])
     }
   }
 
+  puzzle
+}
+
+// Eight houses, and a capped clue for each thing that gives its house away.
+fn grid_with_giveaways(limit: Size) -> Puzzle {
+  var puzzle = logic_grid(8, has_required_clue: false)
+  if puzzle.pool.size != 4256 { panic("the pool has every true clue about a pair") }
+  for index in 0..64 {
+    puzzle.add_clue("", has_value(Variable { index }, index % 8), kinds: ["giveaway"])
+  }
+
+  puzzle.add_cap(:of_kind("giveaway"), limit)
+  puzzle
+}
+
+// Five houses, with one clue required and at most 6 of each kind.
+fn mixed_logic_grid() -> Puzzle {
+  var puzzle = logic_grid(5, has_required_clue: true)
   if puzzle.pool.size != 650 { panic("the pool has every true clue about a pair") }
   for kind in ["same house", "next door", "left", "different houses"] {
     puzzle.add_cap(:of_kind(kind), 6)
@@ -93,6 +111,18 @@ fn passes(name: Str, puzzle: Puzzle, can_be_met: Bool) -> Bool {
   longest <= 10s
 }
 
+fn is_cheap(name: Str, puzzle: Puzzle, highest_cost: Int) -> Bool {
+  for seed in 0..4 {
+    start = Clock.monotonic()
+    :unique(selection) = clues.choose(puzzle, Options { seed }) else panic("the caps can be met")
+    wait = Clock.monotonic() - start
+    Console.print("{name}: seed {seed} costs {selection.cost}, and took {wait}")
+    if selection.cost > highest_cost or wait > 10s { return false }
+  }
+
+  true
+}
+
 // A hash of the clues and rivals that the first few seeds give.
 fn fingerprint(puzzle: Puzzle) -> Int {
   var hash = 0
@@ -124,6 +154,9 @@ fn main() -> u8 {
 
     // No sudoku has fewer than 17.
     passes("a sudoku of 16 givens", spread_sudoku(16), can_be_met: false),
+
+    is_cheap("a logic grid with no giveaways", grid_with_giveaways(0), 140),
+    is_cheap("a logic grid with 5 giveaways", grid_with_giveaways(5), 140),
 
     is_unchanged("the sudoku", spread_sudoku(25), -1225101036591270623),
     is_unchanged("the logic grid", mixed_logic_grid(), -7742228266269325181),
