@@ -1,6 +1,8 @@
 // How few and cheap the clues are under a cap on a kind, as a caller sees it.
 
-import clues { Options, Puzzle, Selection }
+import random
+
+import clues { Clue, Options, Puzzle, Selection }
 import clues/condition { has_value, negation, within }
 import clues/span
 
@@ -67,4 +69,45 @@ test "a pool that needs a banned clue isn't called insufficient" (seed: Int) {
   expect outcome_for(given, seed) is :caps_unmet(impasse)
     and impasse.rivals.any(rival => rival.values == [4])
     and impasse.set_aside == []
+}
+
+// Each puzzle that's left by deleting all but this many of the giveaways.
+fn by_hand(given: Puzzle, limit: Int) -> List<Puzzle> {
+  others = given.pool.filter(clue => not clue.kinds.has("giveaway"))
+  var pools: List<List<Clue>> = [[]]
+  for clue in given.pool {
+    if clue.kinds.has("giveaway") { pools.append(pools.map(pool => pool + [clue])) }
+  }
+
+  pools.filter(pool => pool.size == limit).map(pool => Puzzle { ..given, pool: pool + others })
+}
+
+test "a cap on a kind does about as well as the best way of deleting clues by hand" (seed: Int) {
+  set_time_limit(120s)
+  var rng = random.new(seed), given = Puzzle {}
+  for _ in 0..1 + rng.below(4) {
+    high = 30 + rng.below(30)
+    bound_cost = if rng.chance(0.6) { some(u32(2 + rng.below(3))) } else { none }
+    add_number(edit given, high, 1 + rng.below(high), bound_cost, rng.chance(0.7))
+  }
+
+  rng.shuffle(edit given.pool)
+  limit = rng.below(given.unknowns.size)
+  selections = by_hand(given, limit).filter_map(smaller => {
+    if outcome_for(smaller, seed) is :unique(selection) { some(selection) } else { none }
+  })
+
+  best = selections.min_by(selection => selection.cost) else return
+
+  // A second cap that leaves plenty of room should make no difference.
+  given.add_cap(:of_kind("giveaway"), limit)
+  match rng.below(4) {
+    0 => given.add_cap(:of_kind("weak"), 2 * best.cost + 40)
+    1 => given.add_cap(:all_clues, 2 * best.cost + 40)
+    2 => given.add_cap(:total_cost, 2 * best.cost + 40)
+    else => {}
+  }
+
+  capped = quick_selection(given, seed)
+  expect capped.cost <= 2 * best.cost + 10 and capped.clues.size <= 2 * best.clues.size + 15
 }
