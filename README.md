@@ -86,6 +86,7 @@ puzzle.add_cap(:total_cost, 7)
 - A clue may have any number of kinds, and one that's given twice counts once. Each clue of a tie counts, toward its own kinds.
 - A cap may be reached exactly. Two caps on the same thing both apply, and one on a kind that no clue has restricts nothing. Caps never set a clue aside.
 - An *allowed choice* has no clue that was set aside, keeps ties whole, has every required clue and keeps every cap. If one leaves a single answer, you get such a choice, whatever the seed, and cheap clues are still preferred.
+- Under a cap on a kind, whether 0 or more, your clues are about as few and cheap as if you'd deleted by hand those that don't fit. They needn't be the cheapest possible.
 
 **Tight caps may take very long to settle,** most of all when they only just can or can't be met. That work counts as steps, so set `max_steps` if you can't wait.
 
@@ -174,6 +175,7 @@ About the parts:
 The rest is only tested:
 - That `choose` finishes without a panic, and only calls your function with values in range. That's tried on small random puzzles, whose outcomes are compared with trying every assignment and, under caps, every choice. test/deep.stet checks that the deepest condition fits on a native program's stack.
 - That it prefers cheap clues that rule out many rivals, and that another seed can give other clues. Given many weak clues and a few strong ones, at any prices, its choice is tested to cost at most four times the cheaper kind alone. Where a cap forces another choice from a pool of up to 9 clues with no favorites, that's tested to be the cheapest.
+- That a cap on a kind costs at most about twice what the best way of deleting clues by hand does, on random pools with many weak clues. A logic grid with 8 houses is tested too.
 - That favorites give just the clues that you'd get by requiring them and striking out the spare ones, wherever that leaves one answer. Also that favorites which make each other spare are left out dearest first, and that all the marks are ignored when they give way to the caps. test/capped.stet checks that two puzzles with no favorites still get the outcomes that they did.
 - That caps don't change a choice that keeps them, if there are no favorites, and that the two capped puzzles in the table above come back within 10 s (test/capped.stet).
 - That all the work is counted as steps, so that `max_steps` bounds the wait. test/waits.stet times puzzles that each put their work in a different place, and others that are large in two ways at once, and fails if a step takes four times as long as a sudoku's.

@@ -184,11 +184,52 @@ pub fn are_kept(
   edit effort: Effort,
 ) -> Bool {
   claim if succeeds { result == all_kept(budgets, marks_of(chosen, bundle_count)) }
+  claim if succeeds {
+    every position in chosen { position < bundle_count }
+  }
+
   claim effort.max_steps == old effort.max_steps and (succeeds or effort.max_steps is not none)
 
   effort.handle(bundle_count + items_in(budgets))
   is_taken = bundle.marks_at(chosen, bundle_count)
   budgets.all(budget => budget.room(is_taken) >= 0)
+}
+
+// For each bundle, whether every budget has room for it as well as for those at these positions.
+pub fn affordable(
+  budgets: [Budget],
+  bundle_count: Size,
+  chosen: [Size],
+  edit effort: Effort,
+) -> List<Bool> {
+  claim if succeeds and budgets.is_empty() {
+    every is_affordable in result { is_affordable }
+  }
+
+  claim effort.max_steps == old effort.max_steps and (succeeds or effort.max_steps is not none)
+
+  is_taken = bundle.marks_at(chosen, bundle_count)
+  var fits = List.filled(bundle_count, true)
+  for capped in budgets {
+    effort.take_steps(1)
+    effort.handle(2 * (bundle_count + capped.charges.size))
+    room = capped.room(is_taken)
+    for position, amount in capped.amounts(bundle_count) {
+      if amount > room { fits[position] = false }
+    }
+  }
+
+  fits
+}
+
+// The positions of the bundles that use none of any budget.
+pub fn uncharged(budgets: [Budget], bundle_count: Size) -> List<Size> {
+  var is_free = List.filled(bundle_count, true)
+  for capped in budgets {
+    for charge in capped.charges { is_free[charge.bundle] = false }
+  }
+
+  bundle.positions_where(is_free)
 }
 
 pub fn items_in(budgets: [Budget]) -> Size { budgets.sum(budget => 1 + budget.charges.size) }

@@ -5,6 +5,7 @@ import ./budget { Budget, all_kept }
 import ./bundle { Bundle, marks_of, stand_for }
 import ./picking { Needed, Progress, are_good, positions_of }
 import ./puzzle { Puzzle, Solution, is_marked }
+import ./rationing
 import ./search/effort { Effort }
 import ./search/workload
 import ./swapping { Walk }
@@ -64,7 +65,13 @@ pub fn meet_caps(
     lead: 0,
   }
 
-  found = race.first_choice(given, bundles, budgets, edit effort) else {
+  first = if rationing.is_called_for(given.caps, start.sum(at => bundles[at].members.size)) {
+    race.rationed_choice(given, bundles, budgets, required, edit effort)
+  } else {
+    race.first_choice(given, bundles, budgets, edit effort)
+  }
+
+  found = first else {
     effort.handle(race.tree.rivals.sum(rival => workload.to_hand_out(rival.values, 1)))
     shown = race.tree.rivals.map(rival => Solution { values: rival.values })
     prove if is_ready { show_impasse(shown, given, bundles, required) } by {
@@ -75,16 +82,7 @@ pub fn meet_caps(
   }
 
   taken = race.cheapen(found, bargaining_steps, given, bundles, budgets, edit effort)
-  is_required = bundle.marks_at(required, bundles.size)
-  picked = taken.filter(position => not is_required[position])
-  prove if is_ready { picking.leaves_no_rival(given, bundles, required + picked) }
-  needed = picking.prune(given, bundles, required, picked, edit effort)
-  spec left = marks_of(required + positions_of(needed), bundles.size)
-  prove if is_ready { all_kept(budgets, left) } by {
-    budget.fewer_are_kept(budgets, left, marks_of(taken, bundles.size))
-  }
-
-  :met(needed)
+  :met(picking.prune_good(given, bundles, budgets, required, taken, edit effort))
 }
 
 // Two searches that share the steps evenly, since there's no telling which will settle the caps.
@@ -136,6 +134,48 @@ fn Race.first_choice(
       :unfinished => {}
     }
   }
+}
+
+// Like `first_choice`, but it picks as it would without caps, and only races if that gets stuck.
+fn Race.rationed_choice(
+  edit self,
+  given: Puzzle,
+  bundles: [Bundle],
+  budgets: [Budget],
+  required: [Size],
+  edit effort: Effort,
+) -> List<Size>? {
+  spec is_ready = given.has_answer_in_range() and (old self).has_all(required, bundles)
+
+  claim if is_ready and succeeds and result is some(taken) {
+    @has_all(required, bundles) and are_good(given, bundles, budgets, required, taken)
+  }
+
+  claim if is_ready and succeeds and are_real(old @tree.rivals, given, bundles, required) {
+    are_real(@tree.rivals, given, bundles, required)
+  }
+
+  claim every choice: List<Bool> {
+    if succeeds and all_kept(budgets, choice) and (old @tree).has_ahead(choice) {
+      if result is none { not rules_out_all(choice, @tree.rivals) }
+    }
+  }
+
+  claim effort.max_steps == old effort.max_steps and (succeeds or effort.max_steps is not none)
+
+  good = match rationing.attempt(given, bundles, budgets, required, [], edit effort) {
+    :enough(taken) => taken
+    :stuck(taken) => {
+      // With all that no budget counts, the walk only has to settle what the budgets are spent on.
+      @walk.move_to(taken + budget.uncharged(budgets, bundles.size))
+      guide = try @first_choice(given, bundles, budgets, edit effort)
+      rationing.follow(given, bundles, budgets, required, guide, taken, edit effort)
+    }
+  }
+
+  best = rationing.trade(given, bundles, budgets, required, good, edit effort)
+  @walk.move_to(best)
+  best
 }
 
 // Goes on for about this many steps with a cap on cost that's just below the best choice's, since

@@ -3,7 +3,7 @@
 
 import ./bundle { Bundle }
 import ./capping
-import ./picking { Needed, are_positions, positions_of }
+import ./picking { Needed, Picks, are_positions, positions_of }
 import ./puzzle { Puzzle, Solution, is_marked }
 import ./search/effort { Effort }
 
@@ -74,10 +74,8 @@ fn around(given: Puzzle, bundles: [Bundle], required: [Size], edit effort: Effor
   claim effort.max_steps == old effort.max_steps and (succeeds or effort.max_steps is not none)
 
   started_at = effort.steps
-  picked = match picking.pick(given, bundles, required, edit effort) {
-    :enough(positions) => positions
-    :survivor(values) => return :survivor(values)
-  }
+  Picks { picked, survivor } = picking.pick(given, bundles, [], required, edit effort)
+  if survivor is some(values) { return :survivor(values) }
 
   uncapped = picking.prune(given, bundles, required, picked, edit effort)
   match capping.meet_caps(given, bundles, required, uncapped, started_at, edit effort) {

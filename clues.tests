@@ -179,8 +179,9 @@ test "a limit on steps gives the same outcome or none at all" (seed: Int, limit:
 fn steps_needed(given: Puzzle, seed: Int) -> Size {
   bundles = bundle.usable_bundles(given.pool, given.answer().values)
   var work = Effort.new(seed, none)
-  if picking.pick(given, bundles, [], edit work) is :enough(picked) {
-    _ = picking.prune(given, bundles, [], picked, edit work)
+  picks = picking.pick(given, bundles, [], [], edit work)
+  if picks.survivor is none {
+    _ = picking.prune(given, bundles, [], picks.picked, edit work)
   }
 
   work.steps

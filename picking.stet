@@ -17,9 +17,9 @@ const telling_hits = 4
 // Once the search for a sample has taken this many steps, it makes do with the rivals that it has.
 const sampling_steps = 300_000
 
-// `enough` has the positions of the bundles that were picked, apart from the required ones.
-// `survivor` has a rival that fits every bundle.
-pub type Picks = enough(List<Size>) | survivor(List<Int>)
+// The positions of the bundles that were added. If they aren't enough, `survivor` is a rival that
+// fits them, and every other bundle that there's room for.
+pub data Picks { picked: List<Size>, survivor: List<Int>? }
 
 // How a search under caps stands. `enough` has the positions of bundles that keep the caps and
 // leave no rival, including the required ones.
@@ -31,13 +31,24 @@ pub data Needed { bundle: Size, rival: List<Int> }
 // A bundle that's chosen. It has no rival if it's spare.
 pub data Kept { bundle: Size, rival: List<Int>? }
 
-pub fn pick(given: Puzzle, bundles: [Bundle], required: [Size], edit effort: Effort) -> Picks {
-  claim if given.has_answer_in_range() and succeeds and result is :enough(positions) {
-    if are_positions(required, bundles) { leaves_no_rival(given, bundles, required + positions) }
+// Adds to the bundles that are taken, until no rival is left or there's one that it can't rule out.
+// It passes over any bundle that would exceed a budget.
+pub fn pick(
+  given: Puzzle,
+  bundles: [Bundle],
+  budgets: [Budget],
+  taken: [Size],
+  edit effort: Effort,
+) -> Picks {
+  claim if given.has_answer_in_range() and succeeds and result.survivor is none {
+    if are_positions(taken, bundles) { leaves_no_rival(given, bundles, taken + result.picked) }
   }
 
-  claim if given.has_answer_in_range() and succeeds and result is :survivor(values) {
-    given.is_rival(values) and every offered in bundles { offered.is_true(given.pool, values) }
+  claim if given.has_answer_in_range() and succeeds and result.survivor is some(values) {
+    given.is_rival(values)
+      and if budgets.is_empty() {
+        every offered in bundles { offered.is_true(given.pool, values) }
+      }
   }
 
   claim effort.max_steps == old effort.max_steps and (succeeds or effort.max_steps is not none)
@@ -48,13 +59,16 @@ pub fn pick(given: Puzzle, bundles: [Bundle], required: [Size], edit effort: Eff
   // For each rival that has been found and is still standing, the bundles that would rule it out.
   var sample = List<List<Size>>(), wanted = sample_size
   loop {
-    search = solver_for(given, conditions_with(given, bundles, required + copy picked), edit effort)
+    is_affordable = budget.affordable(budgets, bundles.size, taken + copy picked, edit effort)
+    for edit against in sample { against.retain(position => is_affordable[position]) }
+    sample.retain(against => not against.is_empty())
+    search = solver_for(given, conditions_with(given, bundles, taken + copy picked), edit effort)
     deadline = effort.search_steps() + sampling_steps
     while sample.is_empty() or sample.size < wanted and effort.search_steps() < deadline {
-      rival = search.find_rival(:anywhere, edit effort) else return :enough(picked)
+      rival = search.find_rival(:anywhere, edit effort) else return Picks { picked, survivor: none }
       effort.handle(pool_items)
-      against = bundles_against(rival, given, bundles)
-      if against.is_empty() { return :survivor(rival) }
+      against = bundles_against(rival, given, bundles).filter(position => is_affordable[position])
+      if against.is_empty() { return Picks { picked, survivor: rival } }
       sample.push(against)
     }
 
@@ -220,6 +234,36 @@ pub fn prune(
       effort.handle(workload.to_hand_out(rival, bundles[tried].members.size))
       needed.push(Needed { bundle: tried, rival })
     }
+  }
+
+  needed
+}
+
+// Like `prune`, for a choice that keeps the budgets and includes the required bundles.
+pub fn prune_good(
+  given: Puzzle,
+  bundles: [Bundle],
+  budgets: [Budget],
+  required: [Size],
+  taken: [Size],
+  edit effort: Effort,
+) -> List<Needed> {
+  spec is_good = given.has_answer_in_range() and are_good(given, bundles, budgets, required, taken)
+
+  claim if is_good and succeeds {
+    are_pruned(given, bundles, required, result)
+      and all_kept(budgets, marks_of(required + positions_of(result), bundles.size))
+  }
+
+  claim effort.max_steps == old effort.max_steps and (succeeds or effort.max_steps is not none)
+
+  is_required = bundle.marks_at(required, bundles.size)
+  picked = taken.filter(position => not is_required[position])
+  prove if is_good { leaves_no_rival(given, bundles, required + picked) }
+  needed = prune(given, bundles, required, picked, edit effort)
+  spec left = marks_of(required + positions_of(needed), bundles.size)
+  prove if is_good { all_kept(budgets, left) } by {
+    budget.fewer_are_kept(budgets, left, marks_of(taken, bundles.size))
   }
 
   needed

@@ -50,6 +50,18 @@ pub fn Walk.new(bundles: [Bundle], required: [Size], start: [Size]) -> Walk {
   }
 }
 
+// Goes on from these bundles and the required ones, with all that it has learned so far.
+pub fn Walk.move_to(edit self, chosen: [Size]) {
+  claim every required: List<Size> {
+    every bundles: List<Bundle> {
+      if (old self).has_all(required, bundles) { @has_all(required, bundles) }
+    }
+  }
+
+  is_chosen = bundle.marks_at(chosen, @is_taken.size)
+  @is_taken = List.filled_by(is_chosen.size, at => is_chosen[at] or @is_required[at])
+}
+
 // Drops a bundle, adds one or looks for a new rival.
 pub fn Walk.advance(
   edit self,
