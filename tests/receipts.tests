@@ -1,0 +1,53 @@
+// Exercises in simultaneous equations, as a caller sees them.
+
+import clues { Options, Outcome, Puzzle }
+import clues/condition { Condition, Variable }
+import clues/span
+
+import ./controls { positions }
+
+// That's about a second's worth in a built program.
+const max_steps = 10_000_000
+
+fn priced(answers: [Int], high: Int) -> Puzzle {
+  var given = Puzzle {}
+  for answer in answers { _ = given.add_variable("", 1, high, answer) }
+  given
+}
+
+fn receipt(counts: [Int], total: Int) -> Condition {
+  terms = List.filled_by(counts.size, index => (counts[index], Variable { index }))
+  condition.weighted_sum(terms, span.exactly(total))
+}
+
+fn quick_outcome(given: Puzzle, seed: Int) -> Outcome {
+  clues.choose(given, Options { seed, max_steps })
+}
+
+test "six prices up to 1,000 are settled by five of six receipts" {
+  var given = priced([199, 350, 125, 480, 275, 640], 1000)
+  given.add_clue("", receipt([2, 1, 3, 1, 4, 2], 3983))
+  given.add_clue("", receipt([1, 3, 2, 4, 1, 1], 4334))
+  given.add_clue("", receipt([3, 2, 1, 2, 2, 4], 5492))
+  given.add_clue("", receipt([4, 1, 2, 3, 1, 3], 5031))
+  given.add_clue("", receipt([1, 4, 3, 1, 2, 2], 4284))
+  given.add_clue("", receipt([2, 2, 4, 3, 3, 1], 4503))
+  expect quick_outcome(given, each(0..3)) is :unique(selection)
+    and positions(selection) == [0, 1, 2, 3, 4]
+}
+
+test "five prices up to 10,000 need all five receipts" {
+  var given = priced([1999, 3450, 725, 8800, 5275], 10_000)
+  given.add_clue("", receipt([2, 1, 3, 5, 4], 74723))
+  given.add_clue("", receipt([1, 4, 2, 3, 5], 70024))
+  given.add_clue("", receipt([5, 2, 1, 4, 3], 68645))
+  given.add_clue("", receipt([3, 5, 4, 1, 2], 45497))
+  given.add_clue("", receipt([4, 3, 5, 2, 1], 44846))
+  seed = each(0..3)
+  expect quick_outcome(given, seed) is :unique(selection) and selection.clues.size == 5
+
+  given.pool.pop()
+  expect quick_outcome(given, seed) is :insufficient(shortfall)
+    and shortfall.rival != given.answer()
+    and given.pool.all(clue => clue.condition.holds(shortfall.rival.values))
+}
