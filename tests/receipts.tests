@@ -1,5 +1,7 @@
 // Exercises in simultaneous equations, as a caller sees them.
 
+import random
+
 import clues { Options, Outcome, Puzzle }
 import clues/condition { Condition, Variable }
 import clues/span
@@ -50,4 +52,26 @@ test "five prices up to 10,000 need all five receipts" {
   expect quick_outcome(given, seed) is :insufficient(shortfall)
     and shortfall.rival != given.answer()
     and given.pool.all(clue => clue.condition.holds(shortfall.rival.values))
+}
+
+test "any exercise of that size is quick, however its totals are given" (seed: Int) {
+  set_time_limit(120s)
+  var rng = random.new(seed)
+  (count, high) = [(6, 1000), (5, 10_000), (7, 30)][rng.below(3)]
+  answers = List.filled_by(count, _ => 1 + rng.below(high))
+  var given = priced(answers, high)
+  for _ in 0..count + rng.below(3) {
+    counts = List.filled_by(count, _ => rng.below(7) - 1)
+    said = receipt(counts, List.filled_by(count, at => counts[at] * answers[at]).sum())
+    index = rng.below(count)
+    match rng.below(10) {
+      0 => given.add_rule(said)
+      1 => given.add_clue("", said, tie: 1)
+      2 => given.add_clue("", condition.all_of([said]))
+      3 => given.add_clue("", condition.has_value(Variable { index }, answers[index]))
+      else => given.add_clue("", said)
+    }
+  }
+
+  expect quick_outcome(given, seed) is :unique(_) | :insufficient(_)
 }
