@@ -135,6 +135,7 @@ A puzzle with no caps and no required clues gets the same clues and rivals for e
 | Symmetric 9 by 9 sudoku, capped at 3 in each box and 25 in all | About 24 of 81 | 0.1 to 0.2 s |
 | Logic grid with 5 houses, capped at 6 of each kind and 20 in all | About 19 of 650 | Under 0.1 s |
 | 20 by 20 mosaic, whose clues are sums of blocks | About 140 of 800 | 3 s on average, but it varies widely |
+| Six prices up to 1,000 or five up to 10,000, from as many receipts with exact totals | 5 or 6 | Under 0.1 s |
 
 Showing that no rival exists can take exponential time, so set `max_steps` if you can't wait. A million steps take about a quarter of a second at most. A large rule, clue, pool or outcome counts as many steps, by its worst case, so some puzzles use them up far sooner than that. With a long `all_different` or a long negated sum, that can be in a millisecond. Two things come on top: a pass over the puzzle to check it, and the time in your own `satisfies` functions, whose calls are counted as if they were quick.
 
@@ -142,6 +143,7 @@ These are slow:
 - Tight caps. It first chooses as if there were none, and if that exceeds one, it may have to go through every allowed choice. Showing that one sudoku needs more than 17 symmetric givens takes 0.2 s, but showing that a logic grid with 4 houses needs more than 6 clues can take 40 s. With 5 houses, a cap of 6 or 8 wasn't settled in 20 s. Nor were three kinds whose caps together came to one clue too few for 30 variables.
 - Favorites that only just do or don't fit the caps, since they give way only once it's shown that they can't. A logic grid with 5 houses, capped at 20 clues, took 0.2 s with 12 or 18 favorites, and wasn't settled in 25 s with 15.
 - Thousands of favorites, since the time grows with the square. Marking the whole pool of a logic grid with 8 houses takes 12 s.
+- Many prices, or receipts for many of each item. With exact totals and up to 9 of each item, six prices up to a billion or eight up to 10,000 take under 0.1 s. Ten up to 10,000 take 2 s, and twelve up to 1,000 take several seconds or more. So do six up to 10,000 with up to 100 of each. Totals that aren't exact, or are inside an `any_of` or a `negation`, aren't solved as equations, and can be slow with far fewer prices.
 - A 25 by 25 sudoku, which didn't finish in 100 s.
 - `all_different` over values that span more than 64. Pinning down an ordering of 64 things takes 0.2 s, 100 take 7 s, and 200 didn't finish in 20 s.
 - Thousands of variables that each need a clue. 500 take a few seconds, and the time grows with the cube.

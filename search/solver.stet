@@ -10,6 +10,7 @@ import ../span { Span, are_in }
 import ./board { Board }
 import ./deduction { Deduction, fits, survives }
 import ./effort { Effort, items_per_step }
+import ./elimination
 import ./pair { Pair }
 import ./reasoning
 import ./workload
@@ -91,8 +92,41 @@ pub fn Solver.find_rival(self, aim: Aim, edit effort: Effort) -> List<Int>? {
 
   claim effort.max_steps == old effort.max_steps and (succeeds or effort.max_steps is not none)
 
-  var weights = @watchers.map(watching => 1 + watching.size)
-  var patience = first_patience, next_aim = aim
+  var weights = @first_weights()
+  match @try_search(aim, first_patience, edit weights, edit effort) {
+    :found(values) => return values
+    :exhausted => return none
+    :out_of_patience => {}
+  }
+
+  // Most searches are over by now, and elimination would only have slowed those down.
+  implied = elimination.consequences(@conditions, @ranges, edit effort)
+  if implied.is_empty() {
+    return @keep_trying(:near_answer, 2 * first_patience, weights, edit effort)
+  }
+
+  sharper = Solver.new(@ranges, @answer, @conditions + implied, edit effort)
+  sharper.keep_trying(aim, first_patience, sharper.first_weights(), edit effort)
+}
+
+fn Solver.first_weights(self) -> List<Int> { @watchers.map(watching => 1 + watching.size) }
+
+// Starts over with ever more patience, until a try comes to an end.
+fn Solver.keep_trying(
+  self,
+  aim: Aim,
+  least_patience: Int,
+  take weights: List<Int>,
+  edit effort: Effort,
+) -> List<Int>? {
+  claim if @is_sound() and succeeds and result is some(rival) { @is_rival(rival) }
+  claim if @is_sound() and succeeds and result is none {
+    every values: List<Int> { not @is_rival(values) }
+  }
+
+  claim effort.max_steps == old effort.max_steps and (succeeds or effort.max_steps is not none)
+
+  var patience = least_patience, next_aim = aim
   loop {
     match @try_search(next_aim, patience, edit weights, edit effort) {
       :found(values) => return values

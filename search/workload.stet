@@ -41,6 +41,9 @@ pub fn to_apply(deduction_count: Size) -> Size { 16 * deduction_count }
 // Copying a rule into a new search and listing its variables, given the work of a look at it.
 pub fn to_set_up(look_items: Size) -> Size { 8 * list_items + 4 * look_items }
 
+// Making one equation out of this many terms, which are multiplied, sorted and divided.
+pub fn to_combine(term_count: Size) -> Size { 8 * list_items + 16 * term_count }
+
 // Giving each of some clues its own copy of a rival. Filling new memory is slower than reading it.
 pub fn to_hand_out(rival: [Int], clue_count: Size) -> Size { 2 * rival.size * clue_count }
 

@@ -179,6 +179,25 @@ fn many_variables() -> Puzzle {
   puzzle
 }
 
+// Six prices keep the search busy until it turns to elimination, which then has all these other
+// equations to work through. Each is on a run of variables.
+fn many_equations(count: Size, terms_each: Size, largest_factor: Size) -> Puzzle {
+  var rng = random.new(1), puzzle = Puzzle {}
+  prices = List.filled_by(6, _ => puzzle.add_variable("", -500, 500, answer: 0))
+  for _ in 0..6 {
+    terms = prices.map(price => (1 + rng.below(9), price))
+    puzzle.add_rule(condition.weighted_sum(terms, span.exactly(0)))
+  }
+
+  others = List.filled_by(count + terms_each, _ => puzzle.add_variable("", -99_999, 99_999, 0))
+  for at in 0..count {
+    terms = others[at..at + terms_each].map(other => (1 + rng.below(largest_factor), other))
+    puzzle.add_rule(condition.weighted_sum(terms, span.exactly(0)))
+  }
+
+  puzzle
+}
+
 // Nothing has to be picked, so all the work is in dropping the favorites that are spare.
 fn many_favorites() -> Puzzle {
   var puzzle = Puzzle {}
@@ -374,6 +393,9 @@ fn main() -> u8 {
     passes("many deductions", many_deductions(), usual),
     passes("many rules on one variable", many_watchers(), usual),
     passes("many variables", many_variables(), usual),
+    passes("many short equations", many_equations(3000, 2, 1), usual),
+    passes("long equations", many_equations(300, 300, 2), usual),
+    passes("equations with large factors", many_equations(300, 100, 1_000_000_000), usual),
     passes("many favorites", many_favorites(), usual),
     passes("hopeless caps", hopeless_with(), usual),
     passes("hopeless caps on many variables", hopeless_with(variables: 20_000), usual),
