@@ -1,7 +1,8 @@
 // Settles Numbrix puzzles whose rules are given as they're usually told, each within 10 seconds.
 
 import clues { Options, OutOfSteps, Puzzle }
-import clues/condition { all_different, any_of, difference, has_value }
+import random { Rng }
+import clues/condition { Condition, Variable, all_different, any_of, difference, has_value }
 import clues/span
 
 const side = 6
@@ -32,13 +33,43 @@ fn neighbors(at: Int) -> List<Int> {
   })
 }
 
-fn numbrix(answer: [Int]) -> Puzzle {
+// Starts from the snake, and keeps joining an end of the path to another of its neighbors.
+fn random_answer(edit rng: Rng) -> List<Int> {
+  var path = snake.flat_map(row => row.map(number => number - 1))
+  for _ in 0..2000 {
+    if rng.chance(0.5) { path.reverse() }
+    joined = rng.choice(neighbors(path[0])) else panic("every cell has a neighbor")
+    at = path.find(joined) else panic("the path has every cell")
+    path[..at].reverse()
+  }
+
+  var answer = List.filled(last, 0)
+  for earlier, at in path { answer[at] = earlier + 1 }
+  answer
+}
+
+// Ways to say that the numbers make a path, any one of which is enough.
+type Wording = usual | one_less | backward | unless_last | just_one
+
+fn Wording.rule(self, cell: Variable, beside: [Variable]) -> Condition {
+  is_last = has_value(cell, last)
+  moves = beside.map(other => difference(other, cell, span.exactly(1)))
+  match self {
+    :usual => any_of([is_last] + moves)
+    :one_less => any_of(beside.map(other => difference(cell, other, span.exactly(-1))) + [is_last])
+    :backward =>
+      any_of([has_value(cell, 1)] + beside.map(other => difference(cell, other, span.exactly(1))))
+    :unless_last => condition.implies(condition.negation(is_last), any_of(moves))
+    :just_one => condition.count([is_last] + moves, span.exactly(1))
+  }
+}
+
+fn numbrix(answer: [Int], wording: Wording = :usual) -> Puzzle {
   var puzzle = Puzzle {}
   cells = answer.map(number => puzzle.add_variable("", 1, last, number))
   puzzle.add_rule(all_different(cells))
   for at, cell in cells {
-    moves = neighbors(at).map(other => difference(cells[other], cell, span.exactly(1)))
-    puzzle.add_rule(any_of([has_value(cell, last)] + moves))
+    puzzle.add_rule(wording.rule(cell, neighbors(at).map(other => cells[other])))
     puzzle.add_clue("", has_value(cell, answer[at]))
   }
 
@@ -62,6 +93,14 @@ fn main() -> u8 {
   for seed in 0..3 {
     results.push(is_quick("a snake", numbrix(snake.flat_map(row => row)), seed))
     results.push(is_quick("a spiral", numbrix(spiral.flat_map(row => row)), seed))
+  }
+
+  var rng = random.new(1)
+  for wording in Wording.all {
+    for seed in 0..5 {
+      puzzle = numbrix(random_answer(edit rng), wording)
+      results.push(is_quick("a random path, worded as {wording}", puzzle, seed))
+    }
   }
 
   if results.has(false) { 1 } else { 0 }
