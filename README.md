@@ -136,6 +136,7 @@ A puzzle with no caps and no required clues gets the same clues and rivals for e
 | Logic grid with 5 houses, capped at 6 of each kind and 20 in all | About 19 of 650 | Under 0.1 s |
 | 20 by 20 mosaic, whose clues are sums of blocks | About 140 of 800 | 3 s on average, but it varies widely |
 | Six prices up to 1,000 or five up to 10,000, from as many receipts with exact totals | 5 or 6 | Under 0.1 s |
+| 6 by 6 Numbrix, where each cell is the last or has the next number beside it | About 4 of 36 | 0.3 s |
 
 Showing that no rival exists can take exponential time, so set `max_steps` if you can't wait. A million steps take about a quarter of a second at most. A large rule, clue, pool or outcome counts as many steps, by its worst case, so some puzzles use them up far sooner than that. With a long `all_different` or a long negated sum, that can be in a millisecond. Two things come on top: a pass over the puzzle to check it, and the time in your own `satisfies` functions, whose calls are counted as if they were quick.
 
@@ -144,6 +145,7 @@ These are slow:
 - Favorites that only just do or don't fit the caps, since they give way only once it's shown that they can't. A logic grid with 5 houses, capped at 20 clues, took 0.2 s with 12 or 18 favorites, and wasn't settled in 25 s with 15.
 - Thousands of favorites, since the time grows with the square. Marking the whole pool of a logic grid with 8 houses takes 12 s.
 - Many prices, or receipts for many of each item. With exact totals and up to 9 of each item, six prices up to a billion or eight up to 10,000 take under 0.1 s. Ten up to 10,000 take 2 s, and twelve up to 1,000 take several seconds or more. So do six up to 10,000 with up to 100 of each. Totals that aren't exact, or are inside an `any_of` or a `negation`, aren't solved as equations, and can be slow with far fewer prices.
+- A Numbrix beyond 7 by 7, which takes about a second. 8 by 8 takes 1 to 20 s, and sometimes more. 9 by 9 has more than 64 values, and didn't finish in 25 s.
 - A 25 by 25 sudoku, which didn't finish in 100 s.
 - `all_different` over values that span more than 64. Pinning down an ordering of 64 things takes 0.2 s, 100 take 7 s, and 200 didn't finish in 20 s.
 - Thousands of variables that each need a clue. 500 take a few seconds, and the time grows with the cube.

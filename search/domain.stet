@@ -60,6 +60,13 @@ pub fn Domain.bits_from(self, start: Int) -> u64 {
   (~@holes & lowest_bits(@high - @low + 1)) <<% (@low - start)
 }
 
+// The same values, with this much added to each.
+pub fn Domain.shifted(self, amount: Int) -> Domain {
+  claim every value: Int { result.allows(value) == @allows(value - amount) }
+
+  Domain { low: @low + amount, high: @high + amount, holes: @holes }
+}
+
 // The values that are in both, or none if there aren't any. The result has both of its ends.
 pub fn Domain.intersection(self, other: Domain) -> Domain? {
   claim if result is some(both) { @low <= both.low <= both.high <= @high }

@@ -11,6 +11,7 @@ import ./board { Board }
 import ./deduction { Deduction, fits, survives }
 import ./effort { Effort, items_per_step }
 import ./elimination
+import ./hub
 import ./pair { Pair }
 import ./reasoning
 import ./workload
@@ -30,6 +31,7 @@ pub type Solver {
   pub readonly answer: List<Int>,
   pub readonly conditions: List<Condition>,
   pairs: List<Pair?>,          // A sharper form of each condition that has one.
+  hubs: List<Variable?>,       // The variable that all of a condition's alternatives name.
   scopes: List<List<Size>>,    // The variables of each condition.
   watchers: List<List<Size>>,  // The conditions on each variable.
   look_items: List<Size>,      // The work of looking at each condition.
@@ -54,20 +56,24 @@ pub fn Solver.new(
 
   effort.handle(4 * ranges.size)
   var pairs = List<Pair?>(), scopes = List<List<Size>>(), look_items = List<Size>()
-  var watchers = List.filled(ranges.size, List<Size>())
+  var watchers = List.filled(ranges.size, List<Size>()), hubs = List<Variable?>()
   for position, rule in conditions {
     items = workload.to_look_at(rule, ranges)
     effort.handle(workload.to_set_up(items))
     scope = scope_of(rule)
     for index in scope { watchers[index].push(position) }
     both = Pair.of(rule, scope, ranges, edit effort)
-    look_items.push(if both is none { items } else { 0 })
+    shared = if both is none { hub.of(rule) } else { none }
+    look_items.push(
+      if both is not none { 0 } else if shared is not none { 2 * items } else { items }
+    )
+    hubs.push(shared)
     pairs.push(both)
     scopes.push(scope)
   }
 
   test_items = conditions.sum(rule => workload.to_test(rule))
-  Solver { ranges, answer, conditions, pairs, scopes, watchers, look_items, test_items }
+  Solver { ranges, answer, conditions, pairs, hubs, scopes, watchers, look_items, test_items }
 }
 
 // The indexes of a condition's variables, each once.
@@ -216,6 +222,10 @@ fn Solver.settle(self, edit state: Board, edit agenda: Agenda, edit effort: Effo
     }
 
     if not is_possible { return position }
+    if @hubs[position] is some(shared) {
+      hub.deduce(@conditions[position], shared, state.domains, edit found)
+    }
+
     effort.handle(workload.to_apply(found.size))
     for Deduction { variable, allowed } in found {
       match state.narrow(variable.index, allowed) {

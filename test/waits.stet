@@ -198,6 +198,19 @@ fn many_equations(count: Size, terms_each: Size, largest_factor: Size) -> Puzzle
   puzzle
 }
 
+// Each look at the rule goes through all its alternatives again, for the variable that they share.
+fn many_alternatives() -> Puzzle {
+  var puzzle = Puzzle {}
+  variables = zeros(edit puzzle, 20, 3)
+  parts = List.filled_by(5000, at => {
+    if at < 19 { condition.same(variables[at], variables[19]) } else { has_value(variables[19], 1) }
+  })
+
+  puzzle.add_rule(condition.any_of(parts))
+  add_weak_clues(edit puzzle)
+  puzzle
+}
+
 // Nothing has to be picked, so all the work is in dropping the favorites that are spare.
 fn many_favorites() -> Puzzle {
   var puzzle = Puzzle {}
@@ -396,6 +409,7 @@ fn main() -> u8 {
     passes("many short equations", many_equations(3000, 2, 1), usual),
     passes("long equations", many_equations(300, 300, 2), usual),
     passes("equations with large factors", many_equations(300, 100, 1_000_000_000), usual),
+    passes("many alternatives", many_alternatives(), usual),
     passes("many favorites", many_favorites(), usual),
     passes("hopeless caps", hopeless_with(), usual),
     passes("hopeless caps on many variables", hopeless_with(variables: 20_000), usual),
