@@ -70,9 +70,12 @@ test "a favorite gives way if it fits a cap, but leaves no room for the rest" (s
   expect positions(selection_for(given, seed)) == [0, 1, 2]
 }
 
-test "all the marks are ignored, even if it's a spare favorite that exceeds a cap" (seed: Int) {
+test "a spare favorite doesn't count toward a cap that the rest keep" (seed: Int) {
   var given = one_of_four(favorites: [1, 4])
   given.add_cap(:total_cost, 9)
+  expect positions(selection_for(given, seed)) == [4]
+
+  given.caps[0].limit = 8
   expect positions(selection_for(given, seed)) == [0, 1, 2]
 }
 
@@ -102,6 +105,7 @@ test "a sudoku's favorite givens come back, without one that adds nothing" {
   liked = List.filled_by(81, at => Size(at)).filter(at => cells[at] != '.')
   for position in liked { given.pool[position].is_favorite = true }
   given.pool[2].is_favorite = each(false, true)
+  if each(false, true) { given.add_cap(:all_clues, 25) }
   selection = selection_for(given, each(0..5))
   expect positions(selection) == liked and selection.cost == 25
   expect not selection.clues.any(clue => clue.is_spare())
