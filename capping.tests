@@ -53,7 +53,7 @@ pub fn puzzle_with_favorites(seed: Int) -> Puzzle {
   given
 }
 
-fn is_kept(cap: Cap, given: Puzzle, choice: [Int]) -> Bool {
+pub fn is_kept(cap: Cap, given: Puzzle, choice: [Int]) -> Bool {
   cap.limit >= match cap.on {
     :of_kind(name) => choice.count(position => given.pool[position].kinds.has(name))
     :all_clues => choice.size

@@ -1,7 +1,7 @@
 // Compares favorites with what a writer would do by hand, on small random puzzles: require them,
 // and strike out those that come back marked as spare.
 
-import ./capping { puzzle_with_favorites, usable_and_compulsory }
+import ./capping { is_kept, puzzle_with_favorites, usable_and_compulsory }
 import ./clues { ChosenClue, Options, Outcome }
 import ./samples
 
@@ -45,6 +45,19 @@ test "favorites are chosen as if they were required, less those that are spare" 
   } else {
     expect left.all(position => chosen.has(position)) and chosen.all(position => all.has(position))
   }
+}
+
+test "caps never change a choice that already keeps them, with favorites or without" (seed: Int) {
+  marked = puzzle_with_favorites(seed)
+  var given = each(copy marked, without_favorites(marked))
+  given.validate() catch _ { return }
+  uncapped = clues.choose(Puzzle { ..given, caps: [] }, Options { seed })
+  :unique(selection) = uncapped else return
+  for edit cap in given.caps {
+    while not is_kept(cap, marked, positions(selection.clues)) { cap.limit += 1 }
+  }
+
+  expect clues.choose(given, Options { seed }) == uncapped
 }
 
 table name_of(outcome: Outcome) -> Str {
