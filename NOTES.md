@@ -1,7 +1,7 @@
 # Notes
 
 ## Open questions
-- **Which favorites should stay when they make each other spare?** The ticket on favorites leaves out every one that would be marked as spare. But two that say the same would both be marked, and leaving out both can let in a second answer, against rule 1. So they're left out one at a time, dearest first, and one that's needed by then stays, with a rival. Wherever all the spare ones can go together, they all do. Is the cheaper one the right one to keep?
+None.
 
 ## Rules that must always hold
 1. When I'm told that my puzzle has one answer, no other answer fits its rules and the chosen clues.
@@ -15,15 +15,16 @@
 9. I'm told that the caps can't be met only when no allowed choice leaves one answer. The rivals that I'm then shown all differ, each fits the rules, the required clues and their ties, and every allowed choice lets one of them through.
 10. Favorites never make a puzzle invalid. Unless the steps run out, they never change which of the three outcomes I get.
 11. A favorite never comes back marked as spare, unless it's required or is tied to a required clue.
+12. Caps never change a choice that already keeps them, with favorites or without. That's the choice that the seed gives with no caps, once spare favorites are left out.
 
 ## Other rules
 - Two solutions are different if any variable differs. There are no helper variables that don't count.
 - A tie costs the sum of its clues. A cost of 0 is allowed, and a free clue or tie is still dropped if it's spare, unless it's required.
-- Spare clues and ties are dropped dearest first, with every favorite in place. Spare favorites go next, dearest first, and of two that cost the same, the earlier in the pool. Required ones are judged last, each against all the other clues that remain, so two that say the same are both marked as spare.
+- Spare clues and ties are dropped dearest first, with every favorite in place. Spare favorites go next, one at a time and dearest first, and of two that cost the same, the earlier in the pool. Required ones are judged last, each against all the other clues that remain, so two that say the same are both marked as spare.
 - A tie is a favorite if any of its clues is.
-- Unless the favorites give way to the caps, the other chosen clues are the very ones that the seed gives with the favorites required.
+- Unless the favorites give way to the caps, the other chosen clues are the very ones that the seed gives with the favorites required. That's with no caps if rule 12 applies, and with them otherwise.
+- A negative cap is the caller's mistake, and panics.
 - Two kinds are the same only if their names match exactly, including case.
-- If the clues that would be chosen without the caps keep them, those are chosen. Favorites that would then be left out as spare count toward that, so they too can cause all the marks to be ignored.
 - The rivals that show that the caps can't be met needn't be the fewest that would.
 - `apart` ignores the sign of its distance.
 - If the rules alone leave one answer, the outcome is `:unique` with just the required clues and their ties, all spare, so long as they keep the caps.

@@ -102,10 +102,11 @@ A favorite is kept for as long as it helps. Clues are chosen as if every favorit
 - Favorites can make each other spare, as two that say the same do. If leaving them all out would let in a second answer, they're left out dearest first, and one that's needed by then stays.
 - A favorite that's also required, or is tied to a required clue, is simply required. No other favorite comes back marked as spare. Required clues are judged against the clues that remain.
 - A favorite that's false of the answer, or is tied to one that is, is set aside. The other favorites still count.
-- If the caps couldn't be met with the favorites required, including those that would be spare, all the marks are ignored. The clues needn't then be those that the seed gives with no marks.
+- If the clues that the seed gives with no caps keep the caps, once spare favorites are left out, you get just those.
+- Otherwise the caps are met with all the favorites required, including those that would be spare. If they can't be, all the marks are ignored. The clues needn't then be those that the seed gives with no marks.
 - Favorites never make a puzzle invalid, or change which of the three outcomes you get, unless the steps run out. They can make easy caps tight, and so slow to settle. That work counts as steps.
 
-A puzzle with no favorites gets the same outcome for each seed as it did before there were any, and your calls of `add_clue` work unchanged. Only a pattern that lists every field of `Clue` has to add `is_favorite`.
+Calls of `add_clue` from before there were favorites work unchanged. Only a pattern that lists every field of `Clue` has to add `is_favorite`.
 
 ## What comes back
 `clues.choose(puzzle)` returns one of three outcomes.
@@ -119,8 +120,10 @@ It fails with `InvalidPuzzle` if the answer is out of range or breaks a rule, a 
 
 A second argument sets options, as in `clues.Options { seed: 2, max_steps: 50_000_000 }`. No tie and no untied clue is spare unless it's required, but the set isn't always the cheapest, so cap the cost or try a few seeds if that matters. A search that reaches `max_steps` fails with `OutOfSteps`. By default there's no limit.
 
-## If you used it before it had caps
-A puzzle with no caps and no required clues gets the same clues and rivals for each seed, in the same number of steps. Your code may need these changes.
+## If you used an earlier version
+**A seed may give other clues and rivals than it used to,** and take another number of steps. That can happen if your puzzle caps a kind, has both favorites and caps, has several sums with exact totals, or combines an exact `difference`, `same` or `apart` with other conditions. The same puzzle and seed still always give the same outcome. To keep the clues that you were given before, mark them as favorites.
+
+If you used it before it had caps, your code may need these changes.
 - A chosen clue's `rival` is now optional. Write `if clue.rival is some(rival) { … }`. It's always there if you require no clues.
 - A full match on an `Outcome` needs an arm for `:caps_unmet`, and one on `InvalidPuzzle` needs one for `:false_required_clue`.
 - `Clue` has the new fields `is_required` and `kinds`, and `Puzzle` has `caps`. They have defaults, so only a pattern that lists every field has to change.
@@ -141,9 +144,9 @@ A puzzle with no caps and no required clues gets the same clues and rivals for e
 Showing that no rival exists can take exponential time, so set `max_steps` if you can't wait. A million steps take about a quarter of a second at most. A large rule, clue, pool or outcome counts as many steps, by its worst case, so some puzzles use them up far sooner than that. With a long `all_different` or a long negated sum, that can be in a millisecond. Two things come on top: a pass over the puzzle to check it, and the time in your own `satisfies` functions, whose calls are counted as if they were quick.
 
 These are slow:
-- Tight caps. It first chooses as if there were none, and if that exceeds one, it may have to go through every allowed choice. Showing that one sudoku needs more than 17 symmetric givens takes 0.2 s, but showing that a logic grid with 4 houses needs more than 6 clues can take 40 s. With 5 houses, a cap of 6 or 8 wasn't settled in 20 s. Nor were three kinds whose caps together came to one clue too few for 30 variables.
+- Tight caps. It first chooses as if there were none. If that exceeds one, it chooses again, which takes a few times as long, and may have to go through every allowed choice. Showing that one sudoku needs more than 17 symmetric givens takes 0.2 s, but showing that a logic grid with 4 houses needs more than 6 clues can take 40 s. With 5 houses, a cap of 6 or 8 wasn't settled in 20 s. Nor were three kinds whose caps together came to one clue too few for 30 variables.
 - Favorites that only just do or don't fit the caps, since they give way only once it's shown that they can't. A logic grid with 5 houses, capped at 20 clues, took 0.2 s with 12 or 18 favorites, and wasn't settled in 25 s with 15.
-- Thousands of favorites, since the time grows with the square. Marking the whole pool of a logic grid with 8 houses takes 12 s.
+- Thousands of favorites, since the time grows with the square. Marking the whole pool of a logic grid with 8 houses takes 12 s, even if the marks then give way to a cap.
 - Many prices, or receipts for many of each item. With exact totals and up to 9 of each item, six prices up to a billion or eight up to 10,000 take under 0.1 s. Ten up to 10,000 take 2 s, and twelve up to 1,000 take several seconds or more. So do six up to 10,000 with up to 100 of each. Totals that aren't exact, or are inside an `any_of` or a `negation`, aren't solved as equations, and can be slow with far fewer prices.
 - A Numbrix beyond 7 by 7, which takes about a second. 8 by 8 takes 1 to 20 s, and sometimes more. 9 by 9 has more than 64 values, and didn't finish in 25 s.
 - A 25 by 25 sudoku, which didn't finish in 100 s.
@@ -154,7 +157,7 @@ These are slow:
 
 ## What's proved
 These hold for every puzzle, whenever `choose` returns an outcome.
-- If the outcome is `:unique`, the intended answer fits the rules and the chosen clues, and nothing else in the variables' ranges does. That covers the whole search for rivals.
+- If the outcome is `:unique`, the intended answer fits the rules and the chosen clues, and nothing else in the variables' ranges does. That covers the whole search for rivals, including what it works out from equations and from alternatives.
 - A clue that's tied to a chosen one is chosen too.
 - The chosen clues include every required one, and keep every cap.
 - Each chosen clue's rival differs from the answer, and fits the ranges, the rules and all the chosen clues that aren't tied to that one. So a clue that has a rival can't be dropped with its tie. A tie is judged as a whole, so one of its clues may add nothing.
@@ -181,7 +184,8 @@ The rest is only tested:
 - That it prefers cheap clues that rule out many rivals, and that another seed can give other clues. Given many weak clues and a few strong ones, at any prices, its choice is tested to cost at most four times the cheaper kind alone. Where a cap forces another choice from a pool of up to 9 clues with no favorites, that's tested to be the cheapest.
 - That a cap on a kind costs at most about twice what the best way of deleting clues by hand does, on random pools with many weak clues. A logic grid with 8 houses is tested too.
 - That favorites give just the clues that you'd get by requiring them and striking out the spare ones, wherever that leaves one answer. Also that favorites which make each other spare are left out dearest first, and that all the marks are ignored when they give way to the caps. test/capped.stet checks that two puzzles with no favorites still get the outcomes that they did.
-- That caps don't change a choice that keeps them, if there are no favorites, and that the two capped puzzles in the table above come back within 10 s (test/capped.stet).
+- That caps don't change a choice that keeps them, with favorites or without.
+- That the two capped puzzles and the Numbrix in the table above come back within 10 s (test/capped.stet and test/numbrix.stet), and the receipts within ten million steps.
 - That all the work is counted as steps, so that `max_steps` bounds the wait. test/waits.stet times puzzles that each put their work in a different place, and others that are large in two ways at once, and fails if a step takes four times as long as a sudoku's.
 - `describe`, and the failures' messages.
 - That a program which imports the package and passes its own function to `satisfies` still proves, builds and runs (test/importer.sh), and can prove its own claim from the package's (slow/importer_claim.sh, which is run by hand).

@@ -85,6 +85,16 @@ pub fn meet_caps(
   :met(picking.prune_good(given, bundles, budgets, required, taken, edit effort))
 }
 
+// Whether the clues of the bundles at these positions keep every cap.
+pub fn are_kept(given: Puzzle, bundles: [Bundle], chosen: [Size], edit effort: Effort) -> Bool {
+  claim if succeeds and result { keep_caps(given, bundles, chosen) }
+  claim effort.max_steps == old effort.max_steps and (succeeds or effort.max_steps is not none)
+
+  if given.caps.is_empty() { return true }
+  budgets = budget.budgets_for(given, bundles, edit effort)
+  budget.are_kept(budgets, bundles.size, chosen, edit effort)
+}
+
 // Two searches that share the steps evenly, since there's no telling which will settle the caps.
 // `lead` is how many more the walk has had.
 type Race { tree: Tree, walk: Walk, lead: Int }

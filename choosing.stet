@@ -10,8 +10,9 @@ import ./search/effort { Effort }
 // `met` and `unmet` are as in a capping.Verdict. `survivor` has a rival that fits every bundle.
 pub type Finding = met(List<Needed>) | unmet(List<Solution>) | survivor(List<Int>)
 
-// Chooses as if the favorites were required, and then drops those that are spare. If the caps can't
-// be met that way, it starts again without them.
+// Chooses as if the favorites were required, and then drops those that are spare. If what's left
+// exceeds a cap, it meets the caps with all the favorites required. If they can't be met that way,
+// it starts again without the favorites.
 pub fn favoring(
   given: Puzzle,
   bundles: [Bundle],
@@ -35,37 +36,72 @@ pub fn favoring(
 
   // In the pool's order, a seed gives the same search as if they really were required.
   held = (required + favorites).sorted()
-  others = match around(given, bundles, held, edit effort) {
-    :met(entries) => entries
-    :unmet(_) => return around(given, bundles, required, edit effort)
-    :survivor(values) => return :survivor(values)
+  started_at = effort.steps
+  Picks { picked, survivor } = picking.pick(given, bundles, [], held, edit effort)
+  if survivor is some(values) { return :survivor(values) }
+
+  uncapped = picking.prune(given, bundles, held, picked, edit effort)
+  (paused_at, rng) = (effort.steps, effort.rng)
+  needed = with_helpful(given, bundles, required, favorites, uncapped, edit effort)
+  chosen = required + needed.map(entry => entry.bundle)
+  prove chosen == required + positions_of(needed)
+  if capping.are_kept(given, bundles, chosen, edit effort) { return :met(needed) }
+
+  // The search goes on as if that hadn't been tried, so that it's still the one for required clues.
+  effort.rng = rng
+  resumed_from = started_at + (effort.steps - paused_at)
+  verdict = capping.meet_caps(given, bundles, held, uncapped, resumed_from, edit effort)
+  :met(others) = verdict else return around(given, bundles, required, edit effort)
+  capped = with_helpful(given, bundles, required, favorites, others, edit effort)
+  prove if is_ready {
+    capping.keep_caps(given, bundles, required + positions_of(capped))
+  } by {
+    capping.fewer_keep_caps(
+      given,
+      bundles,
+      required + positions_of(capped),
+      held + positions_of(others),
+    )
   }
+
+  :met(capped)
+}
+
+// Adds the favorites that aren't spare to the other bundles that were needed when they were held.
+fn with_helpful(
+  given: Puzzle,
+  bundles: [Bundle],
+  required: [Size],
+  favorites: [Size],
+  others: [Needed],
+  edit effort: Effort,
+) -> List<Needed> {
+  spec held = required + favorites
+  spec is_ready = given.has_answer_in_range() and picking.are_pruned(given, bundles, held, others)
+
+  claim if is_ready and succeeds { picking.are_pruned(given, bundles, required, result) }
+
+  claim if succeeds {
+    every entry in result { favorites.has(entry.bundle) or others.has(entry) }
+  }
+
+  claim effort.max_steps == old effort.max_steps and (succeeds or effort.max_steps is not none)
 
   // Two favorites can each make the other spare, and dropping both could let a rival in. Pruning
   // drops them one at a time.
   settled = required + others.map(entry => entry.bundle)
   helpful = picking.prune(given, bundles, settled, favorites, edit effort)
-  spec needed = others + helpful
-  prove if is_ready { picking.are_pruned(given, bundles, required, needed) } by {
+  prove if is_ready {
+    picking.are_pruned(given, bundles, required, others + helpful)
+  } by {
     prove settled == required + positions_of(others)
     both_are_pruned(given, bundles, required, held, others, helpful)
   }
 
-  prove if is_ready {
-    capping.keep_caps(given, bundles, required + positions_of(needed))
-  } by {
-    capping.fewer_keep_caps(
-      given,
-      bundles,
-      required + positions_of(needed),
-      held + positions_of(others),
-    )
-  }
-
-  :met(others + helpful)
+  others + helpful
 }
 
-// Finds the bundles that are needed along with those that it's told to treat as required.
+// Finds the bundles that are needed along with the required ones, without regard to favorites.
 fn around(given: Puzzle, bundles: [Bundle], required: [Size], edit effort: Effort) -> Finding {
   claim if given.has_answer_in_range() and are_positions(required, bundles) and succeeds {
     result.is_sound(given, bundles, required)

@@ -21,9 +21,17 @@ fn with_favorites_required(take given: Puzzle) -> Puzzle {
 
 fn positions(chosen: [ChosenClue]) -> List<Int> { chosen.map(clue => Int(clue.position)) }
 
+// Whether the clues that the seed gives with no caps keep them anyway.
+fn fits_already(given: Puzzle, seed: Int) -> Bool {
+  clues.choose(Puzzle { ..given, caps: [] }, Options { seed }) is :unique(selection)
+    and given.caps.all(cap => is_kept(cap, given, positions(selection.clues)))
+}
+
 // The clues before and after striking out. Returns none if requiring the favorites gives no choice.
 fn by_hand(given: Puzzle, seed: Int) -> (List<Int>, List<Int>)? {
-  outcome = clues.choose(with_favorites_required(given), Options { seed })
+  var insisting = with_favorites_required(given)
+  if fits_already(given, seed) { insisting.caps.clear() }
+  outcome = clues.choose(insisting, Options { seed })
   :unique(selection) = outcome else return none
   (_, compulsory) = usable_and_compulsory(given)
   left = selection.clues.filter(clue => not clue.is_spare() or compulsory.has(clue.position))
