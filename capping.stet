@@ -332,7 +332,7 @@ proof fn exhausted_rivals_show_impasse(
 ) {
   require shown.size == rivals.size, every at, rival in rivals { shown[at].values == rival.values }
   require are_real(rivals, given, bundles, required)
-  require budget.match_caps(budgets, given, bundles)
+  require budget.match_caps(budgets, given, bundles), bundles.size <= 1 << 48
   require all_kept(budgets, marks_of(required, bundles.size))
   require every is_taken: List<Bool> {
     if all_kept(budgets, is_taken)

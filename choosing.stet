@@ -41,6 +41,10 @@ pub fn favoring(
   if survivor is some(values) { return :survivor(values) }
 
   uncapped = picking.prune(given, bundles, held, picked, edit effort)
+  prove if is_ready {
+    picking.are_pruned(given, bundles, required + favorites, uncapped)
+  }
+
   (paused_at, rng) = (effort.steps, effort.rng)
   needed = with_helpful(given, bundles, required, favorites, uncapped, edit effort)
   chosen = required + needed.map(entry => entry.bundle)
@@ -52,6 +56,10 @@ pub fn favoring(
   resumed_from = started_at + (effort.steps - paused_at)
   verdict = capping.meet_caps(given, bundles, held, uncapped, resumed_from, edit effort)
   :met(others) = verdict else return around(given, bundles, required, edit effort)
+  prove if is_ready {
+    picking.are_pruned(given, bundles, required + favorites, others)
+  }
+
   capped = with_helpful(given, bundles, required, favorites, others, edit effort)
   prove if is_ready {
     capping.keep_caps(given, bundles, required + positions_of(capped))

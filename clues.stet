@@ -433,7 +433,7 @@ proof fn favorites_hold_of_clues(
   }
 
   require every entry in kept { held.has(entry.bundle) or entry.is_one_of(needed) }
-  require are_members(chosen, kept, bundles)
+  require are_members(chosen, kept, bundles), bundles.size <= 1 << 48
   claim if choosing.only_fill_gaps(needed, given, bundles, held) {
     puts_favorites_first(given, chosen)
   }
