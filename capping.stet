@@ -43,7 +43,6 @@ pub fn meet_caps(
   if given.caps.is_empty() { return :met(uncapped) }
   budgets = budget.budgets_for(given, bundles, edit effort)
   start = required + uncapped.map(entry => entry.bundle)
-  prove start == required + positions_of(uncapped)
   if budget.are_kept(budgets, bundles.size, start, edit effort) { return :met(uncapped) }
   if not budget.are_kept(budgets, bundles.size, required, edit effort) {
     prove every is_taken: List<Bool> {

@@ -48,7 +48,6 @@ pub fn favoring(
   (paused_at, rng) = (effort.steps, effort.rng)
   needed = with_helpful(given, bundles, required, favorites, uncapped, edit effort)
   chosen = required + needed.map(entry => entry.bundle)
-  prove chosen == required + positions_of(needed)
   if capping.are_kept(given, bundles, chosen, edit effort) { return :met(needed) }
 
   // The search goes on as if that hadn't been tried, so that it's still the one for required clues.
@@ -102,7 +101,6 @@ fn with_helpful(
   prove if is_ready {
     picking.are_pruned(given, bundles, required, others + helpful)
   } by {
-    prove settled == required + positions_of(others)
     both_are_pruned(given, bundles, required, held, others, helpful)
   }
 

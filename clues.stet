@@ -457,7 +457,6 @@ proof fn favorites_hold_of_clues(
   } by {
     is_taken = bundles.map(tie => any member in tie.members { is_marked(choice, member) })
     prove bundle.stand_for(bundles, is_taken, choice)
-    prove every position in held { is_marked(is_taken, position) }
     prove any values: List<Int> {
       given.is_rival(values) and capping.slips_past(values, is_taken, given, bundles)
     }

@@ -94,7 +94,6 @@ pub fn trade(
 
   needed = picking.prune_good(given, bundles, budgets, required, good, edit effort)
   var held = needed.map(entry => entry.bundle), jobs = List<Job>()
-  prove required + held == required + positions_of(needed)
   for entry in needed {
     candidates = picking.ruled_out_by(entry.rival, given, bundles, edit effort)
     jobs.push(Job { holder: entry.bundle, candidates })

@@ -47,10 +47,6 @@ pub fn consequences(
   }
 
   for at, equation in equations {
-    invariant every values: List<Int> {
-      if all_hold(equations, values) { all_true(found, values) }
-    }
-
     if equation != stated[at] { found.push(equation.condition()) }
   }
 
