@@ -177,7 +177,7 @@ About the parts:
 - Each function in the table of conditions builds one that's true just when its name says. For `less`, that's for values within ±10^18, as a valid puzzle's are. For `satisfies`, it's that your variables and function are stored as given.
 - The part that drops spare clues from a list never keeps a clue or a tie whose job the list's cheaper ones would do. A tie costs the sum of its clues. Which lists `choose` gives that part isn't proved, so nothing is proved about how cheap your clues are, beyond your caps.
 
-**Where the proofs stop.** They say nothing of a call that panics or never ends. They assume that a function given to `satisfies` returns, and are checked with a stand-in that can give any answers that yours could (proved.stet). To prove a claim of your own from them, your function has to be one that can't panic.
+**Where the proofs stop.** They say nothing of a call that panics or never ends. That an equation divides exactly when it's put in lowest terms is checked each time, and not proved. They assume that a function given to `satisfies` returns, and are checked with a stand-in that can give any answers that yours could (proved.stet). To prove a claim of your own from them, your function has to be one that can't panic.
 
 The rest is only tested:
 - That `choose` finishes without a panic, and only calls your function with values in range. That's tried on small random puzzles, whose outcomes are compared with trying every assignment and, under caps, every choice. test/deep.stet checks that the deepest condition fits on a native program's stack.
