@@ -7,27 +7,25 @@ None.
 1. When I'm told that my puzzle has one answer, no other answer fits its rules and the chosen clues.
 2. Every chosen clue is true of my answer.
 3. Tied clues are kept or dropped together.
-4. Only a required clue or its tie can be spare, and it's marked just when it is. Every other chosen clue comes with a real rival, which fits the rules and all the other chosen clues, apart from those tied to it. A tie is judged as a whole, and its clues share a rival.
+4. Only a required clue or its tie can be spare, and it's marked just when it is. Every other chosen clue, even a favorite, comes with a real rival, which fits the rules and all the other chosen clues, apart from those tied to it. A tie is judged as a whole, and its clues share a rival.
 5. When I'm told that my pool isn't enough, the rival that I'm shown fits the rules and every clue that wasn't set aside. I'm told so whatever the caps are.
 6. A search that's cut short says so, and claims nothing.
 7. `max_steps` bounds my wait, however large the rules, the clues, the pool, the kinds, the caps, the outcome or the data stored with my functions are, apart from checking the puzzle once and the time in my own functions.
 8. The chosen clues include every required one, and keep every cap.
 9. I'm told that the caps can't be met only when no allowed choice leaves one answer. The rivals that I'm then shown all differ, each fits the rules, the required clues and their ties, and every allowed choice lets one of them through.
 10. Favorites never make a puzzle invalid. Unless the steps run out, they never change which of the three outcomes I get.
-11. A favorite never comes back marked as spare, unless it's required or is tied to a required clue.
-12. Caps never change a choice that already keeps them, with favorites or without. That's the choice that the seed gives with no caps, once spare favorites are left out.
+11. Caps never change a choice that already keeps them. That's the choice that the seed gives with no caps, once any spare favorites are left out.
 
 ## Other rules
 - Two solutions are different if any variable differs. There are no helper variables that don't count.
-- A tie costs the sum of its clues. A cost of 0 is allowed, and a free clue or tie is still dropped if it's spare, unless it's required.
-- Spare clues and ties are dropped dearest first, with every favorite in place. Spare favorites go next, one at a time and dearest first, and of two that cost the same, the earlier in the pool. Required ones are judged last, each against all the other clues that remain, so two that say the same are both marked as spare.
+- A cost of 0 is allowed, and a free clue or tie is still dropped if it's spare, unless it's required.
+- Spare clues and ties are dropped dearest first, with every favorite in place. Spare favorites go next, and of two that cost the same, the earlier in the pool goes first.
 - A tie is a favorite if any of its clues is.
-- Unless the favorites give way to the caps, the other chosen clues are the very ones that the seed gives with the favorites required. That's with no caps if rule 12 applies, and with them otherwise.
 - A negative cap is the caller's mistake, and panics.
 - Two kinds are the same only if their names match exactly, including case.
 - The rivals that show that the caps can't be met needn't be the fewest that would.
 - `apart` ignores the sign of its distance.
 - If the rules alone leave one answer, the outcome is `:unique` with just the required clues and their ties, all spare, so long as they keep the caps.
-- The same puzzle and seed give the same outcome. `max_steps` can only turn it into `OutOfSteps`, even if the steps ran out while pruning clues that were already enough, or while looking for cheaper ones that keep the caps.
-- A search may take exactly `max_steps`. Work is counted before it's done, so one very large rule can give `OutOfSteps` at once. A puzzle with a mistake fails with `InvalidPuzzle`, whatever the limit.
-- A function given to `satisfies` may be called with any values in its variables' ranges, even those that the rules forbid, but with no others.
+- `max_steps` can only turn an outcome into `OutOfSteps`. It does so even if the steps ran out while pruning clues that were already enough, or while looking for cheaper ones that keep the caps.
+- Work is counted before it's done, so one very large rule can give `OutOfSteps` at once. A puzzle with a mistake fails with `InvalidPuzzle`, whatever the limit.
+- A function given to `satisfies` may be called with values that the rules forbid.
