@@ -4,19 +4,7 @@
 import clues { Cap, ChosenClue, Options, Puzzle }
 import clues/condition { Variable, all_different, apart, has_value, less, negation, same }
 
-import ../demo/sudoku
-
-const rows =
-  "534678912 672195348 198342567 859761423 426853791 713924856 961537284 287419635 345286179"
-
-// A symmetric sudoku with at most 3 givens in each box.
-fn spread_sudoku(givens: Size) -> Puzzle {
-  var puzzle = sudoku.puzzle_for(rows.replace(" ", "").bytes.map(digit => Int(digit - '0')), 3)
-  for at, edit clue in puzzle.pool { clue.kinds.push("box {at / 27 * 3 + at % 9 / 3}") }
-  for box in 0..9 { puzzle.add_cap(:of_kind("box {box}"), 3) }
-  puzzle.add_cap(:all_clues, givens)
-  puzzle
-}
+import ../tests/helpers/sudokus { spread_sudoku }
 
 // As many groups of things as houses, and every true clue about a pair of things.
 fn logic_grid(houses: Int, has_required_clue: Bool) -> Puzzle {

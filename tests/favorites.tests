@@ -1,10 +1,10 @@
 // Favorite clues, as a caller sees them.
 
-import clues { Shortfall, Solution }
+import clues { Puzzle, Shortfall, Solution }
 import clues/condition { Variable, has_value }
 
-import ../demo/sudoku
 import ./controls { impasse_for, one_of_four, outcome_for, positions, rival_values, selection_for }
+import ./helpers/sudokus { fixed_sudoku, spread_sudoku }
 
 const x = Variable { index: 0 }
 
@@ -93,14 +93,11 @@ test "a pool that isn't enough is reported as such, whatever the favorites" (see
     == :insufficient(Shortfall { rival: Solution { values: [4] }, set_aside: [] })
 }
 
-const rows =
-  "534678912 672195348 198342567 859761423 426853791 713924856 961537284 287419635 345286179"
-
 const liked_rows =
   "53...8... 6...9534. ........7 8..7..... 4...5...1 .....4..6 9........ .8741...5 ...2...79"
 
 test "a sudoku's favorite givens come back, without one that adds nothing" {
-  var given = sudoku.puzzle_for(rows.replace(" ", "").bytes.map(digit => Int(digit - '0')), 3)
+  var given = fixed_sudoku()
   cells = liked_rows.replace(" ", "")
   liked = List.filled_by(81, at => Size(at)).filter(at => cells[at] != '.')
   for position in liked { given.pool[position].is_favorite = true }
@@ -109,4 +106,20 @@ test "a sudoku's favorite givens come back, without one that adds nothing" {
   selection = selection_for(given, each(0..5))
   expect positions(selection) == liked and selection.cost == 25
   expect not selection.clues.any(clue => clue.is_spare())
+}
+
+// Trying first whether the uncapped choice fits without its spare favorites mustn't change the
+// random numbers that the caps are then met with.
+test "caps are met around a favorite just as they are if it's required" {
+  seed = each(0..5)
+  var favoring = spread_sudoku(25), requiring = spread_sudoku(25)
+  favoring.pool[0].is_favorite = true
+  requiring.pool[0].is_required = true
+
+  uncapped = positions(selection_for(Puzzle { ..favoring, caps: [] }, seed))
+  boxes = uncapped.group_by(position => favoring.pool[position].kinds)
+  expect uncapped.size > 25 or boxes.any((_, givens) => givens.size > 3)
+
+  needed = selection_for(requiring, seed).clues.filter(clue => not clue.is_spare())
+  expect positions(selection_for(favoring, seed)) == needed.map(clue => clue.position)
 }
