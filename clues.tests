@@ -116,6 +116,14 @@ test "a puzzle with a mistake is refused" {
   expect choose(given, Options { max_steps: 0 }) fails InvalidPuzzle.answer_breaks_rule(0)
 }
 
+test "a row with too many values is refused, with a message that says so" {
+  var given = Puzzle {}
+  _ = given.add_variable("x", 1, 4, answer: 1)
+  given.add_clue("", condition.one_of_rows([x], [[1], [2, 3]]))
+  expect choose(given) fails InvalidPuzzle(mistake)
+    and "{mistake}" == "clue 0 has a row without exactly one value for each of its variables"
+}
+
 test "a rule that's nested a million deep is refused, and doesn't run out of stack" {
   var given = guess_five(), rule = condition.has_value(x, 5)
   for _ in 0..1_000_000 { rule = condition.negation(rule) }

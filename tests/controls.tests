@@ -159,3 +159,47 @@ test "a capped kind is spent where it saves the most" {
   given.add_cap(:of_kind("easy"), 6)
   expect selection_for(given, each(0..10)).cost == 6 + 6 * 5
 }
+
+test "a required tie is chosen and counts toward a cap, even if the rules are enough" (seed: Int) {
+  var given = one_of_four(required: [1], tied: [1, 2])
+  given.add_rule(has_value(x, 1))
+  selection = selection_for(given, seed)
+  expect positions(selection) == [1, 2] and selection.cost == 2
+  expect selection.clues.all(clue => clue.is_spare())
+
+  given.add_cap(:all_clues, 1)
+  expect impasse_for(given, seed) == []
+}
+
+test "a clue with two kinds needs room under the caps on both" (seed: Int) {
+  var given = one_of_four()
+  given.pool[0].kinds = ["a", "b"]
+  (banned, allowed) = each(("a", "b"), ("b", "a"))
+  given.add_cap(:of_kind(banned), 0)
+  given.add_cap(:of_kind(allowed), 1)
+  selection = selection_for(given, seed)
+  expect positions(selection) == [4] and selection.cost == 9 and selection.set_aside == []
+}
+
+test "caps that can't be met come with the clues that were set aside" (seed: Int) {
+  var given = one_of_four(tied: [4])
+  given.add_clue("x is 3", has_value(x, 3), tie: 1)
+  given.add_cap(:total_cost, 2)
+  expect impasse_for(given, seed) == [2, 3, 4]
+  expect outcome_for(given, seed) is :caps_unmet(impasse) and impasse.set_aside == [4, 5]
+}
+
+test "a tie may cost more than any one clue can, and a cap on that is exact" (seed: Int) {
+  var given = Puzzle {}
+  _ = given.add_variable("x", 1, 3, answer: 2)
+  for bound in [span.at_least(2), span.at_most(2)] {
+    given.add_clue("", condition.within(x, bound), cost: 4_294_967_295, tie: -1)
+  }
+
+  given.add_cap(:total_cost, 8_589_934_590)
+  selection = selection_for(given, seed)
+  expect positions(selection) == [0, 1] and selection.cost == 8_589_934_590
+
+  given.caps[0].limit -= 1
+  expect impasse_for(given, seed) is [1] | [3] | [1, 3]
+}

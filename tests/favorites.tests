@@ -70,6 +70,20 @@ test "a favorite gives way if it fits a cap, but leaves no room for the rest" (s
   expect positions(selection_for(given, seed)) == [0, 1, 2]
 }
 
+test "a favorite stays under a cap if it still helps, and not if it's then spare" (seed: Int) {
+  var helping = one_of_four(favorites: [0])
+  helping.add_cap(:all_clues, 2)
+  helping.add_cap(:total_cost, 8)
+  with_favorite = selection_for(helping, seed)
+  expect positions(with_favorite) == [0, 3] and with_favorite.cost == 6
+
+  var spare = one_of_four(favorites: [1])
+  spare.add_cap(:all_clues, 2)
+  spare.add_cap(:total_cost, 10)
+  without_favorite = selection_for(spare, seed)
+  expect positions(without_favorite) == [4] and without_favorite.cost == 9
+}
+
 test "a spare favorite doesn't count toward a cap that the rest keep" (seed: Int) {
   var given = one_of_four(favorites: [1, 4])
   given.add_cap(:total_cost, 9)

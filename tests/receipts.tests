@@ -75,3 +75,18 @@ test "any exercise of that size is quick, however its totals are given" (seed: I
 
   expect quick_outcome(given, seed) is :unique(_) | :insufficient(_)
 }
+
+test "three required receipts are all spare if any two give the third" (seed: Int) {
+  var given = priced([199, 350, 125], 1000)
+  given.add_clue("", receipt([1, 1, 1], 674), is_required: true)
+  given.add_clue("", receipt([1, 2, 3], 1274), is_required: true)
+  given.add_clue("", receipt([2, 3, 4], 1948), is_required: true)
+  given.add_clue("", receipt([2, 1, 1], 873))
+  :unique(selection) = quick_outcome(given, seed) else panic("the receipts are enough")
+  expect positions(selection) == [0, 1, 2, 3]
+  expect selection.clues[..3].all(clue => clue.is_spare())
+
+  rival = selection.clues[3].rival else panic("the last receipt is needed")
+  shift = rival.values[0] - 199
+  expect shift != 0 and rival.values == [199 + shift, 350 - 2 * shift, 125 + shift]
+}
