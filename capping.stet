@@ -17,13 +17,13 @@ const least_bargaining_steps = 100_000
 // has rivals, of which every allowed choice lets one through.
 pub type Verdict = met(List<Needed>) | unmet(List<Solution>)
 
-// `started_at` is what the count of steps was when work on the uncapped choice began.
+// `uncapped_steps` is how many it took to pick and prune the uncapped bundles.
 pub fn meet_caps(
   given: Puzzle,
   bundles: [Bundle],
   required: [Size],
   take uncapped: List<Needed>,
-  started_at: Size,
+  uncapped_steps: Size,
   edit effort: Effort,
 ) -> Verdict {
   spec is_ready =
@@ -41,6 +41,7 @@ pub fn meet_caps(
   claim effort.max_steps == old effort.max_steps and (succeeds or effort.max_steps is not none)
 
   if given.caps.is_empty() { return :met(uncapped) }
+  started_at = effort.steps
   budgets = budget.budgets_for(given, bundles, edit effort)
   start = required + uncapped.map(entry => entry.bundle)
   if budget.are_kept(budgets, bundles.size, start, edit effort) { return :met(uncapped) }
@@ -56,8 +57,8 @@ pub fn meet_caps(
     return :unmet([])
   }
 
-  // Looking for a cheaper choice may take as long as the uncapped one did.
-  bargaining_steps = max(effort.steps - started_at, least_bargaining_steps)
+  // Looking for a cheaper choice may take as long as making and checking the uncapped one did.
+  bargaining_steps = max(uncapped_steps + effort.steps - started_at, least_bargaining_steps)
   var race = Race {
     tree: Tree.new(bundles, required),
     walk: Walk.new(bundles, required, start),

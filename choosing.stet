@@ -10,9 +10,8 @@ import ./search/effort { Effort }
 // `met` and `unmet` are as in a capping.Verdict. `survivor` has a rival that fits every bundle.
 pub type Finding = met(List<Needed>) | unmet(List<Solution>) | survivor(List<Int>)
 
-// Chooses as if the favorites were required, and then drops those that are spare. If what's left
-// exceeds a cap, it meets the caps with all the favorites required. If they can't be met that way,
-// it starts again without the favorites.
+// Finds the bundles that are needed along with the required ones. If the caps can't be met around
+// the favorites, it starts again as if there were none.
 pub fn favoring(
   given: Puzzle,
   bundles: [Bundle],
@@ -32,7 +31,33 @@ pub fn favoring(
 
   claim effort.max_steps == old effort.max_steps and (succeeds or effort.max_steps is not none)
 
-  if favorites.is_empty() { return around(given, bundles, required, edit effort) }
+  finding = around(given, bundles, required, favorites, edit effort)
+  if finding is not :unmet(_) or favorites.is_empty() { return finding }
+  around(given, bundles, required, [], edit effort)
+}
+
+// Chooses as if the favorites were required, and then drops those that are spare.
+fn around(
+  given: Puzzle,
+  bundles: [Bundle],
+  required: [Size],
+  favorites: [Size],
+  edit effort: Effort,
+) -> Finding {
+  spec is_ready = given.has_answer_in_range()
+    and bundle.divide(bundles, given.pool.size)
+    and are_positions(required + favorites, bundles)
+
+  claim if is_ready and succeeds and result is :met(entries) {
+    result.is_sound(given, bundles, required)
+      and only_fill_gaps(entries, given, bundles, required + favorites)
+  }
+
+  claim if is_ready and succeeds and result is not :met(_) {
+    result.is_sound(given, bundles, required + favorites)
+  }
+
+  claim effort.max_steps == old effort.max_steps and (succeeds or effort.max_steps is not none)
 
   // In the pool's order, a seed gives the same search as if they really were required.
   held = (required + favorites).sorted()
@@ -41,37 +66,58 @@ pub fn favoring(
   if survivor is some(values) { return :survivor(values) }
 
   uncapped = picking.prune(given, bundles, held, picked, edit effort)
+  uncapped_steps = effort.steps - started_at
   prove if is_ready {
     picking.are_pruned(given, bundles, required + favorites, uncapped)
   }
 
-  (paused_at, rng) = (effort.steps, effort.rng)
-  needed = with_helpful(given, bundles, required, favorites, uncapped, edit effort)
-  chosen = required + needed.map(entry => entry.bundle)
-  if capping.are_kept(given, bundles, chosen, edit effort) { return :met(needed) }
+  // Meeting the caps counts every favorite, so first see if it's enough to drop the spare ones.
+  if not favorites.is_empty() {
+    fitting = effort.tentatively(
+      (edit trial) => with_helpful_within_caps(
+        given,
+        bundles,
+        required,
+        favorites,
+        uncapped,
+        edit trial,
+      )
+    )
+    if fitting is some(needed) { return :met(needed) }
+  }
 
-  // The search goes on as if that hadn't been tried, so that it's still the one for required clues.
-  effort.rng = rng
-  resumed_from = started_at + (effort.steps - paused_at)
-  verdict = capping.meet_caps(given, bundles, held, uncapped, resumed_from, edit effort)
-  :met(others) = verdict else return around(given, bundles, required, edit effort)
+  others = match capping.meet_caps(given, bundles, held, uncapped, uncapped_steps, edit effort) {
+    :met(needed) => needed
+    :unmet(rivals) => return :unmet(rivals)
+  }
+
   prove if is_ready {
     picking.are_pruned(given, bundles, required + favorites, others)
   }
 
+  spec with_every_favorite = held + positions_of(others)
   capped = with_helpful(given, bundles, required, favorites, others, edit effort)
   prove if is_ready {
     capping.keep_caps(given, bundles, required + positions_of(capped))
   } by {
-    capping.fewer_keep_caps(
-      given,
-      bundles,
-      required + positions_of(capped),
-      held + positions_of(others),
-    )
+    capping.fewer_keep_caps(given, bundles, required + positions_of(capped), with_every_favorite)
   }
 
   :met(capped)
+}
+
+// Like `with_helpful`, but returns none if that would exceed a cap.
+fn with_helpful_within_caps(
+  given: Puzzle,
+  bundles: [Bundle],
+  required: [Size],
+  favorites: [Size],
+  others: [Needed],
+  edit effort: Effort,
+) -> List<Needed>? {
+  needed = with_helpful(given, bundles, required, favorites, others, edit effort)
+  chosen = required + needed.map(entry => entry.bundle)
+  if capping.are_kept(given, bundles, chosen, edit effort) { needed } else { none }
 }
 
 // Adds the favorites that aren't spare to the other bundles that were needed when they were held.
@@ -80,16 +126,17 @@ fn with_helpful(
   bundles: [Bundle],
   required: [Size],
   favorites: [Size],
-  others: [Needed],
+  take others: List<Needed>,
   edit effort: Effort,
 ) -> List<Needed> {
   spec held = required + favorites
-  spec is_ready = given.has_answer_in_range() and picking.are_pruned(given, bundles, held, others)
+  spec is_ready =
+    given.has_answer_in_range() and picking.are_pruned(given, bundles, held, old others)
 
   claim if is_ready and succeeds { picking.are_pruned(given, bundles, required, result) }
 
   claim if succeeds {
-    every entry in result { favorites.has(entry.bundle) or others.has(entry) }
+    every entry in result { favorites.has(entry.bundle) or (old others).has(entry) }
   }
 
   claim effort.max_steps == old effort.max_steps and (succeeds or effort.max_steps is not none)
@@ -105,25 +152,6 @@ fn with_helpful(
   }
 
   others + helpful
-}
-
-// Finds the bundles that are needed along with the required ones, without regard to favorites.
-fn around(given: Puzzle, bundles: [Bundle], required: [Size], edit effort: Effort) -> Finding {
-  claim if given.has_answer_in_range() and are_positions(required, bundles) and succeeds {
-    result.is_sound(given, bundles, required)
-  }
-
-  claim effort.max_steps == old effort.max_steps and (succeeds or effort.max_steps is not none)
-
-  started_at = effort.steps
-  Picks { picked, survivor } = picking.pick(given, bundles, [], required, edit effort)
-  if survivor is some(values) { return :survivor(values) }
-
-  uncapped = picking.prune(given, bundles, required, picked, edit effort)
-  match capping.meet_caps(given, bundles, required, uncapped, started_at, edit effort) {
-    :met(needed) => :met(needed)
-    :unmet(rivals) => :unmet(rivals)
-  }
 }
 
 pub spec fn Finding.is_sound(self, given: Puzzle, bundles: [Bundle], required: [Int]) -> Bool {

@@ -45,5 +45,15 @@ pub fn Effort.handle(edit self, items: Size) {
   @item_steps += count
 }
 
+// Runs a search that may come to nothing. If it does, its steps still count, but the random numbers
+// that it drew are put back, so that later searches go as they would have without it.
+pub fn Effort.tentatively<T>(edit self, search: fn(edit Effort) -> T? fails OutOfSteps) -> T?
+    fails OutOfSteps {
+  unused = @rng
+  found = search(edit self)
+  if found is none { @rng = unused }
+  found
+}
+
 // The steps that went on branches and looks, however large the conditions were.
 pub fn Effort.search_steps(self) -> Size { @steps - @item_steps }

@@ -14,3 +14,17 @@ test "handling items counts toward the limit, but not as searching" {
   expect effort.steps == 10 and effort.search_steps() == 1
   expect effort.handle(items_per_step) fails OutOfSteps { max_steps: 10 }
 }
+
+test "a tentative search always uses up steps, and random numbers only if it finds something" {
+  found: Int? = each(none, 7)
+  var effort = Effort.new(0, none), fresh = Effort.new(0, none)
+  (first, second) = (fresh.rng.float(), fresh.rng.float())
+  returned = effort.tentatively((edit trial) => {
+    trial.take_steps(3)
+    _ = trial.rng.float()
+    found
+  })
+
+  expect returned == found and effort.steps == 3
+  expect effort.rng.float() == if found is none { first } else { second }
+}
