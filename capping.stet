@@ -1,14 +1,28 @@
-// Looks for another choice when the one that's made without the caps would exceed them.
+// Chooses other bundles when those that were chosen without the caps would exceed them.
+//
+// The caps become budgets (budget.stet), and three searches can look for bundles within those.
+// - *Branching* (branching.stet) goes through every combination of bundles. It alone can show that
+//   the caps can't be met, by the rivals that it finds on its way.
+// - *Swapping* (swapping.stet) changes one combination a bundle at a time. If the caps can be met,
+//   that's often far quicker.
+// - *Rationing* (rationing.stet) picks as if there were no caps, from the bundles that there's room
+//   for. It can get stuck. But the other two judge a bundle by a rival or two, and so would take a
+//   thousand weak ones where two dearer ones would do.
+//
+// Branching and swapping always run together, in a *race* (racing.stet). Where a cap on a kind
+// could bring many weak bundles, rationing goes first, and runs the race only if it gets stuck.
+// Otherwise the race runs at once. Either way, the race then goes on for a while to *bargain* for
+// cheaper bundles, and the spare ones are dropped from the best that it finds.
 
-import ./branching { Rival, Tree, are_real, rules_out_all }
+import ./branching { Rival, are_real, rules_out_all }
 import ./budget { Budget, all_kept }
 import ./bundle { Bundle, marks_of, stand_for }
-import ./picking { Needed, Progress, are_good, positions_of }
+import ./picking { Needed, positions_of }
 import ./puzzle { Puzzle, Solution, is_marked }
+import ./racing { Race }
 import ./rationing
 import ./search/effort { Effort }
 import ./search/workload
-import ./swapping { Walk }
 
 // This many steps are enough to find the cheapest choice from a small pool.
 const least_bargaining_steps = 100_000
@@ -46,34 +60,51 @@ pub fn meet_caps(
   start = required + uncapped.map(entry => entry.bundle)
   if budget.are_kept(budgets, bundles.size, start, edit effort) { return :met(uncapped) }
   if not budget.are_kept(budgets, bundles.size, required, edit effort) {
-    prove every is_taken: List<Bool> {
-      if every position in required { is_marked(is_taken, position) } {
-        not all_kept(budgets, is_taken)
-      }
-    } by {
-      budget.fewer_are_kept(budgets, marks_of(required, bundles.size), is_taken)
-    }
-
+    proof exceeding_shows_impasse(given, bundles, budgets, required)
     return :unmet([])
   }
 
   // Looking for a cheaper choice may take as long as making and checking the uncapped one did.
   bargaining_steps = max(uncapped_steps + effort.steps - started_at, least_bargaining_steps)
-  var race = Race {
-    tree: Tree.new(bundles, required),
-    walk: Walk.new(bundles, required, start),
-    lead: 0,
+  choose_again(given, bundles, budgets, required, start, bargaining_steps, edit effort)
+}
+
+// `start` has the bundles that were chosen without the caps, including the required ones.
+fn choose_again(
+  given: Puzzle,
+  bundles: [Bundle],
+  budgets: [Budget],
+  required: [Size],
+  start: [Size],
+  bargaining_steps: Size,
+  edit effort: Effort,
+) -> Verdict {
+  spec is_ready = given.has_answer_in_range()
+    and budget.match_caps(budgets, given, bundles)
+    and picking.are_positions(required, bundles)
+    and all_kept(budgets, marks_of(required, bundles.size))
+    and every position in required { start.has(position) }
+
+  claim if is_ready and succeeds and result is :met(needed) {
+    picking.are_pruned(given, bundles, required, needed)
+      and keep_caps(given, bundles, required + positions_of(needed))
   }
 
+  claim if is_ready and succeeds and result is :unmet(rivals) {
+    show_impasse(rivals, given, bundles, required)
+  }
+
+  claim effort.max_steps == old effort.max_steps and (succeeds or effort.max_steps is not none)
+
+  var race = Race.new(bundles, required, start)
   first = if rationing.is_called_for(given.caps, start.sum(at => bundles[at].members.size)) {
-    race.rationed_choice(given, bundles, budgets, required, edit effort)
+    rationing.ration(given, bundles, budgets, required, edit race, edit effort)
   } else {
-    race.first_choice(given, bundles, budgets, edit effort)
+    race.settle(given, bundles, budgets, edit effort)
   }
 
   found = first else {
-    effort.handle(race.tree.rivals.sum(rival => workload.to_hand_out(rival.values, 1)))
-    shown = race.tree.rivals.map(rival => Solution { values: rival.values })
+    shown = hand_out(race.tree.rivals, edit effort)
     prove if is_ready { show_impasse(shown, given, bundles, required) } by {
       exhausted_rivals_show_impasse(race.tree.rivals, shown, given, bundles, budgets, required)
     }
@@ -81,8 +112,13 @@ pub fn meet_caps(
     return :unmet(shown)
   }
 
-  taken = race.cheapen(found, bargaining_steps, given, bundles, budgets, edit effort)
-  :met(picking.prune_good(given, bundles, budgets, required, taken, edit effort))
+  cheapest = race.bargain(found, bargaining_steps, given, bundles, budgets, edit effort)
+  :met(picking.prune_good(given, bundles, budgets, required, cheapest, edit effort))
+}
+
+fn hand_out(rivals: [Rival], edit effort: Effort) -> List<Solution> {
+  effort.handle(rivals.sum(rival => workload.to_hand_out(rival.values, 1)))
+  rivals.map(rival => Solution { values: rival.values })
 }
 
 // Whether the clues of the bundles at these positions keep every cap.
@@ -93,196 +129,6 @@ pub fn are_kept(given: Puzzle, bundles: [Bundle], chosen: [Size], edit effort: E
   if given.caps.is_empty() { return true }
   budgets = budget.budgets_for(given, bundles, edit effort)
   budget.are_kept(budgets, bundles.size, chosen, edit effort)
-}
-
-// Two searches that share the steps evenly, since there's no telling which will settle the caps.
-// `lead` is how many more the walk has had.
-type Race { tree: Tree, walk: Walk, lead: Int }
-
-// Returns a choice that keeps the budgets and leaves no rival, or none if there's no such choice.
-fn Race.first_choice(
-  edit self,
-  given: Puzzle,
-  bundles: [Bundle],
-  budgets: [Budget],
-  edit effort: Effort,
-) -> List<Size>? {
-  claim every required: List<Size> {
-    if (old self).has_all(required, bundles) and succeeds {
-      @has_all(required, bundles)
-        and if given.has_answer_in_range() and result is some(taken) {
-          are_good(given, bundles, budgets, required, taken)
-        }
-    }
-  }
-
-  claim every required: List<Size> {
-    if succeeds
-        and given.has_answer_in_range()
-        and (old self).has_all(required, bundles)
-        and are_real(old @tree.rivals, given, bundles, required) {
-      are_real(@tree.rivals, given, bundles, required)
-    }
-  }
-
-  claim every choice: List<Bool> {
-    if succeeds and all_kept(budgets, choice) and (old @tree).has_ahead(choice) {
-      if result is none { not rules_out_all(choice, @tree.rivals) }
-    }
-  }
-
-  claim effort.max_steps == old effort.max_steps and (succeeds or effort.max_steps is not none)
-
-  loop {
-    invariant every choice: List<Bool> {
-      if all_kept(budgets, choice) and (old @tree).has_ahead(choice) { @tree.has_ahead(choice) }
-    }
-
-    match @advance(given, bundles, budgets, edit effort) {
-      :enough(taken) => return taken
-      :exhausted => return none
-      :unfinished => {}
-    }
-  }
-}
-
-// Like `first_choice`, but it picks as it would without caps, and only races if that gets stuck.
-fn Race.rationed_choice(
-  edit self,
-  given: Puzzle,
-  bundles: [Bundle],
-  budgets: [Budget],
-  required: [Size],
-  edit effort: Effort,
-) -> List<Size>? {
-  spec is_ready = given.has_answer_in_range() and (old self).has_all(required, bundles)
-
-  claim if is_ready and succeeds and result is some(taken) {
-    @has_all(required, bundles) and are_good(given, bundles, budgets, required, taken)
-  }
-
-  claim if is_ready and succeeds and are_real(old @tree.rivals, given, bundles, required) {
-    are_real(@tree.rivals, given, bundles, required)
-  }
-
-  claim every choice: List<Bool> {
-    if succeeds and all_kept(budgets, choice) and (old @tree).has_ahead(choice) {
-      if result is none { not rules_out_all(choice, @tree.rivals) }
-    }
-  }
-
-  claim effort.max_steps == old effort.max_steps and (succeeds or effort.max_steps is not none)
-
-  good = match rationing.attempt(given, bundles, budgets, required, [], edit effort) {
-    :enough(taken) => taken
-    :stuck(taken) => {
-      // With all that no budget counts, the walk only has to settle what the budgets are spent on.
-      @walk.move_to(taken + budget.uncharged(budgets, bundles.size))
-      guide = try @first_choice(given, bundles, budgets, edit effort)
-      rationing.follow(given, bundles, budgets, required, guide, taken, edit effort)
-    }
-  }
-
-  best = rationing.trade(given, bundles, budgets, required, good, edit effort)
-  @walk.move_to(best)
-  best
-}
-
-// Goes on for about this many steps with a cap on cost that's just below the best choice's, since
-// the first choice that's found may have paid far more than it had to.
-fn Race.cheapen(
-  edit self,
-  take best: List<Size>,
-  steps: Size,
-  given: Puzzle,
-  bundles: [Bundle],
-  budgets: [Budget],
-  edit effort: Effort,
-) -> List<Size> {
-  claim every required: List<Size> {
-    if (old self).has_all(required, bundles)
-        and succeeds
-        and given.has_answer_in_range()
-        and are_good(given, bundles, budgets, required, old best) {
-      are_good(given, bundles, budgets, required, result)
-    }
-  }
-
-  claim effort.max_steps == old effort.max_steps and (succeeds or effort.max_steps is not none)
-
-  deadline = effort.steps + steps
-  var tighter = budgets + [budget.cheaper_than(best, bundles)]
-  while effort.steps < deadline {
-    invariant tighter.size == budgets.size + 1
-      and every at, capped in budgets { tighter[at] == capped }
-    invariant every required: List<Size> {
-      if (old self).has_all(required, bundles)
-          and given.has_answer_in_range()
-          and are_good(given, bundles, budgets, required, old best) {
-        @has_all(required, bundles) and are_good(given, bundles, budgets, required, best)
-      }
-    }
-
-    match @advance(given, bundles, tighter, edit effort) {
-      :enough(taken) => {
-        best = taken
-        tighter[budgets.size] = budget.cheaper_than(best, bundles)
-      }
-      :exhausted => break
-      :unfinished => {}
-    }
-  }
-
-  best
-}
-
-fn Race.advance(
-  edit self,
-  given: Puzzle,
-  bundles: [Bundle],
-  budgets: [Budget],
-  edit effort: Effort,
-) -> Progress {
-  claim every required: List<Size> {
-    if (old self).has_all(required, bundles) and succeeds {
-      @has_all(required, bundles)
-        and if given.has_answer_in_range() and result is :enough(taken) {
-          are_good(given, bundles, budgets, required, taken)
-        }
-    }
-  }
-
-  claim every required: List<Size> {
-    if given.has_answer_in_range()
-        and (old self).has_all(required, bundles)
-        and are_real(old @tree.rivals, given, bundles, required) {
-      are_real(@tree.rivals, given, bundles, required)
-    }
-  }
-
-  claim every choice: List<Bool> {
-    if succeeds and all_kept(budgets, choice) and (old @tree).has_ahead(choice) {
-      @tree.has_ahead(choice)
-        and if result == :exhausted { not rules_out_all(choice, @tree.rivals) }
-    }
-  }
-
-  claim effort.max_steps == old effort.max_steps and (succeeds or effort.max_steps is not none)
-
-  start = effort.steps
-  if @lead > 0 {
-    progress = @tree.advance(given, bundles, budgets, edit effort)
-    @lead -= effort.steps - start
-    return progress
-  }
-
-  progress = @walk.advance(given, bundles, budgets, edit effort)
-  @lead += effort.steps - start
-  progress
-}
-
-spec fn Race.has_all(self, required: [Int], bundles: [Bundle]) -> Bool {
-  @tree.has_all(required, bundles.size) and @walk.has_all(required, bundles)
 }
 
 // The clues of the bundles at these positions keep every cap.
@@ -319,6 +165,26 @@ pub spec fn show_impasse(
 pub spec fn slips_past(values: [Int], is_taken: [Bool], given: Puzzle, bundles: [Bundle]) -> Bool {
   every at, tied in bundles {
     if is_marked(is_taken, at) { tied.is_true(given.pool, values) }
+  }
+}
+
+// If the required bundles alone exceed a budget, no rival is needed to show it.
+proof fn exceeding_shows_impasse(
+  given: Puzzle,
+  bundles: [Bundle],
+  budgets: [Budget],
+  required: [Size],
+) {
+  require budget.match_caps(budgets, given, bundles)
+  require not all_kept(budgets, marks_of(required, bundles.size))
+  claim show_impasse([], given, bundles, required)
+
+  prove every is_taken: List<Bool> {
+    if every position in required { is_marked(is_taken, position) } {
+      not all_kept(budgets, is_taken)
+    }
+  } by {
+    budget.fewer_are_kept(budgets, marks_of(required, bundles.size), is_taken)
   }
 }
 

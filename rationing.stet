@@ -1,17 +1,22 @@
 // Picks under the caps as it would without them, from the bundles that there's still room for.
-//
-// Branching and swapping are for finding a way to meet the caps at all. They judge a bundle by a
-// rival or two, and so would take a thousand weak ones where two dearer ones would do.
+// capping.stet says how this fits with the other searches.
 
-import ./budget { Budget }
+import ./branching { are_real, rules_out_all }
+import ./budget { Budget, all_kept }
 import ./bundle { Bundle }
 import ./picking { Needed, Picks, are_good, positions_of }
 import ./puzzle { Cap, Puzzle }
+import ./racing { Race }
 import ./search/effort { Effort }
 
+// A cap on all the clues is tight if it's at most this much of what was chosen without the caps.
+// Weak clues can't pile up under such a cap, so the race does well enough alone. The figure is a
+// judgment, but another would change the clues that some seeds give.
+const tight_cap_percent = 125
+
 // Both cases have the positions of all the bundles that were taken, the required ones first. It's
-// `stuck` if a rival is left, and there's no room for any bundle that would rule it out.
-pub type Attempt = enough(List<Size>) | stuck(List<Size>)
+// `stuck` if they exceed a budget, or leave a rival that there's no room to rule out.
+type Attempt = enough(List<Size>) | stuck(List<Size>)
 
 // A chosen bundle, and all those that rule out the rival that it's needed for.
 data Job { holder: Size, candidates: List<Size> }
@@ -19,12 +24,57 @@ data Job { holder: Size, candidates: List<Size> }
 // Whether a cap on a kind could bring many more clues than were chosen without the caps. If not,
 // picking again would take a few times as long, and gain little.
 pub fn is_called_for(caps: [Cap], uncapped_clues: Int) -> Bool {
+  tight_limit = uncapped_clues * tight_cap_percent / 100
   caps.any(cap => cap.on is :of_kind(_))
-    and not caps.any(cap => cap.on == :all_clues and cap.limit <= uncapped_clues * 5 / 4)
+    and not caps.any(cap => cap.on == :all_clues and cap.limit <= tight_limit)
+}
+
+// Returns bundles that are within the budgets and leave no rival, or none if there are no such
+// bundles. The race is run only if picking gets stuck, and is left ready to bargain from the
+// result.
+pub fn ration(
+  given: Puzzle,
+  bundles: [Bundle],
+  budgets: [Budget],
+  required: [Size],
+  edit race: Race,
+  edit effort: Effort,
+) -> List<Size>? {
+  spec is_ready = given.has_answer_in_range() and (old race).has_all(required, bundles)
+
+  claim if is_ready and succeeds and result is some(taken) {
+    race.has_all(required, bundles) and are_good(given, bundles, budgets, required, taken)
+  }
+
+  claim if is_ready and succeeds and are_real(old race.tree.rivals, given, bundles, required) {
+    are_real(race.tree.rivals, given, bundles, required)
+  }
+
+  claim every choice: List<Bool> {
+    if succeeds and all_kept(budgets, choice) and (old race.tree).has_ahead(choice) {
+      if result is none { not rules_out_all(choice, race.tree.rivals) }
+    }
+  }
+
+  claim effort.max_steps == old effort.max_steps and (succeeds or effort.max_steps is not none)
+
+  good = match attempt(given, bundles, budgets, required, [], edit effort) {
+    :enough(taken) => taken
+    :stuck(taken) => {
+      // With all that no budget counts, the walk only has to settle what the budgets are spent on.
+      race.walk_from(taken + budget.uncharged(budgets, bundles.size))
+      guide = try race.settle(given, bundles, budgets, edit effort)
+      follow(given, bundles, budgets, required, guide, taken, edit effort)
+    }
+  }
+
+  best = trade(given, bundles, budgets, required, good, edit effort)
+  race.walk_from(best)
+  best
 }
 
 // Adds to the bundles that are held, for as long as the budgets allow.
-pub fn attempt(
+fn attempt(
   given: Puzzle,
   bundles: [Bundle],
   budgets: [Budget],
@@ -48,7 +98,7 @@ pub fn attempt(
 
 // Tries again after getting stuck. Wherever it ran out of room, it holds the bundles that the guide
 // has there. The guide has to keep the budgets and leave no rival.
-pub fn follow(
+fn follow(
   given: Puzzle,
   bundles: [Bundle],
   budgets: [Budget],
@@ -79,7 +129,7 @@ pub fn follow(
 
 // Picking spends a budget on whatever comes first, which may not be where it saves the most. So
 // this prunes the picks, and tries giving up each that's left for a bundle that they kept out.
-pub fn trade(
+fn trade(
   given: Puzzle,
   bundles: [Bundle],
   budgets: [Budget],
