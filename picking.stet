@@ -21,6 +21,10 @@ const sampling_steps = 300_000
 // fits them, and every other bundle that there's room for.
 pub data Picks { picked: List<Size>, survivor: List<Int>? }
 
+// Both cases have the positions of all the bundles that were taken, the required ones first. It's
+// `stuck` if they exceed a budget, or leave a rival that there's no room to rule out.
+pub type Attempt = enough(List<Size>) | stuck(List<Size>)
+
 // How a search under caps stands. `enough` has the positions of bundles that keep the caps and
 // leave no rival, including the required ones.
 pub type Progress = enough(List<Size>) | exhausted | unfinished
@@ -84,6 +88,29 @@ pub fn pick(
     sample.retain(against => not against.has(best))
     wanted = sample_size
   }
+}
+
+// Adds to the bundles that are held, for as long as the budgets allow.
+pub fn attempt(
+  given: Puzzle,
+  bundles: [Bundle],
+  budgets: [Budget],
+  required: [Size],
+  held: [Size],
+  edit effort: Effort,
+) -> Attempt {
+  claim if given.has_answer_in_range() and succeeds and result is :enough(taken) {
+    are_good(given, bundles, budgets, required, taken)
+      and required.size <= taken.size
+      and taken == required + taken[required.size..]
+  }
+
+  claim effort.max_steps == old effort.max_steps and (succeeds or effort.max_steps is not none)
+
+  Picks { picked, survivor } = pick(given, bundles, budgets, required + held, edit effort)
+  taken = required + held + picked
+  is_good = survivor is none and budget.are_kept(budgets, bundles.size, taken, edit effort)
+  if is_good { :enough(taken) } else { :stuck(taken) }
 }
 
 // Looks for a rival that fits these bundles and is much like the answer, since few bundles rule
