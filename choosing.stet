@@ -3,7 +3,7 @@
 
 import ./bundle { Bundle }
 import ./capping
-import ./picking { Needed, Picks, are_positions, positions_of }
+import ./picking { Needed, are_positions, positions_of }
 import ./puzzle { Puzzle, Solution, is_marked }
 import ./search/effort { Effort }
 
@@ -61,8 +61,11 @@ fn around(
 
   // In the pool's order, a seed gives the same search as if they really were required.
   held = (required + favorites).sorted()
+  prove bundle.marks_of(held, bundles.size) == bundle.marks_of(required + favorites, bundles.size)
+
   started_at = effort.steps
-  Picks { picked, survivor } = picking.pick(given, bundles, [], held, edit effort)
+  var picked = List<Size>()
+  survivor = picking.pick(given, bundles, [], held, edit picked, edit effort)
   if survivor is some(values) { return :survivor(values) }
 
   uncapped = picking.prune(given, bundles, held, picked, edit effort)

@@ -187,9 +187,9 @@ test "a limit on steps gives the same outcome or none at all" (seed: Int, limit:
 fn steps_needed(given: Puzzle, seed: Int) -> Size {
   bundles = bundle.usable_bundles(given.pool, given.answer().values)
   var work = Effort.new(seed, none)
-  picks = picking.pick(given, bundles, [], [], edit work)
-  if picks.survivor is none {
-    _ = picking.prune(given, bundles, [], picks.picked, edit work)
+  var picked = List<Size>()
+  if picking.pick(given, bundles, [], [], edit picked, edit work) is none {
+    _ = picking.prune(given, bundles, [], picked, edit work)
   }
 
   work.steps

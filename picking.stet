@@ -17,14 +17,6 @@ const telling_hits = 4
 // Once the search for a sample has taken this many steps, it makes do with the rivals that it has.
 const sampling_steps = 300_000
 
-// The positions of the bundles that were added. If they aren't enough, `survivor` is a rival that
-// fits them, and every other bundle that there's room for.
-pub data Picks { picked: List<Size>, survivor: List<Int>? }
-
-// Both cases have the positions of all the bundles that were taken, the required ones first. It's
-// `stuck` if they exceed a budget, or leave a rival that there's no room to rule out.
-pub type Attempt = enough(List<Size>) | stuck(List<Size>)
-
 // How a search under caps stands. `enough` has the positions of bundles that keep the caps and
 // leave no rival, including the required ones.
 pub type Progress = enough(List<Size>) | exhausted | unfinished
@@ -35,20 +27,24 @@ pub data Needed { bundle: Size, rival: List<Int> }
 // A bundle that's chosen. It has no rival if it's spare.
 pub data Kept { bundle: Size, rival: List<Int>? }
 
-// Adds to the bundles that are taken, until no rival is left or there's one that it can't rule out.
-// It passes over any bundle that would exceed a budget.
+// Adds to the picks until they and the required bundles leave no rival, passing over any bundle
+// that would exceed a budget. If it comes to a rival that it can't rule out, it stops and returns
+// that.
 pub fn pick(
   given: Puzzle,
   bundles: [Bundle],
   budgets: [Budget],
-  taken: [Size],
+  required: [Size],
+  edit picked: List<Size>,
   edit effort: Effort,
-) -> Picks {
-  claim if given.has_answer_in_range() and succeeds and result.survivor is none {
-    if are_positions(taken, bundles) { leaves_no_rival(given, bundles, taken + result.picked) }
+) -> List<Int>? {
+  claim if given.has_answer_in_range() and succeeds and result is none {
+    if are_positions(required + old picked, bundles) {
+      leaves_no_rival(given, bundles, required + picked)
+    }
   }
 
-  claim if given.has_answer_in_range() and succeeds and result.survivor is some(values) {
+  claim if given.has_answer_in_range() and succeeds and result is some(values) {
     given.is_rival(values)
       and if budgets.is_empty() {
         every offered in bundles { offered.is_true(given.pool, values) }
@@ -58,21 +54,21 @@ pub fn pick(
   claim effort.max_steps == old effort.max_steps and (succeeds or effort.max_steps is not none)
 
   pool_items = bundles.sum(offered => items_to_test(given, offered))
-  var picked = List<Size>()
 
   // For each rival that has been found and is still standing, the bundles that would rule it out.
   var sample = List<List<Size>>(), wanted = sample_size
   loop {
-    is_affordable = budget.affordable(budgets, bundles.size, taken + copy picked, edit effort)
+    taken = required + copy picked
+    is_affordable = budget.affordable(budgets, bundles.size, taken, edit effort)
     for edit against in sample { against.retain(position => is_affordable[position]) }
     sample.retain(against => not against.is_empty())
-    search = solver_for(given, conditions_with(given, bundles, taken + copy picked), edit effort)
+    search = solver_for(given, conditions_with(given, bundles, taken), edit effort)
     deadline = effort.search_steps() + sampling_steps
     while sample.is_empty() or sample.size < wanted and effort.search_steps() < deadline {
-      rival = search.find_rival(:anywhere, edit effort) else return Picks { picked, survivor: none }
+      rival = search.find_rival(:anywhere, edit effort) else return none
       effort.handle(pool_items)
       against = bundles_against(rival, given, bundles).filter(position => is_affordable[position])
-      if against.is_empty() { return Picks { picked, survivor: rival } }
+      if against.is_empty() { return rival }
       sample.push(against)
     }
 
@@ -90,27 +86,24 @@ pub fn pick(
   }
 }
 
-// Adds to the bundles that are held, for as long as the budgets allow.
-pub fn attempt(
+// Like `pick`, but returns whether the picks and the required bundles then leave no rival and are
+// within the budgets. Those that it starts with may already exceed one.
+pub fn pick_within(
   given: Puzzle,
   bundles: [Bundle],
   budgets: [Budget],
   required: [Size],
-  held: [Size],
+  edit picked: List<Size>,
   edit effort: Effort,
-) -> Attempt {
-  claim if given.has_answer_in_range() and succeeds and result is :enough(taken) {
-    are_good(given, bundles, budgets, required, taken)
-      and required.size <= taken.size
-      and taken == required + taken[required.size..]
+) -> Bool {
+  claim if given.has_answer_in_range() and succeeds and result {
+    are_good(given, bundles, budgets, required, required + picked)
   }
 
   claim effort.max_steps == old effort.max_steps and (succeeds or effort.max_steps is not none)
 
-  Picks { picked, survivor } = pick(given, bundles, budgets, required + held, edit effort)
-  taken = required + held + picked
-  is_good = survivor is none and budget.are_kept(budgets, bundles.size, taken, edit effort)
-  if is_good { :enough(taken) } else { :stuck(taken) }
+  pick(given, bundles, budgets, required, edit picked, edit effort) is none
+    and budget.are_kept(budgets, bundles.size, required + copy picked, edit effort)
 }
 
 // Looks for a rival that fits these bundles and is much like the answer, since few bundles rule

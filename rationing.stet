@@ -52,48 +52,44 @@ pub fn ration(
 
   claim effort.max_steps == old effort.max_steps and (succeeds or effort.max_steps is not none)
 
-  good = match picking.attempt(given, bundles, budgets, required, [], edit effort) {
-    :enough(taken) => taken
-    :stuck(taken) => {
-      // With all that no budget counts, the walk only has to settle what the budgets are spent on.
-      race.walk_from(taken + budget.uncharged(budgets, bundles.size))
-      guide = try race.settle(given, bundles, budgets, edit effort)
-      follow(given, bundles, budgets, required, guide, taken, edit effort)
-    }
+  var picked = List<Size>()
+  if not picking.pick_within(given, bundles, budgets, required, edit picked, edit effort) {
+    // With all that no budget counts, the walk only has to settle what the budgets are spent on.
+    race.walk_from(required + picked + budget.uncharged(budgets, bundles.size))
+    guide = try race.settle(given, bundles, budgets, edit effort)
+    follow(guide, given, bundles, budgets, required, edit picked, edit effort)
   }
 
-  best = trading.trade(given, bundles, budgets, required, good, edit effort)
+  best = trading.trade(given, bundles, budgets, required, required + picked, edit effort)
   race.walk_from(best)
   best
 }
 
-// Tries again after getting stuck. Wherever it ran out of room, it holds the bundles that the guide
-// has there. The guide has to keep the budgets and leave no rival.
+// Replaces picks that got stuck. Wherever they ran out of room, it starts again from the bundles
+// that the guide has there. The guide has to be within the budgets and leave no rival.
 fn follow(
+  guide: [Size],
   given: Puzzle,
   bundles: [Bundle],
   budgets: [Budget],
   required: [Size],
-  guide: [Size],
-  take stuck: List<Size>,
+  edit picked: List<Size>,
   edit effort: Effort,
-) -> List<Size> {
+) {
   claim if given.has_answer_in_range() and succeeds {
-    are_good(given, bundles, budgets, required, result)
+    are_good(given, bundles, budgets, required, required + picked)
   }
 
   claim effort.max_steps == old effort.max_steps and (succeeds or effort.max_steps is not none)
 
-  // The guide rules out the rival that an attempt was stuck on, so each round holds more.
+  // The guide rules out the rival that picking was stuck on, so each round borrows more from it.
   is_required = bundle.marks_at(required, bundles.size)
-  var held = List<Size>(), loose = guide.filter(position => not is_required[position])
+  var borrowed = List<Size>(), loose = guide.filter(position => not is_required[position])
   loop {
-    has_room = budget.affordable(budgets, bundles.size, stuck, edit effort)
-    held.append(loose.filter(position => not has_room[position]))
+    has_room = budget.affordable(budgets, bundles.size, required + copy picked, edit effort)
+    borrowed.append(loose.filter(position => not has_room[position]))
     loose.retain(position => has_room[position])
-    match picking.attempt(given, bundles, budgets, required, held, edit effort) {
-      :enough(taken) => return taken
-      :stuck(taken) => stuck = taken
-    }
+    picked = copy borrowed
+    if picking.pick_within(given, bundles, budgets, required, edit picked, edit effort) { return }
   }
 }

@@ -116,10 +116,9 @@ fn Market.try_trade(
 
   var dropped = @replaced_by(bought, edit effort)
   dropped.add(sold)
-  start = @held.filter(position => not dropped.has(position)) + [bought]
-  if picking.attempt(given, bundles, budgets + [cheaper], required, start, edit effort)
-      is :enough(taken) {
-    @accept(copy taken[required.size..], dropped, bundles, edit effort)
+  var traded = @held.filter(position => not dropped.has(position)) + [bought]
+  if picking.pick_within(given, bundles, budgets + [cheaper], required, edit traded, edit effort) {
+    @accept(traded, dropped, bundles, edit effort)
   } else if budget.are_kept(budgets, bundles.size, required + @held + [bought], edit effort) {
     // It fits without a sale, so it would do no better after another one.
     @crowded_out.retain(position => position != bought)
