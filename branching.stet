@@ -6,7 +6,8 @@
 
 import ./budget { Budget, all_kept, is_subset, weight_of }
 import ./bundle { Bundle }
-import ./picking { Progress, are_good, are_positions }
+import ./picking { are_positions }
+import ./progress { Progress, are_good }
 import ./puzzle { Puzzle, is_marked }
 import ./search/effort { Effort }
 
@@ -40,7 +41,7 @@ pub fn Tree.advance(
   claim every required: List<Size> {
     if (old self).has_all(required, bundles.size) and succeeds {
       @has_all(required, bundles.size)
-        and if given.has_answer_in_range() and result is :enough(taken) {
+        and if given.has_answer_in_range() and result is :good(taken) {
           are_good(given, bundles, budgets, required, taken)
         }
     }
@@ -72,7 +73,7 @@ pub fn Tree.advance(
 
   taken = bundle.positions_where(branch.is_taken)
   @waiting.push(branch)
-  if @find_new_rival(given, bundles, taken, edit effort) { :unfinished } else { :enough(taken) }
+  if @find_new_rival(given, bundles, taken, edit effort) { :unfinished } else { :good(taken) }
 }
 
 // Makes two branches of one, of which the next to be dealt with takes this bundle.

@@ -17,7 +17,8 @@
 import ./branching { Rival, are_real, rules_out_all }
 import ./budget { Budget, all_kept }
 import ./bundle { Bundle, marks_of, stand_for }
-import ./picking { Needed, positions_of }
+import ./finding { Finding, keep_caps, show_impasse, slips_past }
+import ./picking { Needed }
 import ./puzzle { Puzzle, Solution, is_marked }
 import ./racing { Race }
 import ./rationing
@@ -27,10 +28,7 @@ import ./search/workload
 // This many steps are enough to find the cheapest choice from a small pool.
 const least_bargaining_steps = 100_000
 
-// `met` has bundles that keep the caps and leave no rival, along with the required ones. `unmet`
-// has rivals, of which every allowed choice lets one through.
-pub type Verdict = met(List<Needed>) | unmet(List<Solution>)
-
+// Returns the uncapped bundles if they keep the caps, and otherwise looks for others.
 // `uncapped_steps` is how many it took to pick and prune the uncapped bundles.
 pub fn meet_caps(
   given: Puzzle,
@@ -39,29 +37,21 @@ pub fn meet_caps(
   take uncapped: List<Needed>,
   uncapped_steps: Size,
   edit effort: Effort,
-) -> Verdict {
+) -> Finding {
   spec is_ready =
     given.has_answer_in_range() and picking.are_pruned(given, bundles, required, old uncapped)
 
-  claim if is_ready and succeeds and result is :met(needed) {
-    picking.are_pruned(given, bundles, required, needed)
-      and keep_caps(given, bundles, required + positions_of(needed))
-  }
-
-  claim if is_ready and succeeds and result is :unmet(rivals) {
-    show_impasse(rivals, given, bundles, required)
-  }
-
+  claim if is_ready and succeeds { result.is_sound(given, bundles, required) }
   claim effort.max_steps == old effort.max_steps and (succeeds or effort.max_steps is not none)
 
-  if given.caps.is_empty() { return :met(uncapped) }
+  if given.caps.is_empty() { return :unique(uncapped) }
   started_at = effort.steps
   budgets = budget.budgets_for(given, bundles, edit effort)
   start = required + uncapped.map(entry => entry.bundle)
-  if budget.are_kept(budgets, bundles.size, start, edit effort) { return :met(uncapped) }
+  if budget.are_kept(budgets, bundles.size, start, edit effort) { return :unique(uncapped) }
   if not budget.are_kept(budgets, bundles.size, required, edit effort) {
     proof exceeding_shows_impasse(given, bundles, budgets, required)
-    return :unmet([])
+    return :caps_unmet([])
   }
 
   // Looking for a cheaper choice may take as long as making and checking the uncapped one did.
@@ -78,22 +68,14 @@ fn choose_again(
   start: [Size],
   bargaining_steps: Size,
   edit effort: Effort,
-) -> Verdict {
+) -> Finding {
   spec is_ready = given.has_answer_in_range()
     and budget.match_caps(budgets, given, bundles)
-    and picking.are_positions(required, bundles)
+    and picking.leaves_no_rival(given, bundles, start)
     and all_kept(budgets, marks_of(required, bundles.size))
     and every position in required { start.has(position) }
 
-  claim if is_ready and succeeds and result is :met(needed) {
-    picking.are_pruned(given, bundles, required, needed)
-      and keep_caps(given, bundles, required + positions_of(needed))
-  }
-
-  claim if is_ready and succeeds and result is :unmet(rivals) {
-    show_impasse(rivals, given, bundles, required)
-  }
-
+  claim if is_ready and succeeds { result.is_sound(given, bundles, required) }
   claim effort.max_steps == old effort.max_steps and (succeeds or effort.max_steps is not none)
 
   var race = Race.new(bundles, required, start)
@@ -109,11 +91,11 @@ fn choose_again(
       exhausted_rivals_show_impasse(race.tree.rivals, shown, given, bundles, budgets, required)
     }
 
-    return :unmet(shown)
+    return :caps_unmet(shown)
   }
 
   cheapest = race.bargain(found, bargaining_steps, given, bundles, budgets, edit effort)
-  :met(picking.prune_good(given, bundles, budgets, required, cheapest, edit effort))
+  :unique(picking.prune_good(given, bundles, budgets, required, cheapest, edit effort))
 }
 
 fn hand_out(rivals: [Rival], edit effort: Effort) -> List<Solution> {
@@ -129,43 +111,6 @@ pub fn are_kept(given: Puzzle, bundles: [Bundle], chosen: [Size], edit effort: E
   if given.caps.is_empty() { return true }
   budgets = budget.budgets_for(given, bundles, edit effort)
   budget.are_kept(budgets, bundles.size, chosen, edit effort)
-}
-
-// The clues of the bundles at these positions keep every cap.
-pub spec fn keep_caps(given: Puzzle, bundles: [Bundle], chosen: [Int]) -> Bool {
-  every choice: List<Bool> {
-    if stand_for(bundles, marks_of(chosen, bundles.size), choice) { given.keeps_caps(choice) }
-  }
-}
-
-// What `:unmet` promises, in terms of bundles.
-pub spec fn show_impasse(
-  rivals: [Solution],
-  given: Puzzle,
-  bundles: [Bundle],
-  required: [Int],
-) -> Bool {
-  (every at, rival in rivals {
-    given.is_rival(rival.values)
-      and picking.fits_all(given, bundles, required, rival.values)
-      and every earlier in 0..at { rivals[earlier].values != rival.values }
-  })
-    and (rivals.is_empty() or keep_caps(given, bundles, required))
-    and every is_taken: List<Bool> {
-      every choice: List<Bool> {
-        if stand_for(bundles, is_taken, choice)
-            and given.keeps_caps(choice)
-            and every position in required { is_marked(is_taken, position) } {
-          any rival in rivals { slips_past(rival.values, is_taken, given, bundles) }
-        }
-      }
-    }
-}
-
-pub spec fn slips_past(values: [Int], is_taken: [Bool], given: Puzzle, bundles: [Bundle]) -> Bool {
-  every at, tied in bundles {
-    if is_marked(is_taken, at) { tied.is_true(given.pool, values) }
-  }
 }
 
 // If the required bundles alone exceed a budget, no rival is needed to show it.

@@ -3,12 +3,10 @@
 
 import ./bundle { Bundle }
 import ./capping
+import ./finding { Finding }
 import ./picking { Needed, are_positions, positions_of }
 import ./puzzle { Puzzle, Solution, is_marked }
 import ./search/effort { Effort }
-
-// `met` and `unmet` are as in a capping.Verdict. `survivor` has a rival that fits every bundle.
-pub type Finding = met(List<Needed>) | unmet(List<Solution>) | survivor(List<Int>)
 
 // Finds the bundles that are needed along with the required ones. If the caps can't be met around
 // the favorites, it starts again as if there were none.
@@ -24,15 +22,15 @@ pub fn favoring(
     and are_positions(required + favorites, bundles)
 
   claim if is_ready and succeeds { result.is_sound(given, bundles, required) }
-  claim if is_ready and succeeds and result is :met(entries) {
+  claim if is_ready and succeeds and result is :unique(entries) {
     only_fill_gaps(entries, given, bundles, required + favorites)
       or leave_no_room(given, bundles, required + favorites)
   }
 
   claim effort.max_steps == old effort.max_steps and (succeeds or effort.max_steps is not none)
 
-  finding = around(given, bundles, required, favorites, edit effort)
-  if finding is not :unmet(_) or favorites.is_empty() { return finding }
+  found = around(given, bundles, required, favorites, edit effort)
+  if found is not :caps_unmet(_) or favorites.is_empty() { return found }
   around(given, bundles, required, [], edit effort)
 }
 
@@ -48,12 +46,12 @@ fn around(
     and bundle.divide(bundles, given.pool.size)
     and are_positions(required + favorites, bundles)
 
-  claim if is_ready and succeeds and result is :met(entries) {
+  claim if is_ready and succeeds and result is :unique(entries) {
     result.is_sound(given, bundles, required)
       and only_fill_gaps(entries, given, bundles, required + favorites)
   }
 
-  claim if is_ready and succeeds and result is not :met(_) {
+  claim if is_ready and succeeds and result is not :unique(_) {
     result.is_sound(given, bundles, required + favorites)
   }
 
@@ -66,7 +64,7 @@ fn around(
   started_at = effort.steps
   var picked = List<Size>()
   survivor = picking.pick(given, bundles, [], held, edit picked, edit effort)
-  if survivor is some(values) { return :survivor(values) }
+  if survivor is some(values) { return :insufficient(values) }
 
   uncapped = picking.prune(given, bundles, held, picked, edit effort)
   uncapped_steps = effort.steps - started_at
@@ -86,14 +84,11 @@ fn around(
         edit trial,
       )
     )
-    if fitting is some(needed) { return :met(needed) }
+    if fitting is some(needed) { return :unique(needed) }
   }
 
-  others = match capping.meet_caps(given, bundles, held, uncapped, uncapped_steps, edit effort) {
-    :met(needed) => needed
-    :unmet(rivals) => return :unmet(rivals)
-  }
-
+  found = capping.meet_caps(given, bundles, held, uncapped, uncapped_steps, edit effort)
+  :unique(others) = found else return found
   prove if is_ready {
     picking.are_pruned(given, bundles, required + favorites, others)
   }
@@ -101,12 +96,12 @@ fn around(
   spec with_every_favorite = held + positions_of(others)
   capped = with_helpful(given, bundles, required, favorites, others, edit effort)
   prove if is_ready {
-    capping.keep_caps(given, bundles, required + positions_of(capped))
+    finding.keep_caps(given, bundles, required + positions_of(capped))
   } by {
     capping.fewer_keep_caps(given, bundles, required + positions_of(capped), with_every_favorite)
   }
 
-  :met(capped)
+  :unique(capped)
 }
 
 // Like `with_helpful`, but returns none if that would exceed a cap.
@@ -157,20 +152,6 @@ fn with_helpful(
   others + helpful
 }
 
-pub spec fn Finding.is_sound(self, given: Puzzle, bundles: [Bundle], required: [Int]) -> Bool {
-  match self {
-    :met(needed) => picking.are_pruned(given, bundles, required, needed)
-      and capping.keep_caps(given, bundles, required + positions_of(needed))
-    :unmet(rivals) => capping.show_impasse(rivals, given, bundles, required)
-      and every values: List<Int> { not survives(values, given, bundles) }
-    :survivor(values) => survives(values, given, bundles)
-  }
-}
-
-pub spec fn survives(values: [Int], given: Puzzle, bundles: [Bundle]) -> Bool {
-  given.is_rival(values) and every offered in bundles { offered.is_true(given.pool, values) }
-}
-
 // Each of them that isn't held has a rival that fits all those that are.
 pub spec fn only_fill_gaps(
   needed: [Needed],
@@ -191,7 +172,7 @@ pub spec fn leave_no_room(given: Puzzle, bundles: [Bundle], held: [Int]) -> Bool
           and given.keeps_caps(choice)
           and every position in held { is_marked(is_taken, position) } {
         any values: List<Int> {
-          given.is_rival(values) and capping.slips_past(values, is_taken, given, bundles)
+          given.is_rival(values) and finding.slips_past(values, is_taken, given, bundles)
         }
       }
     }

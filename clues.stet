@@ -6,8 +6,8 @@
 pub module
 
 import ./bundle { Bundle }
-import ./capping
 import ./choosing
+import ./finding
 import ./picking { Kept, Needed }
 import ./puzzle {
   are_tied, cost_at, is_compulsory, is_marked, is_required_at, is_true_at, is_usable,
@@ -127,9 +127,10 @@ pub fn choose(given: Puzzle, options: Options = Options {}) -> Outcome
   favorites = bundle.favorites(bundles, given.pool)
   var work = Effort.new(options.seed, options.max_steps)
   needed = match choosing.favoring(given, bundles, required, favorites, edit work) {
-    :met(entries) => entries
-    :survivor(values) => return :insufficient(Shortfall { rival: Solution { values }, set_aside })
-    :unmet(rivals) => {
+    :unique(entries) => entries
+    :insufficient(values) =>
+      return :insufficient(Shortfall { rival: Solution { values }, set_aside })
+    :caps_unmet(rivals) => {
       proof impasse_holds_of_clues(given, bundles, required, rivals)
       return :caps_unmet(Impasse { rivals, set_aside })
     }
@@ -395,7 +396,7 @@ proof fn impasse_holds_of_clues(
   }
 
   require bundles.size <= 1 << 48
-  require capping.show_impasse(rivals, given, bundles, required)
+  require finding.show_impasse(rivals, given, bundles, required)
   claim defeat_every_allowed_choice(given, rivals)
   claim are_fit_to_show(given, rivals)
 
@@ -409,7 +410,7 @@ proof fn impasse_holds_of_clues(
     is_taken = bundles.map(tie => any member in tie.members { is_marked(choice, member) })
     prove bundle.stand_for(bundles, is_taken, choice)
     prove every position in required { is_marked(is_taken, position) }
-    prove any rival in rivals { capping.slips_past(rival.values, is_taken, given, bundles) }
+    prove any rival in rivals { finding.slips_past(rival.values, is_taken, given, bundles) }
   }
 }
 
@@ -458,7 +459,7 @@ proof fn favorites_hold_of_clues(
     is_taken = bundles.map(tie => any member in tie.members { is_marked(choice, member) })
     prove bundle.stand_for(bundles, is_taken, choice)
     prove any values: List<Int> {
-      given.is_rival(values) and capping.slips_past(values, is_taken, given, bundles)
+      given.is_rival(values) and finding.slips_past(values, is_taken, given, bundles)
     }
   }
 }

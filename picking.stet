@@ -3,6 +3,7 @@
 import ./budget { Budget, all_kept }
 import ./bundle { Bundle, marks_of }
 import ./condition { Condition, all_true }
+import ./progress { are_good }
 import ./puzzle { Puzzle }
 import ./search/effort { Effort }
 import ./search/solver { Solver }
@@ -16,10 +17,6 @@ const telling_hits = 4
 
 // Once the search for a sample has taken this many steps, it makes do with the rivals that it has.
 const sampling_steps = 300_000
-
-// How a search under caps stands. `enough` has the positions of bundles that keep the caps and
-// leave no rival, including the required ones.
-pub type Progress = enough(List<Size>) | exhausted | unfinished
 
 // A bundle that can't be spared, and a rival that it alone rules out.
 pub data Needed { bundle: Size, rival: List<Int> }
@@ -447,19 +444,6 @@ pub spec fn leaves_no_rival(given: Puzzle, bundles: [Bundle], picked: [Int]) -> 
   are_positions(picked, bundles) and every values: List<Int> {
     not (given.is_rival(values) and fits_all(given, bundles, picked, values))
   }
-}
-
-// The picks include the required bundles, keep the budgets and leave no rival.
-pub spec fn are_good(
-  given: Puzzle,
-  bundles: [Bundle],
-  budgets: [Budget],
-  required: [Int],
-  picked: [Int],
-) -> Bool {
-  (every position in required { picked.has(position) })
-    and all_kept(budgets, marks_of(picked, bundles.size))
-    and leaves_no_rival(given, bundles, picked)
 }
 
 pub spec fn positions_of(needed: [Needed]) -> [Int] { needed.map(entry => Int(entry.bundle)) }

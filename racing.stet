@@ -4,7 +4,7 @@
 import ./branching { Tree, are_real, rules_out_all }
 import ./budget { Budget, all_kept }
 import ./bundle { Bundle }
-import ./picking { Progress, are_good }
+import ./progress { Progress, are_good }
 import ./puzzle { Puzzle }
 import ./search/effort { Effort }
 import ./swapping { Walk }
@@ -60,7 +60,7 @@ pub fn Race.settle(
     }
 
     match @advance(given, bundles, budgets, edit effort) {
-      :enough(taken) => return taken
+      :good(taken) => return taken
       :exhausted => return none
       :unfinished => {}
     }
@@ -103,7 +103,7 @@ pub fn Race.bargain(
     }
 
     match @advance(given, bundles, tighter, edit effort) {
-      :enough(taken) => {
+      :good(taken) => {
         best = taken
         tighter[budgets.size] = budget.cheaper_than(best, bundles)
       }
@@ -126,7 +126,7 @@ fn Race.advance(
   claim every required: List<Size> {
     if (old self).has_all(required, bundles) and succeeds {
       @has_all(required, bundles)
-        and if given.has_answer_in_range() and result is :enough(taken) {
+        and if given.has_answer_in_range() and result is :good(taken) {
           are_good(given, bundles, budgets, required, taken)
         }
     }
@@ -151,14 +151,14 @@ fn Race.advance(
 
   start = effort.steps
   if @lead > 0 {
-    progress = @tree.advance(given, bundles, budgets, edit effort)
+    reached = @tree.advance(given, bundles, budgets, edit effort)
     @lead -= effort.steps - start
-    return progress
+    return reached
   }
 
-  progress = @walk.advance(given, bundles, budgets, edit effort)
+  reached = @walk.advance(given, bundles, budgets, edit effort)
   @lead += effort.steps - start
-  progress
+  reached
 }
 
 pub spec fn Race.has_all(self, required: [Int], bundles: [Bundle]) -> Bool {

@@ -4,7 +4,8 @@
 import ./branching { are_real, rules_out_all }
 import ./budget { Budget, all_kept }
 import ./bundle { Bundle }
-import ./picking { are_good }
+import ./picking
+import ./progress { are_good }
 import ./puzzle { Cap, Puzzle }
 import ./racing { Race }
 import ./search/effort { Effort }

@@ -9,7 +9,8 @@
 
 import ./budget { Budget }
 import ./bundle { Bundle }
-import ./picking { Progress, are_good, are_positions }
+import ./picking { are_positions }
+import ./progress { Progress, are_good }
 import ./puzzle { Puzzle, is_marked }
 import ./search/effort { Effort }
 
@@ -73,7 +74,7 @@ pub fn Walk.advance(
   claim every required: List<Size> {
     if (old self).has_all(required, bundles) and succeeds {
       @has_all(required, bundles)
-        and if given.has_answer_in_range() and result is :enough(taken) {
+        and if given.has_answer_in_range() and result is :good(taken) {
           are_good(given, bundles, budgets, required, taken)
         }
     }
@@ -107,7 +108,7 @@ pub fn Walk.advance(
   }
 
   taken = bundle.positions_where(@is_taken)
-  rival = picking.near_rival(given, bundles, taken, edit effort) else return :enough(taken)
+  rival = picking.near_rival(given, bundles, taken, edit effort) else return :good(taken)
   @threats.push(Threat {
     against: picking.ruled_out_by(rival, given, bundles, edit effort),
     weight: 0,

@@ -2,7 +2,8 @@
 
 import ./budget { Budget }
 import ./bundle { Bundle }
-import ./picking { Needed, are_good }
+import ./picking { Needed }
+import ./progress { are_good }
 import ./puzzle { Puzzle }
 import ./search/effort { Effort }
 
