@@ -1,10 +1,11 @@
-// Goes through every choice that keeps the budgets, to find one that's enough or show that none is.
+// Goes through every combination that keeps the budgets, to find one that's enough or show that
+// none is.
 //
-// A choice has to rule out each rival that has been found. So it takes the rival that the fewest
-// bundles could still rule out, and splits on whether one of those is chosen. It only looks for a
-// new rival when it has a choice that rules out all the known ones.
+// A combination has to rule out each rival that has been found. So it takes the rival that the
+// fewest bundles could still rule out, and splits on whether one of those is chosen. It only looks
+// for a new rival when it has a combination that rules out all the known ones.
 
-import ./budget { Budget, all_kept, is_subset, weight_of }
+import ./budget { Budget, within_budgets, is_subset, weight_of }
 import ./bundle { Bundle }
 import ./picking { are_positions }
 import ./progress { Progress, are_good }
@@ -14,7 +15,7 @@ import ./search/effort { Effort }
 // `against` has the positions of the bundles that rule it out.
 pub data Rival { values: List<Int>, against: List<Size> }
 
-// The choices that have every bundle that's taken, and none that's barred.
+// The combinations that have every bundle that's taken, and none that's barred.
 data Branch { is_taken: List<Bool>, is_barred: List<Bool> }
 
 pub type Tree { waiting: List<Branch>, pub readonly rivals: List<Rival> }
@@ -22,8 +23,10 @@ pub type Tree { waiting: List<Branch>, pub readonly rivals: List<Rival> }
 pub fn Tree.new(bundles: [Bundle], required: [Size]) -> Tree {
   claim if are_positions(required, bundles) { result.has_all(required, bundles.size) }
   claim result.rivals.is_empty()
-  claim every choice: List<Bool> {
-    if every position in required { is_marked(choice, position) } { result.has_ahead(choice) }
+  claim every combination: List<Bool> {
+    if every position in required { is_marked(combination, position) } {
+      result.has_ahead(combination)
+    }
   }
 
   is_taken = bundle.marks_at(required, bundles.size)
@@ -55,10 +58,11 @@ pub fn Tree.advance(
     }
   }
 
-  // No choice is passed over that keeps the budgets and might be enough.
-  claim every choice: List<Bool> {
-    if succeeds and all_kept(budgets, choice) and (old self).has_ahead(choice) {
-      @has_ahead(choice) and if result == :exhausted { not rules_out_all(choice, @rivals) }
+  // No combination is passed over that keeps the budgets and might be enough.
+  claim every combination: List<Bool> {
+    if succeeds and within_budgets(budgets, combination) and (old self).has_ahead(combination) {
+      @has_ahead(combination)
+        and if result == :exhausted { not rules_out_all(combination, @rivals) }
     }
   }
 
@@ -79,8 +83,10 @@ pub fn Tree.advance(
 // Makes two branches of one, of which the next to be dealt with takes this bundle.
 fn Tree.split(edit self, take branch: Branch, position: Size) {
   claim @rivals == old @rivals
-  claim every choice: List<Bool> {
-    if (old self).has_waiting(choice) or (old branch).admits(choice) { @has_waiting(choice) }
+  claim every combination: List<Bool> {
+    if (old self).has_waiting(combination) or (old branch).admits(combination) {
+      @has_waiting(combination)
+    }
   }
 
   claim every required: List<Size> {
@@ -135,7 +141,7 @@ fn Tree.find_new_rival(
 }
 
 // Bars the bundles that no longer fit, and returns the options against each standing rival. Returns
-// none if no choice in the branch can rule them all out within the budgets.
+// none if no combination in the branch can rule them all out within the budgets.
 fn Branch.narrow(
   edit self,
   rivals: [Rival],
@@ -143,17 +149,18 @@ fn Branch.narrow(
   edit effort: Effort,
 ) -> List<List<Size>>? {
   claim @is_taken == old @is_taken
-  claim every choice: List<Bool> {
+  claim every combination: List<Bool> {
     if succeeds
-        and (old self).admits(choice)
-        and all_kept(budgets, choice)
-        and rules_out_all(choice, rivals) {
-      result is not none and @admits(choice)
+        and (old self).admits(combination)
+        and within_budgets(budgets, combination)
+        and rules_out_all(combination, rivals) {
+      result is not none and @admits(combination)
     }
   }
 
   claim if succeeds and result is some(standing) {
-    all_kept(budgets, @is_taken) and if standing.is_empty() { rules_out_all(@is_taken, rivals) }
+    within_budgets(budgets, @is_taken)
+      and if standing.is_empty() { rules_out_all(@is_taken, rivals) }
   }
 
   claim effort.max_steps == old effort.max_steps and (succeeds or effort.max_steps is not none)
@@ -172,8 +179,10 @@ fn Branch.narrow(
 
 fn Branch.bar_what_would_exceed(edit self, capped: Budget, edit effort: Effort) {
   claim @is_taken == old @is_taken
-  claim every choice: List<Bool> {
-    if (old self).admits(choice) and capped.spent(choice) <= capped.limit { @admits(choice) }
+  claim every combination: List<Bool> {
+    if (old self).admits(combination) and capped.spent(combination) <= capped.limit {
+      @admits(combination)
+    }
   }
 
   claim effort.max_steps == old effort.max_steps and (succeeds or effort.max_steps is not none)
@@ -183,15 +192,15 @@ fn Branch.bar_what_would_exceed(edit self, capped: Budget, edit effort: Effort) 
   room = capped.room(@is_taken)
   amounts = capped.amounts(@is_taken.size)
   for position, amount in amounts {
-    prove every choice: List<Bool> {
-      if is_subset(@is_taken, choice)
-          and is_marked(choice, position)
+    prove every combination: List<Bool> {
+      if is_subset(@is_taken, combination)
+          and is_marked(combination, position)
           and not is_marked(@is_taken, position) {
-        capped.spent(@is_taken) + amount <= capped.spent(choice)
+        capped.spent(@is_taken) + amount <= capped.spent(combination)
       }
     } by {
-      budget.spends_on_the_rest(capped, @is_taken, choice)
-      prove amount <= weight_of(budget.rest_of(choice, @is_taken), amounts)
+      budget.spends_on_the_rest(capped, @is_taken, combination)
+      prove amount <= weight_of(budget.rest_of(combination, @is_taken), amounts)
     }
 
     if amount > room and not @is_taken[position] { @is_barred[position] = true }
@@ -201,9 +210,12 @@ fn Branch.bar_what_would_exceed(edit self, capped: Budget, edit effort: Effort) 
 // Whether ruling out the standing rivals is sure to take more than is left of the budget.
 fn Branch.has_to_exceed(self, capped: Budget, standing: [List<Size>], edit effort: Effort) -> Bool {
   claim if succeeds and not result { capped.spent(@is_taken) <= capped.limit }
-  claim every choice: List<Bool> {
-    if succeeds and result and is_subset(@is_taken, choice) and @is_completed_by(choice, standing) {
-      capped.spent(choice) > capped.limit
+  claim every combination: List<Bool> {
+    if succeeds
+        and result
+        and is_subset(@is_taken, combination)
+        and @is_completed_by(combination, standing) {
+      capped.spent(combination) > capped.limit
     }
   }
 
@@ -215,13 +227,13 @@ fn Branch.has_to_exceed(self, capped: Budget, standing: [List<Size>], edit effor
   )
   amounts = capped.amounts(@is_taken.size)
   least = least_needed(standing, amounts)
-  prove every choice: List<Bool> {
-    if is_subset(@is_taken, choice) and @is_completed_by(choice, standing) {
-      capped.spent(@is_taken) + least <= capped.spent(choice)
+  prove every combination: List<Bool> {
+    if is_subset(@is_taken, combination) and @is_completed_by(combination, standing) {
+      capped.spent(@is_taken) + least <= capped.spent(combination)
     }
   } by {
-    budget.spends_on_the_rest(capped, @is_taken, choice)
-    prove every options in standing { has_one_of(options, budget.rest_of(choice, @is_taken)) }
+    budget.spends_on_the_rest(capped, @is_taken, combination)
+    prove every options in standing { has_one_of(options, budget.rest_of(combination, @is_taken)) }
   }
 
   least > capped.room(@is_taken)
@@ -232,17 +244,17 @@ fn Branch.has_to_exceed(self, capped: Budget, standing: [List<Size>], edit effor
 // Each list takes at least its smallest amount. That much is then taken off all its options, so
 // that it isn't counted again if one of them is in another list too.
 fn least_needed(lists: [List<Size>], amounts: [Size]) -> Size {
-  claim every choice: List<Bool> {
-    if every options in lists { has_one_of(options, choice) } {
-      result <= weight_of(choice, amounts)
+  claim every combination: List<Bool> {
+    if every options in lists { has_one_of(options, combination) } {
+      result <= weight_of(combination, amounts)
     }
   }
 
   var total: Size = 0, uncounted = copy amounts
   for at, options in lists {
-    invariant every choice: List<Bool> {
-      if every earlier in lists[..at] { has_one_of(earlier, choice) } {
-        total + weight_of(choice, uncounted) <= weight_of(choice, amounts)
+    invariant every combination: List<Bool> {
+      if every earlier in lists[..at] { has_one_of(earlier, combination) } {
+        total + weight_of(combination, uncounted) <= weight_of(combination, amounts)
       }
     }
 
@@ -256,27 +268,30 @@ fn least_needed(lists: [List<Size>], amounts: [Size]) -> Size {
 }
 
 fn take_off(amount: Size, options: [Size], edit amounts: List<Size>) {
-  claim every choice: List<Bool> {
-    if has_one_of(options, choice) {
-      weight_of(choice, amounts) + amount <= weight_of(choice, old amounts)
+  claim every combination: List<Bool> {
+    if has_one_of(options, combination) {
+      weight_of(combination, amounts) + amount <= weight_of(combination, old amounts)
     }
   }
 
   for at, position in options {
-    invariant every choice: List<Bool> {
-      weight_of(choice, amounts) + (if has_one_of(options[..at], choice) { amount } else { 0 })
-        <= weight_of(choice, old amounts)
+    invariant every combination: List<Bool> {
+      weight_of(combination, amounts)
+          + (if has_one_of(options[..at], combination) { amount } else { 0 })
+        <= weight_of(combination, old amounts)
     }
 
     spec before = amounts
     amounts[position] -= amount
 
-    // The weight falls by the amount for each choice that has this option, and stays for the rest.
-    prove every choice: List<Bool> {
-      weight_of(choice, amounts)
-        == weight_of(choice, before) - if is_marked(choice, position) { Int(amount) } else { 0 }
+    // The weight falls by the amount for each combination that has this option, and stays for the
+    // rest.
+    prove every combination: List<Bool> {
+      weight_of(combination, amounts)
+        == weight_of(combination, before)
+          - if is_marked(combination, position) { Int(amount) } else { 0 }
     } by {
-      budget.one_amount_changes(choice, before, amounts, position)
+      budget.one_amount_changes(combination, before, amounts, position)
     }
   }
 }
@@ -285,9 +300,9 @@ fn take_off(amount: Size, options: [Size], edit amounts: List<Size>) {
 // fewest come first.
 fn Branch.standing(self, rivals: [Rival], edit effort: Effort) -> List<List<Size>> {
   claim if succeeds and result.is_empty() { rules_out_all(@is_taken, rivals) }
-  claim every choice: List<Bool> {
-    if succeeds and @admits(choice) and rules_out_all(choice, rivals) {
-      @is_completed_by(choice, result)
+  claim every combination: List<Bool> {
+    if succeeds and @admits(combination) and rules_out_all(combination, rivals) {
+      @is_completed_by(combination, result)
     }
   }
 
@@ -321,35 +336,34 @@ spec fn Branch.has_all(self, required: [Int], count: Int) -> Bool {
   @is_taken.size == count and every position in required { is_marked(@is_taken, position) }
 }
 
-// In the rest of these, a choice says of each bundle whether it's chosen.
-
-// The search will still come to this choice, unless it lets a known rival through.
-pub spec fn Tree.has_ahead(self, choice: [Bool]) -> Bool {
-  @has_waiting(choice) or not rules_out_all(choice, @rivals)
+// The search will still come to this combination, unless it lets a known rival through.
+pub spec fn Tree.has_ahead(self, combination: [Bool]) -> Bool {
+  @has_waiting(combination) or not rules_out_all(combination, @rivals)
 }
 
-spec fn Tree.has_waiting(self, choice: [Bool]) -> Bool {
-  any branch in @waiting { branch.admits(choice) }
+spec fn Tree.has_waiting(self, combination: [Bool]) -> Bool {
+  any branch in @waiting { branch.admits(combination) }
 }
 
-spec fn Branch.admits(self, choice: [Bool]) -> Bool {
-  is_subset(@is_taken, choice)
-    and every position, is_barred in @is_barred { not (is_barred and is_marked(choice, position)) }
-}
-
-// The choice has one from each list of options, and the branch has taken none of those.
-spec fn Branch.is_completed_by(self, choice: [Bool], standing: [List<Size>]) -> Bool {
-  every options in standing {
-    has_one_of(options, choice) and not has_one_of(options, @is_taken)
+spec fn Branch.admits(self, combination: [Bool]) -> Bool {
+  is_subset(@is_taken, combination) and every position, is_barred in @is_barred {
+    not (is_barred and is_marked(combination, position))
   }
 }
 
-pub spec fn rules_out_all(choice: [Bool], rivals: [Rival]) -> Bool {
-  every rival in rivals { has_one_of(rival.against, choice) }
+// The combination has one from each list of options, and the branch has taken none of those.
+spec fn Branch.is_completed_by(self, combination: [Bool], standing: [List<Size>]) -> Bool {
+  every options in standing {
+    has_one_of(options, combination) and not has_one_of(options, @is_taken)
+  }
 }
 
-pub spec fn has_one_of(options: [Int], choice: [Bool]) -> Bool {
-  any position in options { is_marked(choice, position) }
+pub spec fn rules_out_all(combination: [Bool], rivals: [Rival]) -> Bool {
+  every rival in rivals { has_one_of(rival.against, combination) }
+}
+
+pub spec fn has_one_of(options: [Int], combination: [Bool]) -> Bool {
+  any position in options { is_marked(combination, position) }
 }
 
 // They all differ, each fits the rules and the required bundles, and each lists just the bundles

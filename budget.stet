@@ -10,7 +10,7 @@ pub data Charge { bundle: Size, amount: Size }
 
 pub data Budget { limit: Int, charges: List<Charge> }
 
-// Returns a budget for each capped quantity, apart from those that no choice could exceed.
+// Returns a budget for each capped quantity, apart from those that no combination could exceed.
 pub fn budgets_for(given: Puzzle, bundles: [Bundle], edit effort: Effort) -> List<Budget> {
   claim if succeeds { match_caps(result, given, bundles) }
   claim effort.max_steps == old effort.max_steps and (succeeds or effort.max_steps is not none)
@@ -104,7 +104,9 @@ fn charge_for(clue: Clue, home: Size, edit budgets: Map<Quantity, Budget>, edit 
 }
 
 fn those_that_can_bind(budgets: [Budget]) -> List<Budget> {
-  claim every is_taken: List<Bool> { all_kept(result, is_taken) == all_kept(budgets, is_taken) }
+  claim every is_taken: List<Bool> {
+    within_budgets(result, is_taken) == within_budgets(budgets, is_taken)
+  }
 
   budgets.filter(budget => budget.charges.sum(charge => charge.amount) > budget.limit)
 }
@@ -135,10 +137,10 @@ fn shares_of(clue: Clue, edit effort: Effort) -> Map<Quantity, Size> {
   shares
 }
 
-// A budget that only choices that cost less than these bundles keep.
-pub fn cheaper_than(chosen: [Size], bundles: [Bundle]) -> Budget {
+// A budget that only has room for what costs less than these bundles do.
+pub fn cheaper_than(taken: [Size], bundles: [Bundle]) -> Budget {
   Budget {
-    limit: chosen.sum(position => bundles[position].cost) - 1,
+    limit: taken.sum(position => bundles[position].cost) - 1,
     charges: List.filled_by(bundles.size, at => Charge { bundle: at, amount: bundles[at].cost }),
   }
 }
@@ -177,21 +179,24 @@ pub fn Budget.amounts(self, bundle_count: Size) -> List<Size> {
 }
 
 // Whether choosing the bundles at these positions keeps every budget.
-pub fn are_kept(
+pub fn are_within(
   budgets: [Budget],
   bundle_count: Size,
-  chosen: [Size],
+  taken: [Size],
   edit effort: Effort,
 ) -> Bool {
-  claim if succeeds { result == all_kept(budgets, marks_of(chosen, bundle_count)) }
   claim if succeeds {
-    every position in chosen { position < bundle_count }
+    result == within_budgets(budgets, marks_of(taken, bundle_count))
+  }
+
+  claim if succeeds {
+    every position in taken { position < bundle_count }
   }
 
   claim effort.max_steps == old effort.max_steps and (succeeds or effort.max_steps is not none)
 
   effort.handle(bundle_count + items_in(budgets))
-  is_taken = bundle.marks_at(chosen, bundle_count)
+  is_taken = bundle.marks_at(taken, bundle_count)
   budgets.all(budget => budget.room(is_taken) >= 0)
 }
 
@@ -199,7 +204,7 @@ pub fn are_kept(
 pub fn affordable(
   budgets: [Budget],
   bundle_count: Size,
-  chosen: [Size],
+  taken: [Size],
   edit effort: Effort,
 ) -> List<Bool> {
   claim if succeeds and budgets.is_empty() {
@@ -208,7 +213,7 @@ pub fn affordable(
 
   claim effort.max_steps == old effort.max_steps and (succeeds or effort.max_steps is not none)
 
-  is_taken = bundle.marks_at(chosen, bundle_count)
+  is_taken = bundle.marks_at(taken, bundle_count)
   var fits = List.filled(bundle_count, true)
   for capped in budgets {
     effort.take_steps(1)
@@ -249,7 +254,7 @@ spec fn amount_taken(is_taken: [Bool], amounts: [Size], at: Int) -> Int {
   if is_marked(is_taken, at) and 0 <= at < amounts.size { Int(amounts[at]) } else { 0 }
 }
 
-pub spec fn all_kept(budgets: [Budget], is_taken: [Bool]) -> Bool {
+pub spec fn within_budgets(budgets: [Budget], is_taken: [Bool]) -> Bool {
   every budget in budgets { budget.spent(is_taken) <= budget.limit }
 }
 
@@ -258,7 +263,7 @@ pub spec fn match_caps(budgets: [Budget], given: Puzzle, bundles: [Bundle]) -> B
   every is_taken: List<Bool> {
     every choice: List<Bool> {
       if stand_for(bundles, is_taken, choice) {
-        all_kept(budgets, is_taken) == given.keeps_caps(choice)
+        within_budgets(budgets, is_taken) == given.keeps_caps(choice)
       }
     }
   }
@@ -282,9 +287,9 @@ pub spec fn is_subset(fewer: [Bool], more: [Bool]) -> Bool {
   }
 }
 
-pub proof fn fewer_are_kept(budgets: [Budget], fewer: [Bool], more: [Bool]) {
+pub proof fn fewer_are_within(budgets: [Budget], fewer: [Bool], more: [Bool]) {
   require is_subset(fewer, more)
-  claim if all_kept(budgets, more) { all_kept(budgets, fewer) }
+  claim if within_budgets(budgets, more) { within_budgets(budgets, fewer) }
 }
 
 pub spec fn rest_of(more: [Bool], fewer: [Bool]) -> [Bool] {

@@ -1,4 +1,12 @@
-// Sorts a pool into bundles, which are what's kept or dropped: a clue with all those tied to it.
+// Sorts a pool into bundles, which are what's chosen or dropped: a clue with all those tied to it.
+//
+// The searches name a bundle by its position, and use these words for sets of them.
+// - The *required* bundles are those that a search may not drop. The *pinned* ones are the caller's
+//   required ones and the favorites, which choosing.stet passes to the searches as required.
+// - The *picked* bundles are those that a search has added, and don't include the required ones.
+// - The *taken* bundles are the required and the picked ones together.
+// - A *combination* says of each bundle whether it's taken. A *choice* says of each clue in the
+//   pool whether it's chosen.
 
 import ./puzzle {
   Clue, Puzzle, are_tied, cost_at, is_favorite_at, is_marked, is_required_at, is_true_at, is_usable,

@@ -15,9 +15,9 @@
 // cheaper bundles, and the spare ones are dropped from the best that it finds.
 
 import ./branching { Rival, are_real, rules_out_all }
-import ./budget { Budget, all_kept }
+import ./budget { Budget, within_budgets }
 import ./bundle { Bundle, marks_of, stand_for }
-import ./finding { Finding, keep_caps, show_impasse, slips_past }
+import ./finding { Finding, within_caps, show_impasse, slips_past }
 import ./picking { Needed }
 import ./puzzle { Puzzle, Solution, is_marked }
 import ./racing { Race }
@@ -25,7 +25,7 @@ import ./rationing
 import ./search/effort { Effort }
 import ./search/workload
 
-// This many steps are enough to find the cheapest choice from a small pool.
+// This many steps are enough to find the cheapest bundles from a small pool.
 const least_bargaining_steps = 100_000
 
 // Returns the uncapped bundles if they keep the caps, and otherwise looks for others.
@@ -48,13 +48,13 @@ pub fn meet_caps(
   started_at = effort.steps
   budgets = budget.budgets_for(given, bundles, edit effort)
   start = required + uncapped.map(entry => entry.bundle)
-  if budget.are_kept(budgets, bundles.size, start, edit effort) { return :unique(uncapped) }
-  if not budget.are_kept(budgets, bundles.size, required, edit effort) {
+  if budget.are_within(budgets, bundles.size, start, edit effort) { return :unique(uncapped) }
+  if not budget.are_within(budgets, bundles.size, required, edit effort) {
     proof exceeding_shows_impasse(given, bundles, budgets, required)
     return :caps_unmet([])
   }
 
-  // Looking for a cheaper choice may take as long as making and checking the uncapped one did.
+  // Looking for cheaper bundles may take as long as finding and checking the uncapped ones did.
   bargaining_steps = max(uncapped_steps + effort.steps - started_at, least_bargaining_steps)
   choose_again(given, bundles, budgets, required, start, bargaining_steps, edit effort)
 }
@@ -72,7 +72,7 @@ fn choose_again(
   spec is_ready = given.has_answer_in_range()
     and budget.match_caps(budgets, given, bundles)
     and picking.leaves_no_rival(given, bundles, start)
-    and all_kept(budgets, marks_of(required, bundles.size))
+    and within_budgets(budgets, marks_of(required, bundles.size))
     and every position in required { start.has(position) }
 
   claim if is_ready and succeeds { result.is_sound(given, bundles, required) }
@@ -104,13 +104,18 @@ fn hand_out(rivals: [Rival], edit effort: Effort) -> List<Solution> {
 }
 
 // Whether the clues of the bundles at these positions keep every cap.
-pub fn are_kept(given: Puzzle, bundles: [Bundle], chosen: [Size], edit effort: Effort) -> Bool {
-  claim if succeeds and result { keep_caps(given, bundles, chosen) }
+pub fn are_within_caps(
+  given: Puzzle,
+  bundles: [Bundle],
+  chosen: [Size],
+  edit effort: Effort,
+) -> Bool {
+  claim if succeeds and result { within_caps(given, bundles, chosen) }
   claim effort.max_steps == old effort.max_steps and (succeeds or effort.max_steps is not none)
 
   if given.caps.is_empty() { return true }
   budgets = budget.budgets_for(given, bundles, edit effort)
-  budget.are_kept(budgets, bundles.size, chosen, edit effort)
+  budget.are_within(budgets, bundles.size, chosen, edit effort)
 }
 
 // If the required bundles alone exceed a budget, no rival is needed to show it.
@@ -121,15 +126,15 @@ proof fn exceeding_shows_impasse(
   required: [Size],
 ) {
   require budget.match_caps(budgets, given, bundles)
-  require not all_kept(budgets, marks_of(required, bundles.size))
+  require not within_budgets(budgets, marks_of(required, bundles.size))
   claim show_impasse([], given, bundles, required)
 
   prove every is_taken: List<Bool> {
     if every position in required { is_marked(is_taken, position) } {
-      not all_kept(budgets, is_taken)
+      not within_budgets(budgets, is_taken)
     }
   } by {
-    budget.fewer_are_kept(budgets, marks_of(required, bundles.size), is_taken)
+    budget.fewer_are_within(budgets, marks_of(required, bundles.size), is_taken)
   }
 }
 
@@ -144,9 +149,9 @@ proof fn exhausted_rivals_show_impasse(
   require shown.size == rivals.size, every at, rival in rivals { shown[at].values == rival.values }
   require are_real(rivals, given, bundles, required)
   require budget.match_caps(budgets, given, bundles), bundles.size <= 1 << 48
-  require all_kept(budgets, marks_of(required, bundles.size))
+  require within_budgets(budgets, marks_of(required, bundles.size))
   require every is_taken: List<Bool> {
-    if all_kept(budgets, is_taken)
+    if within_budgets(budgets, is_taken)
         and every position in required { is_marked(is_taken, position) } {
       not rules_out_all(is_taken, rivals)
     }
@@ -162,10 +167,10 @@ proof fn exhausted_rivals_show_impasse(
   }
 }
 
-pub proof fn fewer_keep_caps(given: Puzzle, bundles: [Bundle], fewer: [Int], more: [Int]) {
-  require bundle.divide(bundles, given.pool.size), keep_caps(given, bundles, more)
+pub proof fn fewer_are_within_caps(given: Puzzle, bundles: [Bundle], fewer: [Int], more: [Int]) {
+  require bundle.divide(bundles, given.pool.size), within_caps(given, bundles, more)
   require every position in fewer { more.has(position) }
-  claim keep_caps(given, bundles, fewer)
+  claim within_caps(given, bundles, fewer)
 
   larger = range_list(0, given.pool.size).map(position => {
     any at, tied in bundles { more.has(at) and tied.has(position) }

@@ -58,15 +58,15 @@ fn around(
   claim effort.max_steps == old effort.max_steps and (succeeds or effort.max_steps is not none)
 
   // In the pool's order, a seed gives the same search as if they really were required.
-  held = (required + favorites).sorted()
-  prove bundle.marks_of(held, bundles.size) == bundle.marks_of(required + favorites, bundles.size)
+  pinned = (required + favorites).sorted()
+  prove bundle.marks_of(pinned, bundles.size) == bundle.marks_of(required + favorites, bundles.size)
 
   started_at = effort.steps
   var picked = List<Size>()
-  survivor = picking.pick(given, bundles, [], held, edit picked, edit effort)
+  survivor = picking.pick(given, bundles, [], pinned, edit picked, edit effort)
   if survivor is some(values) { return :insufficient(values) }
 
-  uncapped = picking.prune(given, bundles, held, picked, edit effort)
+  uncapped = picking.prune(given, bundles, pinned, picked, edit effort)
   uncapped_steps = effort.steps - started_at
   prove if is_ready {
     picking.are_pruned(given, bundles, required + favorites, uncapped)
@@ -87,18 +87,23 @@ fn around(
     if fitting is some(needed) { return :unique(needed) }
   }
 
-  found = capping.meet_caps(given, bundles, held, uncapped, uncapped_steps, edit effort)
+  found = capping.meet_caps(given, bundles, pinned, uncapped, uncapped_steps, edit effort)
   :unique(others) = found else return found
   prove if is_ready {
     picking.are_pruned(given, bundles, required + favorites, others)
   }
 
-  spec with_every_favorite = held + positions_of(others)
+  spec with_every_favorite = pinned + positions_of(others)
   capped = with_helpful(given, bundles, required, favorites, others, edit effort)
   prove if is_ready {
-    finding.keep_caps(given, bundles, required + positions_of(capped))
+    finding.within_caps(given, bundles, required + positions_of(capped))
   } by {
-    capping.fewer_keep_caps(given, bundles, required + positions_of(capped), with_every_favorite)
+    capping.fewer_are_within_caps(
+      given,
+      bundles,
+      required + positions_of(capped),
+      with_every_favorite,
+    )
   }
 
   :unique(capped)
@@ -115,10 +120,10 @@ fn with_helpful_within_caps(
 ) -> List<Needed>? {
   needed = with_helpful(given, bundles, required, favorites, others, edit effort)
   chosen = required + needed.map(entry => entry.bundle)
-  if capping.are_kept(given, bundles, chosen, edit effort) { needed } else { none }
+  if capping.are_within_caps(given, bundles, chosen, edit effort) { needed } else { none }
 }
 
-// Adds the favorites that aren't spare to the other bundles that were needed when they were held.
+// Adds the favorites that aren't spare to the other bundles that were needed when they were pinned.
 fn with_helpful(
   given: Puzzle,
   bundles: [Bundle],
@@ -127,9 +132,9 @@ fn with_helpful(
   take others: List<Needed>,
   edit effort: Effort,
 ) -> List<Needed> {
-  spec held = required + favorites
+  spec pinned = required + favorites
   spec is_ready =
-    given.has_answer_in_range() and picking.are_pruned(given, bundles, held, old others)
+    given.has_answer_in_range() and picking.are_pruned(given, bundles, pinned, old others)
 
   claim if is_ready and succeeds { picking.are_pruned(given, bundles, required, result) }
 
@@ -146,31 +151,31 @@ fn with_helpful(
   prove if is_ready {
     picking.are_pruned(given, bundles, required, others + helpful)
   } by {
-    both_are_pruned(given, bundles, required, held, others, helpful)
+    both_are_pruned(given, bundles, required, pinned, others, helpful)
   }
 
   others + helpful
 }
 
-// Each of them that isn't held has a rival that fits all those that are.
+// Each of them that isn't pinned has a rival that fits all those that are.
 pub spec fn only_fill_gaps(
   needed: [Needed],
   given: Puzzle,
   bundles: [Bundle],
-  held: [Int],
+  pinned: [Int],
 ) -> Bool {
   every entry in needed {
-    held.has(entry.bundle) or picking.fits_all(given, bundles, held, entry.rival)
+    pinned.has(entry.bundle) or picking.fits_all(given, bundles, pinned, entry.rival)
   }
 }
 
 // Every choice that has these bundles and keeps the caps lets a rival through.
-pub spec fn leave_no_room(given: Puzzle, bundles: [Bundle], held: [Int]) -> Bool {
+pub spec fn leave_no_room(given: Puzzle, bundles: [Bundle], pinned: [Int]) -> Bool {
   every is_taken: List<Bool> {
     every choice: List<Bool> {
       if bundle.stand_for(bundles, is_taken, choice)
           and given.keeps_caps(choice)
-          and every position in held { is_marked(is_taken, position) } {
+          and every position in pinned { is_marked(is_taken, position) } {
         any values: List<Int> {
           given.is_rival(values) and finding.slips_past(values, is_taken, given, bundles)
         }
@@ -179,19 +184,19 @@ pub spec fn leave_no_room(given: Puzzle, bundles: [Bundle], held: [Int]) -> Bool
   }
 }
 
-// The others' rivals fit all that was held, so they still fit what's left of it.
+// The others' rivals fit all that was pinned, so they still fit what's left of it.
 proof fn both_are_pruned(
   given: Puzzle,
   bundles: [Bundle],
   required: [Size],
-  held: [Size],
+  pinned: [Size],
   others: [Needed],
   helpful: [Needed],
 ) {
-  require picking.are_pruned(given, bundles, held, others)
+  require picking.are_pruned(given, bundles, pinned, others)
   require picking.are_pruned(given, bundles, required + positions_of(others), helpful)
-  require every position in required { held.has(position) }
-  require every entry in helpful { held.has(entry.bundle) }
+  require every position in required { pinned.has(position) }
+  require every entry in helpful { pinned.has(entry.bundle) }
   claim picking.are_pruned(given, bundles, required, others + helpful)
 
   prove required + positions_of(others + helpful)

@@ -8,7 +8,7 @@ pub module
 import ./bundle { Bundle }
 import ./choosing
 import ./finding
-import ./picking { Kept, Needed }
+import ./picking { ChosenBundle, Needed }
 import ./puzzle {
   are_tied, cost_at, is_compulsory, is_marked, is_required_at, is_true_at, is_usable,
 }
@@ -136,27 +136,27 @@ pub fn choose(given: Puzzle, options: Options = Options {}) -> Outcome
     }
   }
 
-  kept = picking.with_required(given, bundles, required, needed, edit work)
-  chosen = clues_in(kept, given, bundles)
-  proof clues_do_as_bundles_do(given, bundles, kept, chosen)
-  proof favorites_hold_of_clues(given, bundles, required + favorites, needed, kept, chosen)
+  judged = picking.with_required(given, bundles, required, needed, edit work)
+  chosen = clues_in(judged, given, bundles)
+  proof clues_do_as_bundles_do(given, bundles, judged, chosen)
+  proof favorites_hold_of_clues(given, bundles, required + favorites, needed, judged, chosen)
   cost = chosen.sum(clue => Int(given.pool[clue.position].cost))
   :unique(Selection { clues: chosen, cost, set_aside })
 }
 
-// The members of the kept bundles, in the pool's order.
-fn clues_in(kept: [Kept], given: Puzzle, bundles: [Bundle]) -> List<ChosenClue> {
-  claim are_members(result, kept, bundles)
+// The members of the chosen bundles, in the pool's order.
+fn clues_in(judged: [ChosenBundle], given: Puzzle, bundles: [Bundle]) -> List<ChosenClue> {
+  claim are_members(result, judged, bundles)
   claim is_listed_once_in_order(given, result)
 
   // For each clue in the pool, the entry that it's a member of.
   var owners: List<Size?> = List.filled(given.pool.size, none)
-  for at, entry in kept {
+  for at, entry in judged {
     invariant every position, owner in owners {
-      if owner is some(k) { k < kept.size and holds_clue(kept[k], position, bundles) }
+      if owner is some(k) { k < judged.size and holds_clue(judged[k], position, bundles) }
     }
 
-    invariant every earlier in kept[..at] {
+    invariant every earlier in judged[..at] {
       earlier.bundle < bundles.size and every member in bundles[earlier.bundle].members {
         member < owners.size and owners[member] is not none
       }
@@ -168,7 +168,7 @@ fn clues_in(kept: [Kept], given: Puzzle, bundles: [Bundle]) -> List<ChosenClue> 
   var chosen = List<ChosenClue>()
   for position, owner in owners {
     invariant every clue in chosen {
-      clue.position < position and any entry in kept { comes_from(clue, entry, bundles) }
+      clue.position < position and any entry in judged { comes_from(clue, entry, bundles) }
     }
 
     invariant every earlier in 0..position {
@@ -176,7 +176,7 @@ fn clues_in(kept: [Kept], given: Puzzle, bundles: [Bundle]) -> List<ChosenClue> 
     }
 
     at = owner else continue
-    rival = kept[at].rival.map(values => Solution { values })
+    rival = judged[at].rival.map(values => Solution { values })
     chosen.push(ChosenClue { position, text: given.pool[position].text, rival })
   }
 
@@ -325,54 +325,54 @@ pub spec fn are_fit_to_show(given: Puzzle, rivals: [Solution]) -> Bool {
 }
 
 // The clues are just the members of these bundles, each with its bundle's rival.
-spec fn are_members(chosen: [ChosenClue], kept: [Kept], bundles: [Bundle]) -> Bool {
+spec fn are_members(chosen: [ChosenClue], judged: [ChosenBundle], bundles: [Bundle]) -> Bool {
   (every clue in chosen {
-    any entry in kept { comes_from(clue, entry, bundles) }
+    any entry in judged { comes_from(clue, entry, bundles) }
   })
-    and every entry in kept {
+    and every entry in judged {
       entry.bundle < bundles.size
         and every member in bundles[entry.bundle].members { is_chosen(member, chosen) }
     }
 }
 
-spec fn comes_from(clue: ChosenClue, entry: Kept, bundles: [Bundle]) -> Bool {
+spec fn comes_from(clue: ChosenClue, entry: ChosenBundle, bundles: [Bundle]) -> Bool {
   holds_clue(entry, clue.position, bundles) and clue.rival?.values == entry.rival
 }
 
-spec fn holds_clue(entry: Kept, position: Int, bundles: [Bundle]) -> Bool {
+spec fn holds_clue(entry: ChosenBundle, position: Int, bundles: [Bundle]) -> Bool {
   entry.bundle < bundles.size and bundles[entry.bundle].has(position)
 }
 
 proof fn clues_do_as_bundles_do(
   given: Puzzle,
   bundles: [Bundle],
-  kept: [Kept],
+  judged: [ChosenBundle],
   chosen: [ChosenClue],
 ) {
-  require given.allows(given.intended()), are_members(chosen, kept, bundles)
+  require given.allows(given.intended()), are_members(chosen, judged, bundles)
   require every tie in bundles {
     tie.is_whole_tie(given.pool, given.pool.size) and tie.is_true(given.pool, given.intended())
   }
 
   require bundle.are_disjoint(bundles)
-  require picking.leaves_no_rival(given, bundles, picking.bundles_of(kept))
-  require every entry in kept { entry.is_judged(given, bundles, picking.bundles_of(kept)) }
+  require picking.leaves_no_rival(given, bundles, picking.bundles_of(judged))
+  require every entry in judged { entry.is_judged(given, bundles, picking.bundles_of(judged)) }
   claim has_one_answer(given, chosen)
   claim keeps_ties(given, chosen)
   claim has_real_rivals(given, chosen)
   claim has_real_spares(given, chosen)
   claim bundle.stand_for(
     bundles,
-    bundle.marks_of(picking.bundles_of(kept), bundles.size),
+    bundle.marks_of(picking.bundles_of(judged), bundles.size),
     choice_of(given, chosen),
   )
 
-  prove every entry in kept {
+  prove every entry in judged {
     every values: List<Int> {
       every position in 0..given.pool.size {
         if holds_clue(entry, position, bundles)
             and is_rival_without(given, chosen, position, values) {
-          picking.fits_all_but(given, bundles, picking.bundles_of(kept), entry.bundle, values)
+          picking.fits_all_but(given, bundles, picking.bundles_of(judged), entry.bundle, values)
         }
       }
     }
@@ -414,13 +414,13 @@ proof fn impasse_holds_of_clues(
   }
 }
 
-// `held` has the positions of the bundles that are required or are favorites.
+// `pinned` has the positions of the bundles that are required or are favorites.
 proof fn favorites_hold_of_clues(
   given: Puzzle,
   bundles: [Bundle],
-  held: [Int],
+  pinned: [Int],
   needed: [Needed],
-  kept: [Kept],
+  judged: [ChosenBundle],
   chosen: [ChosenClue],
 ) {
   require every tie in bundles { tie.is_whole_tie(given.pool, given.pool.size) }
@@ -428,27 +428,27 @@ proof fn favorites_hold_of_clues(
     is_usable(given.pool, position, given.intended()) == bundle.is_bundled(position, bundles)
   }
 
-  require picking.are_positions(held, bundles)
+  require picking.are_positions(pinned, bundles)
   require every at, tie in bundles {
-    held.has(at) == (tie.is_required(given.pool) or tie.is_favorite(given.pool))
+    pinned.has(at) == (tie.is_required(given.pool) or tie.is_favorite(given.pool))
   }
 
-  require every entry in kept { held.has(entry.bundle) or entry.is_one_of(needed) }
-  require are_members(chosen, kept, bundles), bundles.size <= 1 << 48
-  claim if choosing.only_fill_gaps(needed, given, bundles, held) {
+  require every entry in judged { pinned.has(entry.bundle) or entry.is_one_of(needed) }
+  require are_members(chosen, judged, bundles), bundles.size <= 1 << 48
+  claim if choosing.only_fill_gaps(needed, given, bundles, pinned) {
     puts_favorites_first(given, chosen)
   }
 
-  claim if choosing.leave_no_room(given, bundles, held) { has_no_room_for_favorites(given) }
+  claim if choosing.leave_no_room(given, bundles, pinned) { has_no_room_for_favorites(given) }
 
   prove every at, tie in bundles {
     every member in tie.members {
-      held.has(at) == (is_compulsory(given.pool, member) or given.favors(member))
+      pinned.has(at) == (is_compulsory(given.pool, member) or given.favors(member))
     }
   }
 
   prove every choice: List<Bool> {
-    if choosing.leave_no_room(given, bundles, held)
+    if choosing.leave_no_room(given, bundles, pinned)
         and given.is_allowed(choice)
         and has_favorites(given, choice) {
       any values: List<Int> {

@@ -13,7 +13,7 @@ pub type Finding =
 pub spec fn Finding.is_sound(self, given: Puzzle, bundles: [Bundle], required: [Int]) -> Bool {
   match self {
     :unique(needed) => picking.are_pruned(given, bundles, required, needed)
-      and keep_caps(given, bundles, required + positions_of(needed))
+      and within_caps(given, bundles, required + positions_of(needed))
     :caps_unmet(rivals) => show_impasse(rivals, given, bundles, required)
       and every values: List<Int> { not survives(values, given, bundles) }
     :insufficient(values) => survives(values, given, bundles)
@@ -25,7 +25,7 @@ pub spec fn survives(values: [Int], given: Puzzle, bundles: [Bundle]) -> Bool {
 }
 
 // The clues of the bundles at these positions keep every cap.
-pub spec fn keep_caps(given: Puzzle, bundles: [Bundle], chosen: [Int]) -> Bool {
+pub spec fn within_caps(given: Puzzle, bundles: [Bundle], chosen: [Int]) -> Bool {
   every choice: List<Bool> {
     if stand_for(bundles, marks_of(chosen, bundles.size), choice) { given.keeps_caps(choice) }
   }
@@ -43,7 +43,7 @@ pub spec fn show_impasse(
       and picking.fits_all(given, bundles, required, rival.values)
       and every earlier in 0..at { rivals[earlier].values != rival.values }
   })
-    and (rivals.is_empty() or keep_caps(given, bundles, required))
+    and (rivals.is_empty() or within_caps(given, bundles, required))
     and every is_taken: List<Bool> {
       every choice: List<Bool> {
         if stand_for(bundles, is_taken, choice)

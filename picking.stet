@@ -1,6 +1,6 @@
 // Picks bundles of clues until no rival is left, and then drops those that turn out to be spare.
 
-import ./budget { Budget, all_kept }
+import ./budget { Budget, within_budgets }
 import ./bundle { Bundle, marks_of }
 import ./condition { Condition, all_true }
 import ./progress { are_good }
@@ -22,7 +22,7 @@ const sampling_steps = 300_000
 pub data Needed { bundle: Size, rival: List<Int> }
 
 // A bundle that's chosen. It has no rival if it's spare.
-pub data Kept { bundle: Size, rival: List<Int>? }
+pub data ChosenBundle { bundle: Size, rival: List<Int>? }
 
 // Adds to the picks until they and the required bundles leave no rival, passing over any bundle
 // that would exceed a budget. If it comes to a rival that it can't rule out, it stops and returns
@@ -100,7 +100,7 @@ pub fn pick_within(
   claim effort.max_steps == old effort.max_steps and (succeeds or effort.max_steps is not none)
 
   pick(given, bundles, budgets, required, edit picked, edit effort) is none
-    and budget.are_kept(budgets, bundles.size, required + copy picked, edit effort)
+    and budget.are_within(budgets, bundles.size, required + copy picked, edit effort)
 }
 
 // Looks for a rival that fits these bundles and is much like the answer, since few bundles rule
@@ -108,23 +108,23 @@ pub fn pick_within(
 pub fn near_rival(
   given: Puzzle,
   bundles: [Bundle],
-  picked: [Size],
+  taken: [Size],
   edit effort: Effort,
 ) -> List<Int>? {
   claim if given.has_answer_in_range() and succeeds and result is some(rival) {
-    given.is_rival(rival) and fits_all(given, bundles, picked, rival)
+    given.is_rival(rival) and fits_all(given, bundles, taken, rival)
   }
 
   claim if given.has_answer_in_range()
-      and are_positions(picked, bundles)
+      and are_positions(taken, bundles)
       and succeeds
       and result is none {
-    leaves_no_rival(given, bundles, picked)
+    leaves_no_rival(given, bundles, taken)
   }
 
   claim effort.max_steps == old effort.max_steps and (succeeds or effort.max_steps is not none)
 
-  search = solver_for(given, conditions_with(given, bundles, picked), edit effort)
+  search = solver_for(given, conditions_with(given, bundles, taken), edit effort)
   search.find_rival(:near_answer, edit effort)
 }
 
@@ -217,7 +217,7 @@ pub fn prune(
     }
   }
 
-  // No pick is kept that cheaper ones could have stood in for, even those that were then dropped.
+  // No pick stays that cheaper ones could have stood in for, even those that were then dropped.
   claim if is_enough and succeeds {
     every entry in result { entry.fits_cheaper(given, bundles, picked) }
   }
@@ -256,7 +256,7 @@ pub fn prune(
   needed
 }
 
-// Like `prune`, for a choice that keeps the budgets and includes the required bundles.
+// Like `prune`, for bundles that are within the budgets and include the required ones.
 pub fn prune_good(
   given: Puzzle,
   bundles: [Bundle],
@@ -269,7 +269,7 @@ pub fn prune_good(
 
   claim if is_good and succeeds {
     are_pruned(given, bundles, required, result)
-      and all_kept(budgets, marks_of(required + positions_of(result), bundles.size))
+      and within_budgets(budgets, marks_of(required + positions_of(result), bundles.size))
   }
 
   claim effort.max_steps == old effort.max_steps and (succeeds or effort.max_steps is not none)
@@ -279,8 +279,8 @@ pub fn prune_good(
   prove if is_good { leaves_no_rival(given, bundles, required + picked) }
   needed = prune(given, bundles, required, picked, edit effort)
   spec left = marks_of(required + positions_of(needed), bundles.size)
-  prove if is_good { all_kept(budgets, left) } by {
-    budget.fewer_are_kept(budgets, left, marks_of(taken, bundles.size))
+  prove if is_good { within_budgets(budgets, left) } by {
+    budget.fewer_are_within(budgets, left, marks_of(taken, bundles.size))
   }
 
   needed
@@ -293,7 +293,7 @@ pub fn with_required(
   required: [Size],
   needed: [Needed],
   edit effort: Effort,
-) -> List<Kept> {
+) -> List<ChosenBundle> {
   spec all = required + positions_of(needed)
   spec is_enough = given.has_answer_in_range()
     and are_pruned(given, bundles, required, needed)
@@ -311,17 +311,17 @@ pub fn with_required(
   claim effort.max_steps == old effort.max_steps and (succeeds or effort.max_steps is not none)
 
   chosen = required + needed.map(entry => entry.bundle)
-  var kept = List<Kept>()
+  var judged = List<ChosenBundle>()
   for at, tried in required {
-    invariant bundles_of(kept) == required[..at]
-    invariant every entry in kept {
+    invariant bundles_of(judged) == required[..at]
+    invariant every entry in judged {
       if is_enough { entry.is_judged(given, bundles, all) }
     }
 
-    kept.push(judge(given, bundles, tried, chosen, edit effort))
+    judged.push(judge(given, bundles, tried, chosen, edit effort))
   }
 
-  kept + needed.map(entry => Kept { bundle: entry.bundle, rival: entry.rival })
+  judged + needed.map(entry => ChosenBundle { bundle: entry.bundle, rival: entry.rival })
 }
 
 // Finds whether a required bundle is spare among those that are chosen.
@@ -331,7 +331,7 @@ fn judge(
   tried: Size,
   chosen: [Size],
   edit effort: Effort,
-) -> Kept {
+) -> ChosenBundle {
   claim if succeeds { result.bundle == tried }
   claim if succeeds
       and given.has_answer_in_range()
@@ -349,7 +349,7 @@ fn judge(
     effort.handle(workload.to_hand_out(values, bundles[tried].members.size))
   }
 
-  Kept { bundle: tried, rival }
+  ChosenBundle { bundle: tried, rival }
 }
 
 // Looks for a rival that fits the other bundles and breaks the one that's tried. If they leave no
@@ -383,14 +383,14 @@ fn rival_without(
 }
 
 // The rules, and the clues in these bundles.
-fn conditions_with(given: Puzzle, bundles: [Bundle], picked: [Size]) -> List<Condition> {
+fn conditions_with(given: Puzzle, bundles: [Bundle], taken: [Size]) -> List<Condition> {
   claim every values: List<Int> {
     all_true(result, values)
-      == (all_true(given.rules, values) and fits_all(given, bundles, picked, values))
+      == (all_true(given.rules, values) and fits_all(given, bundles, taken, values))
   }
 
   var conditions = copy given.rules
-  for position in picked { conditions.append(clues_of(given, bundles[position])) }
+  for position in taken { conditions.append(clues_of(given, bundles[position])) }
   conditions
 }
 
@@ -420,8 +420,8 @@ pub spec fn fits_bundle(given: Puzzle, bundles: [Bundle], position: Int, values:
   0 <= position < bundles.size and bundles[position].is_true(given.pool, values)
 }
 
-pub spec fn fits_all(given: Puzzle, bundles: [Bundle], picked: [Int], values: [Int]) -> Bool {
-  every position in picked { fits_bundle(given, bundles, position, values) }
+pub spec fn fits_all(given: Puzzle, bundles: [Bundle], taken: [Int], values: [Int]) -> Bool {
+  every position in taken { fits_bundle(given, bundles, position, values) }
 }
 
 // The positions are just those of the bundles that rule these values out.
@@ -436,13 +436,13 @@ pub spec fn are_against(
   }
 }
 
-pub spec fn are_positions(picked: [Int], bundles: [Bundle]) -> Bool {
-  every position in picked { 0 <= position < bundles.size }
+pub spec fn are_positions(taken: [Int], bundles: [Bundle]) -> Bool {
+  every position in taken { 0 <= position < bundles.size }
 }
 
-pub spec fn leaves_no_rival(given: Puzzle, bundles: [Bundle], picked: [Int]) -> Bool {
-  are_positions(picked, bundles) and every values: List<Int> {
-    not (given.is_rival(values) and fits_all(given, bundles, picked, values))
+pub spec fn leaves_no_rival(given: Puzzle, bundles: [Bundle], taken: [Int]) -> Bool {
+  are_positions(taken, bundles) and every values: List<Int> {
+    not (given.is_rival(values) and fits_all(given, bundles, taken, values))
   }
 }
 
@@ -460,34 +460,34 @@ pub spec fn are_pruned(
   }
 }
 
-pub spec fn bundles_of(kept: [Kept]) -> [Int] { kept.map(entry => Int(entry.bundle)) }
+pub spec fn bundles_of(judged: [ChosenBundle]) -> [Int] { judged.map(entry => Int(entry.bundle)) }
 
-// The values are a real rival, and fit all the picks but one.
+// The values are a real rival, and fit all the taken bundles but one.
 pub spec fn fits_all_but(
   given: Puzzle,
   bundles: [Bundle],
-  picked: [Int],
+  taken: [Int],
   left_out: Int,
   values: [Int],
 ) -> Bool {
-  given.is_rival(values) and every position in picked {
+  given.is_rival(values) and every position in taken {
     position == left_out or fits_bundle(given, bundles, position, values)
   }
 }
 
-pub spec fn Needed.is_shown(self, given: Puzzle, bundles: [Bundle], picked: [Int]) -> Bool {
-  fits_all_but(given, bundles, picked, @bundle, @rival)
+pub spec fn Needed.is_shown(self, given: Puzzle, bundles: [Bundle], taken: [Int]) -> Bool {
+  fits_all_but(given, bundles, taken, @bundle, @rival)
 }
 
 // It has a real rival, or else it's required and there's none to be had.
-pub spec fn Kept.is_judged(self, given: Puzzle, bundles: [Bundle], picked: [Int]) -> Bool {
-  if @rival is some(rival) { return fits_all_but(given, bundles, picked, @bundle, rival) }
+pub spec fn ChosenBundle.is_judged(self, given: Puzzle, bundles: [Bundle], taken: [Int]) -> Bool {
+  if @rival is some(rival) { return fits_all_but(given, bundles, taken, @bundle, rival) }
   @bundle < bundles.size
     and bundles[@bundle].is_required(given.pool)
-    and every values: List<Int> { not fits_all_but(given, bundles, picked, @bundle, values) }
+    and every values: List<Int> { not fits_all_but(given, bundles, taken, @bundle, values) }
 }
 
-pub spec fn Kept.is_one_of(self, needed: [Needed]) -> Bool {
+pub spec fn ChosenBundle.is_one_of(self, needed: [Needed]) -> Bool {
   any entry in needed { entry.bundle == @bundle and @rival == entry.rival }
 }
 

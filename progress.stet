@@ -1,6 +1,6 @@
 // What the searches under caps look for, and how one stands after a turn.
 
-import ./budget { Budget, all_kept }
+import ./budget { Budget, within_budgets }
 import ./bundle { Bundle, marks_of }
 import ./picking { leaves_no_rival }
 import ./puzzle { Puzzle }
@@ -10,15 +10,15 @@ pub type Progress =
   | exhausted         // There are no good ones left to find.
   | unfinished
 
-// The picks include the required bundles, keep the budgets and leave no rival.
+// They include the required bundles, are within the budgets and leave no rival.
 pub spec fn are_good(
   given: Puzzle,
   bundles: [Bundle],
   budgets: [Budget],
   required: [Int],
-  picked: [Int],
+  taken: [Int],
 ) -> Bool {
-  (every position in required { picked.has(position) })
-    and all_kept(budgets, marks_of(picked, bundles.size))
-    and leaves_no_rival(given, bundles, picked)
+  (every position in required { taken.has(position) })
+    and within_budgets(budgets, marks_of(taken, bundles.size))
+    and leaves_no_rival(given, bundles, taken)
 }

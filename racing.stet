@@ -2,7 +2,7 @@
 // will settle the caps.
 
 import ./branching { Tree, are_real, rules_out_all }
-import ./budget { Budget, all_kept }
+import ./budget { Budget, within_budgets }
 import ./bundle { Bundle }
 import ./progress { Progress, are_good }
 import ./puzzle { Puzzle }
@@ -20,7 +20,8 @@ pub fn Race.new(bundles: [Bundle], required: [Size], start: [Size]) -> Race {
 // Has the walk go on from these bundles and the required ones.
 pub fn Race.walk_from(edit self, taken: [Size]) { @walk.move_to(taken) }
 
-// Returns a choice that keeps the budgets and leaves no rival, or none if there's no such choice.
+// Returns a combination that keeps the budgets and leaves no rival, or none if there's no such
+// combination.
 pub fn Race.settle(
   edit self,
   given: Puzzle,
@@ -46,17 +47,19 @@ pub fn Race.settle(
     }
   }
 
-  claim every choice: List<Bool> {
-    if succeeds and all_kept(budgets, choice) and (old @tree).has_ahead(choice) {
-      if result is none { not rules_out_all(choice, @tree.rivals) }
+  claim every combination: List<Bool> {
+    if succeeds and within_budgets(budgets, combination) and (old @tree).has_ahead(combination) {
+      if result is none { not rules_out_all(combination, @tree.rivals) }
     }
   }
 
   claim effort.max_steps == old effort.max_steps and (succeeds or effort.max_steps is not none)
 
   loop {
-    invariant every choice: List<Bool> {
-      if all_kept(budgets, choice) and (old @tree).has_ahead(choice) { @tree.has_ahead(choice) }
+    invariant every combination: List<Bool> {
+      if within_budgets(budgets, combination) and (old @tree).has_ahead(combination) {
+        @tree.has_ahead(combination)
+      }
     }
 
     match @advance(given, bundles, budgets, edit effort) {
@@ -67,8 +70,8 @@ pub fn Race.settle(
   }
 }
 
-// Goes on for about this many steps with a cap on cost that's just below the best choice's, since
-// the first choice that's found may have paid far more than it had to.
+// Goes on for about this many steps with a cap on cost that's just below the best combination's,
+// since the first combination that's found may have paid far more than it had to.
 pub fn Race.bargain(
   edit self,
   take best: List<Size>,
@@ -140,10 +143,10 @@ fn Race.advance(
     }
   }
 
-  claim every choice: List<Bool> {
-    if succeeds and all_kept(budgets, choice) and (old @tree).has_ahead(choice) {
-      @tree.has_ahead(choice)
-        and if result == :exhausted { not rules_out_all(choice, @tree.rivals) }
+  claim every combination: List<Bool> {
+    if succeeds and within_budgets(budgets, combination) and (old @tree).has_ahead(combination) {
+      @tree.has_ahead(combination)
+        and if result == :exhausted { not rules_out_all(combination, @tree.rivals) }
     }
   }
 

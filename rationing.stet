@@ -2,7 +2,7 @@
 // capping.stet says how this fits with the other searches.
 
 import ./branching { are_real, rules_out_all }
-import ./budget { Budget, all_kept }
+import ./budget { Budget, within_budgets }
 import ./bundle { Bundle }
 import ./picking
 import ./progress { are_good }
@@ -45,9 +45,11 @@ pub fn ration(
     are_real(race.tree.rivals, given, bundles, required)
   }
 
-  claim every choice: List<Bool> {
-    if succeeds and all_kept(budgets, choice) and (old race.tree).has_ahead(choice) {
-      if result is none { not rules_out_all(choice, race.tree.rivals) }
+  claim every combination: List<Bool> {
+    if succeeds
+        and within_budgets(budgets, combination)
+        and (old race.tree).has_ahead(combination) {
+      if result is none { not rules_out_all(combination, race.tree.rivals) }
     }
   }
 

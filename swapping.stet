@@ -1,6 +1,6 @@
-// Swaps bundles in and out of one choice, until it keeps the budgets and leaves no rival. Where
-// there's such a choice, that's often far quicker than branching, but it can't show that there's
-// none.
+// Swaps bundles in and out of one combination, until it keeps the budgets and leaves no rival.
+// Where there's such a combination, that's often far quicker than branching, but it can't show that
+// there's none.
 //
 // It adds the best buy against a rival that's standing, and drops the worst while a budget is
 // exceeded. Two things keep it from going round in circles: a rival counts for more the longer it

@@ -16,7 +16,7 @@ data Trade { sold: Size, bought: Size }
 // The picks, and what they could be traded for. The first three fields change together, in
 // `accept`.
 type Market {
-  held: List<Size>,         // It leaves out the required bundles.
+  picked: List<Size>,
   jobs: List<Job>,          // Those of the first picks that no trade has replaced.
   savings: List<Int>,       // For each bundle, as `savings_from` those jobs.
   crowded_out: List<Size>,  // Those that picking left no room for, and that are still worth trying.
@@ -42,14 +42,14 @@ pub fn trade(
   var market = Market.new(needed, had_room, given, bundles, edit effort)
   for entry in needed {
     invariant if is_good {
-      are_good(given, bundles, budgets, required, required + market.held)
+      are_good(given, bundles, budgets, required, required + market.picked)
     }
 
     offer = market.best_offer(entry.bundle, bundles, budgets, required, edit effort) else continue
     market.try_trade(offer, given, bundles, budgets, required, edit effort)
   }
 
-  required + market.held
+  required + market.picked
 }
 
 fn Market.new(
@@ -59,7 +59,7 @@ fn Market.new(
   bundles: [Bundle],
   edit effort: Effort,
 ) -> Market {
-  claim if succeeds { result.held == picking.positions_of(needed) }
+  claim if succeeds { result.picked == picking.positions_of(needed) }
   claim effort.max_steps == old effort.max_steps and (succeeds or effort.max_steps is not none)
 
   var jobs = List<Job>()
@@ -70,7 +70,7 @@ fn Market.new(
 
   savings = savings_from(jobs, bundles, edit effort)
   crowded_out = bundle.positions_where(had_room.map(fits => not fits))
-  Market { held: needed.map(entry => entry.bundle), jobs, savings, crowded_out }
+  Market { picked: needed.map(entry => entry.bundle), jobs, savings, crowded_out }
 }
 
 // The trade for this bundle that looks to save the most, if any would save something.
@@ -84,7 +84,7 @@ fn Market.best_offer(
 ) -> Trade? {
   claim effort.max_steps == old effort.max_steps and (succeeds or effort.max_steps is not none)
 
-  rest = @held.filter(position => position != sold)
+  rest = @picked.filter(position => position != sold)
   has_room = budget.affordable(budgets, bundles.size, required + rest, edit effort)
   bought = try @crowded_out.filter(at => has_room[at]).max_by(at => @savings[at])
   if @savings[bought] > 0 { Trade { sold, bought } } else { none }
@@ -103,8 +103,8 @@ fn Market.try_trade(
 ) {
   claim if given.has_answer_in_range()
       and succeeds
-      and are_good(given, bundles, budgets, required, required + old @held) {
-    are_good(given, bundles, budgets, required, required + @held)
+      and are_good(given, bundles, budgets, required, required + old @picked) {
+    are_good(given, bundles, budgets, required, required + @picked)
   }
 
   claim effort.max_steps == old effort.max_steps and (succeeds or effort.max_steps is not none)
@@ -112,15 +112,15 @@ fn Market.try_trade(
   Trade { sold, bought } = offer
 
   // It gives up early on a trade that would lose half of the saving again.
-  var cheaper = budget.cheaper_than(required + @held, bundles)
+  var cheaper = budget.cheaper_than(required + @picked, bundles)
   cheaper.limit -= @savings[bought] / 2
 
   var dropped = @replaced_by(bought, edit effort)
   dropped.add(sold)
-  var traded = @held.filter(position => not dropped.has(position)) + [bought]
+  var traded = @picked.filter(position => not dropped.has(position)) + [bought]
   if picking.pick_within(given, bundles, budgets + [cheaper], required, edit traded, edit effort) {
     @accept(traded, dropped, bundles, edit effort)
-  } else if budget.are_kept(budgets, bundles.size, required + @held + [bought], edit effort) {
+  } else if budget.are_within(budgets, bundles.size, required + @picked + [bought], edit effort) {
     // It fits without a sale, so it would do no better after another one.
     @crowded_out.retain(position => position != bought)
   }
@@ -134,12 +134,12 @@ fn Market.replaced_by(self, bought: Size, edit effort: Effort) -> Set<Size> {
 
 fn Market.accept(
   edit self,
-  take held: List<Size>,
+  take picked: List<Size>,
   dropped: Set<Size>,
   bundles: [Bundle],
   edit effort: Effort,
 ) {
-  @held = held
+  @picked = picked
   @jobs.retain(job => not dropped.has(job.holder))
   @savings = savings_from(@jobs, bundles, edit effort)
 }
