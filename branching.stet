@@ -5,11 +5,12 @@
 // fewest bundles could still rule out, and splits on whether one of those is chosen. It only looks
 // for a new rival when it has a combination that rules out all the known ones.
 
-import ./budget { Budget, within_budgets, is_subset, weight_of }
-import ./bundle { Bundle }
-import ./picking { are_positions }
+import ./budget { Budget, is_subset, weight_of, within_budgets }
+import ./bundle { Bundle, are_positions }
+import ./picking
 import ./progress { Progress, are_good }
 import ./puzzle { Puzzle, is_marked }
+import ./rival_search { fits_all, leaves_no_rival }
 import ./search/effort { Effort }
 
 // `against` has the positions of the bundles that rule it out.
@@ -118,7 +119,7 @@ fn Tree.find_new_rival(
       and are_positions(taken, bundles)
       and succeeds
       and not result {
-    picking.leaves_no_rival(given, bundles, taken)
+    leaves_no_rival(given, bundles, taken)
   }
 
   claim every required: List<Size> {
@@ -134,8 +135,8 @@ fn Tree.find_new_rival(
 
   claim effort.max_steps == old effort.max_steps and (succeeds or effort.max_steps is not none)
 
-  values = picking.near_rival(given, bundles, taken, edit effort) else return false
-  against = picking.ruled_out_by(values, given, bundles, edit effort)
+  values = rival_search.near_rival(given, bundles, taken, edit effort) else return false
+  against = rival_search.ruled_out_by(values, given, bundles, edit effort)
   @rivals.push(Rival { values, against })
   true
 }
@@ -371,8 +372,8 @@ pub spec fn has_one_of(options: [Int], combination: [Bool]) -> Bool {
 pub spec fn are_real(rivals: [Rival], given: Puzzle, bundles: [Bundle], required: [Int]) -> Bool {
   every at, rival in rivals {
     given.is_rival(rival.values)
-      and picking.fits_all(given, bundles, required, rival.values)
-      and picking.are_against(rival.against, rival.values, given, bundles)
+      and fits_all(given, bundles, required, rival.values)
+      and rival_search.are_against(rival.against, rival.values, given, bundles)
       and every earlier in 0..at { rivals[earlier].values != rival.values }
   }
 }

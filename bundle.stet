@@ -291,3 +291,7 @@ pub proof fn required_stand_for_least_choice(given: Puzzle, bundles: [Bundle], p
     }
   }
 }
+
+pub spec fn are_positions(taken: [Int], bundles: [Bundle]) -> Bool {
+  every position in taken { 0 <= position < bundles.size }
+}

@@ -17,11 +17,12 @@
 import ./branching { Rival, are_real, rules_out_all }
 import ./budget { Budget, within_budgets }
 import ./bundle { Bundle, marks_of, stand_for }
-import ./finding { Finding, within_caps, show_impasse, slips_past }
-import ./picking { Needed }
+import ./finding { Finding, show_impasse, slips_past, within_caps }
+import ./pruning { Needed, are_pruned }
 import ./puzzle { Puzzle, Solution, is_marked }
 import ./racing { Race }
 import ./rationing
+import ./rival_search { leaves_no_rival }
 import ./search/effort { Effort }
 import ./search/workload
 
@@ -38,8 +39,7 @@ pub fn meet_caps(
   uncapped_steps: Size,
   edit effort: Effort,
 ) -> Finding {
-  spec is_ready =
-    given.has_answer_in_range() and picking.are_pruned(given, bundles, required, old uncapped)
+  spec is_ready = given.has_answer_in_range() and are_pruned(given, bundles, required, old uncapped)
 
   claim if is_ready and succeeds { result.is_sound(given, bundles, required) }
   claim effort.max_steps == old effort.max_steps and (succeeds or effort.max_steps is not none)
@@ -71,7 +71,7 @@ fn choose_again(
 ) -> Finding {
   spec is_ready = given.has_answer_in_range()
     and budget.match_caps(budgets, given, bundles)
-    and picking.leaves_no_rival(given, bundles, start)
+    and leaves_no_rival(given, bundles, start)
     and within_budgets(budgets, marks_of(required, bundles.size))
     and every position in required { start.has(position) }
 
@@ -95,7 +95,7 @@ fn choose_again(
   }
 
   cheapest = race.bargain(found, bargaining_steps, given, bundles, budgets, edit effort)
-  :unique(picking.prune_good(given, bundles, budgets, required, cheapest, edit effort))
+  :unique(pruning.prune_good(given, bundles, budgets, required, cheapest, edit effort))
 }
 
 fn hand_out(rivals: [Rival], edit effort: Effort) -> List<Solution> {

@@ -1,11 +1,13 @@
 // Puts the searches in order: it picks bundles, prunes them and then meets the caps. It does that
 // around the favorites if it can.
 
-import ./bundle { Bundle }
+import ./bundle { Bundle, are_positions, marks_of }
 import ./capping
 import ./finding { Finding }
-import ./picking { Needed, are_positions, positions_of }
-import ./puzzle { Puzzle, Solution, is_marked }
+import ./picking
+import ./pruning { Needed, are_pruned, positions_of }
+import ./puzzle { Puzzle, is_marked }
+import ./rival_search { fits_all }
 import ./search/effort { Effort }
 
 // Finds the bundles that are needed along with the required ones. If the caps can't be met around
@@ -59,18 +61,16 @@ fn around(
 
   // In the pool's order, a seed gives the same search as if they really were required.
   pinned = (required + favorites).sorted()
-  prove bundle.marks_of(pinned, bundles.size) == bundle.marks_of(required + favorites, bundles.size)
+  prove marks_of(pinned, bundles.size) == marks_of(required + favorites, bundles.size)
 
   started_at = effort.steps
   var picked = List<Size>()
   survivor = picking.pick(given, bundles, [], pinned, edit picked, edit effort)
   if survivor is some(values) { return :insufficient(values) }
 
-  uncapped = picking.prune(given, bundles, pinned, picked, edit effort)
+  uncapped = pruning.prune(given, bundles, pinned, picked, edit effort)
   uncapped_steps = effort.steps - started_at
-  prove if is_ready {
-    picking.are_pruned(given, bundles, required + favorites, uncapped)
-  }
+  prove if is_ready { are_pruned(given, bundles, required + favorites, uncapped) }
 
   // Meeting the caps counts every favorite, so first see if it's enough to drop the spare ones.
   if not favorites.is_empty() {
@@ -89,9 +89,7 @@ fn around(
 
   found = capping.meet_caps(given, bundles, pinned, uncapped, uncapped_steps, edit effort)
   :unique(others) = found else return found
-  prove if is_ready {
-    picking.are_pruned(given, bundles, required + favorites, others)
-  }
+  prove if is_ready { are_pruned(given, bundles, required + favorites, others) }
 
   spec with_every_favorite = pinned + positions_of(others)
   capped = with_helpful(given, bundles, required, favorites, others, edit effort)
@@ -133,10 +131,9 @@ fn with_helpful(
   edit effort: Effort,
 ) -> List<Needed> {
   spec pinned = required + favorites
-  spec is_ready =
-    given.has_answer_in_range() and picking.are_pruned(given, bundles, pinned, old others)
+  spec is_ready = given.has_answer_in_range() and are_pruned(given, bundles, pinned, old others)
 
-  claim if is_ready and succeeds { picking.are_pruned(given, bundles, required, result) }
+  claim if is_ready and succeeds { are_pruned(given, bundles, required, result) }
 
   claim if succeeds {
     every entry in result { favorites.has(entry.bundle) or (old others).has(entry) }
@@ -147,10 +144,8 @@ fn with_helpful(
   // Two favorites can each make the other spare, and dropping both could let a rival in. Pruning
   // drops them one at a time.
   settled = required + others.map(entry => entry.bundle)
-  helpful = picking.prune(given, bundles, settled, favorites, edit effort)
-  prove if is_ready {
-    picking.are_pruned(given, bundles, required, others + helpful)
-  } by {
+  helpful = pruning.prune(given, bundles, settled, favorites, edit effort)
+  prove if is_ready { are_pruned(given, bundles, required, others + helpful) } by {
     both_are_pruned(given, bundles, required, pinned, others, helpful)
   }
 
@@ -165,7 +160,7 @@ pub spec fn only_fill_gaps(
   pinned: [Int],
 ) -> Bool {
   every entry in needed {
-    pinned.has(entry.bundle) or picking.fits_all(given, bundles, pinned, entry.rival)
+    pinned.has(entry.bundle) or fits_all(given, bundles, pinned, entry.rival)
   }
 }
 
@@ -193,11 +188,11 @@ proof fn both_are_pruned(
   others: [Needed],
   helpful: [Needed],
 ) {
-  require picking.are_pruned(given, bundles, pinned, others)
-  require picking.are_pruned(given, bundles, required + positions_of(others), helpful)
+  require are_pruned(given, bundles, pinned, others)
+  require are_pruned(given, bundles, required + positions_of(others), helpful)
   require every position in required { pinned.has(position) }
   require every entry in helpful { pinned.has(entry.bundle) }
-  claim picking.are_pruned(given, bundles, required, others + helpful)
+  claim are_pruned(given, bundles, required, others + helpful)
 
   prove required + positions_of(others + helpful)
     == required + positions_of(others) + positions_of(helpful)

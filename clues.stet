@@ -5,13 +5,15 @@
 
 pub module
 
-import ./bundle { Bundle }
+import ./bundle { Bundle, are_positions, marks_of }
 import ./choosing
 import ./finding
-import ./picking { ChosenBundle, Needed }
+import ./judging { ChosenBundle, bundles_of }
+import ./pruning { Needed }
 import ./puzzle {
   are_tied, cost_at, is_compulsory, is_marked, is_required_at, is_true_at, is_usable,
 }
+import ./rival_search { fits_all_but, leaves_no_rival }
 import ./search/effort { Effort }
 
 pub type Limit = puzzle.Limit
@@ -136,7 +138,7 @@ pub fn choose(given: Puzzle, options: Options = Options {}) -> Outcome
     }
   }
 
-  judged = picking.with_required(given, bundles, required, needed, edit work)
+  judged = judging.with_required(given, bundles, required, needed, edit work)
   chosen = clues_in(judged, given, bundles)
   proof clues_do_as_bundles_do(given, bundles, judged, chosen)
   proof favorites_hold_of_clues(given, bundles, required + favorites, needed, judged, chosen)
@@ -355,15 +357,15 @@ proof fn clues_do_as_bundles_do(
   }
 
   require bundle.are_disjoint(bundles)
-  require picking.leaves_no_rival(given, bundles, picking.bundles_of(judged))
-  require every entry in judged { entry.is_judged(given, bundles, picking.bundles_of(judged)) }
+  require leaves_no_rival(given, bundles, bundles_of(judged))
+  require every entry in judged { entry.is_judged(given, bundles, bundles_of(judged)) }
   claim has_one_answer(given, chosen)
   claim keeps_ties(given, chosen)
   claim has_real_rivals(given, chosen)
   claim has_real_spares(given, chosen)
   claim bundle.stand_for(
     bundles,
-    bundle.marks_of(picking.bundles_of(judged), bundles.size),
+    marks_of(bundles_of(judged), bundles.size),
     choice_of(given, chosen),
   )
 
@@ -372,7 +374,7 @@ proof fn clues_do_as_bundles_do(
       every position in 0..given.pool.size {
         if holds_clue(entry, position, bundles)
             and is_rival_without(given, chosen, position, values) {
-          picking.fits_all_but(given, bundles, picking.bundles_of(judged), entry.bundle, values)
+          fits_all_but(given, bundles, bundles_of(judged), entry.bundle, values)
         }
       }
     }
@@ -428,7 +430,7 @@ proof fn favorites_hold_of_clues(
     is_usable(given.pool, position, given.intended()) == bundle.is_bundled(position, bundles)
   }
 
-  require picking.are_positions(pinned, bundles)
+  require are_positions(pinned, bundles)
   require every at, tie in bundles {
     pinned.has(at) == (tie.is_required(given.pool) or tie.is_favorite(given.pool))
   }

@@ -3,6 +3,8 @@ import random
 import ./condition { Condition, Variable }
 import ./samples { go_together, random_puzzle, solutions }
 import ./span { Span }
+import ./pruning
+import ./picking
 
 const x = Variable { index: 0 }
 
@@ -189,7 +191,7 @@ fn steps_needed(given: Puzzle, seed: Int) -> Size {
   var work = Effort.new(seed, none)
   var picked = List<Size>()
   if picking.pick(given, bundles, [], [], edit picked, edit work) is none {
-    _ = picking.prune(given, bundles, [], picked, edit work)
+    _ = pruning.prune(given, bundles, [], picked, edit work)
   }
 
   work.steps

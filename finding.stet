@@ -1,18 +1,20 @@
 // How a search for bundles can end, and what each ending promises.
 
 import ./bundle { Bundle, marks_of, stand_for }
-import ./picking { Needed, positions_of }
+import ./pruning { Needed, are_pruned, positions_of }
 import ./puzzle { Puzzle, Solution, is_marked }
+import ./rival_search { fits_all }
 
 // The caller's Outcome, in terms of bundles.
 pub type Finding =
-  | unique(List<Needed>)  // With the required bundles, these keep the caps and leave no rival.
-  | insufficient(List<Int>)  // This rival fits every bundle.
+  // With the required bundles, these keep the caps and leave no rival.
+  | unique(List<Needed>)
+  | insufficient(List<Int>)     // This rival fits every bundle.
   | caps_unmet(List<Solution>)  // Every allowed choice lets one of these rivals through.
 
 pub spec fn Finding.is_sound(self, given: Puzzle, bundles: [Bundle], required: [Int]) -> Bool {
   match self {
-    :unique(needed) => picking.are_pruned(given, bundles, required, needed)
+    :unique(needed) => are_pruned(given, bundles, required, needed)
       and within_caps(given, bundles, required + positions_of(needed))
     :caps_unmet(rivals) => show_impasse(rivals, given, bundles, required)
       and every values: List<Int> { not survives(values, given, bundles) }
@@ -40,7 +42,7 @@ pub spec fn show_impasse(
 ) -> Bool {
   (every at, rival in rivals {
     given.is_rival(rival.values)
-      and picking.fits_all(given, bundles, required, rival.values)
+      and fits_all(given, bundles, required, rival.values)
       and every earlier in 0..at { rivals[earlier].values != rival.values }
   })
     and (rivals.is_empty() or within_caps(given, bundles, required))

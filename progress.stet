@@ -2,8 +2,8 @@
 
 import ./budget { Budget, within_budgets }
 import ./bundle { Bundle, marks_of }
-import ./picking { leaves_no_rival }
 import ./puzzle { Puzzle }
+import ./rival_search { leaves_no_rival }
 
 pub type Progress =
   | good(List<Size>)  // The bundles at these positions `are_good`. Some of them may be spare.

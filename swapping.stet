@@ -8,10 +8,10 @@
 // first, and more by the caps the harder they are to meet.
 
 import ./budget { Budget }
-import ./bundle { Bundle }
-import ./picking { are_positions }
+import ./bundle { Bundle, are_positions }
 import ./progress { Progress, are_good }
 import ./puzzle { Puzzle, is_marked }
+import ./rival_search
 import ./search/effort { Effort }
 
 // The share of the prices that passes to a budget each time that it's exceeded.
@@ -108,9 +108,9 @@ pub fn Walk.advance(
   }
 
   taken = bundle.positions_where(@is_taken)
-  rival = picking.near_rival(given, bundles, taken, edit effort) else return :good(taken)
+  rival = rival_search.near_rival(given, bundles, taken, edit effort) else return :good(taken)
   @threats.push(Threat {
-    against: picking.ruled_out_by(rival, given, bundles, edit effort),
+    against: rival_search.ruled_out_by(rival, given, bundles, edit effort),
     weight: 0,
   })
 

@@ -2,9 +2,11 @@
 
 import ./budget { Budget }
 import ./bundle { Bundle }
-import ./picking { Needed }
+import ./picking
 import ./progress { are_good }
+import ./pruning { Needed, positions_of }
 import ./puzzle { Puzzle }
+import ./rival_search
 import ./search/effort { Effort }
 
 // A picked bundle, and all those that rule out the rival that it's needed for.
@@ -37,7 +39,7 @@ pub fn trade(
   claim if is_good and succeeds { are_good(given, bundles, budgets, required, result) }
   claim effort.max_steps == old effort.max_steps and (succeeds or effort.max_steps is not none)
 
-  needed = picking.prune_good(given, bundles, budgets, required, good, edit effort)
+  needed = pruning.prune_good(given, bundles, budgets, required, good, edit effort)
   had_room = budget.affordable(budgets, bundles.size, good, edit effort)
   var market = Market.new(needed, had_room, given, bundles, edit effort)
   for entry in needed {
@@ -59,12 +61,12 @@ fn Market.new(
   bundles: [Bundle],
   edit effort: Effort,
 ) -> Market {
-  claim if succeeds { result.picked == picking.positions_of(needed) }
+  claim if succeeds { result.picked == positions_of(needed) }
   claim effort.max_steps == old effort.max_steps and (succeeds or effort.max_steps is not none)
 
   var jobs = List<Job>()
   for entry in needed {
-    candidates = picking.ruled_out_by(entry.rival, given, bundles, edit effort)
+    candidates = rival_search.ruled_out_by(entry.rival, given, bundles, edit effort)
     jobs.push(Job { holder: entry.bundle, candidates })
   }
 
