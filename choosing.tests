@@ -2,8 +2,9 @@
 // and strike out those that come back marked as spare.
 
 import ./capping { is_kept, puzzle_with_favorites, usable_and_compulsory }
-import ./clues { ChosenClue, Options, Outcome }
+import ./clues { Options, Outcome }
 import ./samples
+import ./tests/helpers/outcomes { positions }
 
 fn without_favorites(take given: Puzzle) -> Puzzle {
   for edit clue in given.pool { clue.is_favorite = false }
@@ -19,12 +20,10 @@ fn with_favorites_required(take given: Puzzle) -> Puzzle {
   without_favorites(given)
 }
 
-fn positions(chosen: [ChosenClue]) -> List<Int> { chosen.map(clue => Int(clue.position)) }
-
 // Whether the clues that the seed gives with no caps keep them anyway.
 fn fits_already(given: Puzzle, seed: Int) -> Bool {
   clues.choose(Puzzle { ..given, caps: [] }, Options { seed }) is :unique(selection)
-    and given.caps.all(cap => is_kept(cap, given, positions(selection.clues)))
+    and given.caps.all(cap => is_kept(cap, given, positions(selection)))
 }
 
 // The clues before and after striking out. Returns none if requiring the favorites gives no choice.
@@ -35,7 +34,7 @@ fn by_hand(given: Puzzle, seed: Int) -> (List<Int>, List<Int>)? {
   :unique(selection) = outcome else return none
   (_, compulsory) = usable_and_compulsory(given)
   left = selection.clues.filter(clue => not clue.is_spare() or compulsory.has(clue.position))
-  (positions(selection.clues), positions(left))
+  (positions(selection), left.map(clue => Int(clue.position)))
 }
 
 fn is_enough(given: Puzzle, choice: [Int]) -> Bool { samples.solutions(given, choice).size == 1 }
@@ -47,7 +46,7 @@ test "favorites are chosen as if they were required, less those that are spare" 
   given.validate() catch _ { return }
   (all, left) = by_hand(given, seed) else return
   :unique(selection) = clues.choose(given, Options { seed }) else panic("there's a choice by hand")
-  chosen = positions(selection.clues)
+  chosen = positions(selection)
   if is_enough(given, left) {
     expect chosen == left
   } else {
@@ -62,7 +61,7 @@ test "caps never change a choice that already keeps them, with favorites or with
   uncapped = clues.choose(Puzzle { ..given, caps: [] }, Options { seed })
   :unique(selection) = uncapped else return
   for edit cap in given.caps {
-    while not is_kept(cap, marked, positions(selection.clues)) { cap.limit += 1 }
+    while not is_kept(cap, marked, positions(selection)) { cap.limit += 1 }
   }
 
   expect clues.choose(given, Options { seed }) == uncapped

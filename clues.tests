@@ -3,6 +3,7 @@ import random
 import ./condition { Condition, Variable }
 import ./samples { go_together, random_puzzle, solutions }
 import ./span { Span }
+import ./tests/helpers/outcomes { selection_for }
 import ./pruning
 import ./picking
 
@@ -13,11 +14,6 @@ fn guess_five() -> Puzzle {
   var given = Puzzle {}
   _ = given.add_variable("x", 1, 9, 5)
   given
-}
-
-fn selection_for(given: Puzzle, seed: Int = 0) -> Selection {
-  :unique(selection) = choose(given, Options { seed }) else panic("the pool is enough")
-  selection
 }
 
 fn texts(given: Puzzle) -> List<Text> { selection_for(given).clues.map(clue => clue.text) }

@@ -1,12 +1,11 @@
 // Favorite clues, as a caller sees them.
 
 import clues { Puzzle, Shortfall, Solution }
-import clues/condition { Variable, has_value }
+import clues/condition { has_value }
 
-import ./controls { impasse_for, one_of_four, outcome_for, positions, rival_values, selection_for }
+import ./helpers/outcomes { outcome_for, positions, selection_for }
+import ./helpers/small_puzzle { impasse_for, one_of_four, rival_values, x }
 import ./helpers/sudokus { fixed_sudoku, spread_sudoku }
-
-const x = Variable { index: 0 }
 
 test "a favorite that helps is kept, however dear it is" (seed: Int) {
   selection = selection_for(one_of_four(favorites: [3]), seed)
@@ -113,7 +112,7 @@ const liked_rows =
 test "a sudoku's favorite givens come back, without one that adds nothing" {
   var given = fixed_sudoku()
   cells = liked_rows.replace(" ", "")
-  liked = List.filled_by(81, at => Size(at)).filter(at => cells[at] != '.')
+  liked = List.filled_by(81, at => at).filter(at => cells[at] != '.')
   for position in liked { given.pool[position].is_favorite = true }
   given.pool[2].is_favorite = each(false, true)
   if each(false, true) { given.add_cap(:all_clues, 25) }
@@ -135,5 +134,5 @@ test "caps are met around a favorite just as they are if it's required" {
   expect uncapped.size > 25 or boxes.any((_, givens) => givens.size > 3)
 
   needed = selection_for(requiring, seed).clues.filter(clue => not clue.is_spare())
-  expect positions(selection_for(favoring, seed)) == needed.map(clue => clue.position)
+  expect positions(selection_for(favoring, seed)) == needed.map(clue => Int(clue.position))
 }

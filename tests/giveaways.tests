@@ -2,11 +2,14 @@
 
 import random
 
-import clues { Clue, Options, Puzzle, Selection }
+import clues { Clue, Puzzle }
 import clues/condition { has_value, negation, within }
 import clues/span
 
-import ./controls { outcome_for, positions }
+import ./helpers/outcomes { outcome_for, positions, selection_for }
+
+// That's about two seconds' worth in a built program.
+const max_steps = 20_000_000
 
 // Adds a number from 1 to `high`, with a clue that gives it away, perhaps two that bound it, and
 // perhaps one against each wrong value.
@@ -31,18 +34,12 @@ fn add_number(
   }
 }
 
-fn quick_selection(given: Puzzle, seed: Int) -> Selection {
-  outcome = clues.choose(given, Options { seed, max_steps: 20_000_000 })
-  :unique(selection) = outcome else panic("some allowed choice is enough")
-  selection
-}
-
 test "a banned giveaway is replaced by two bounds, and not by a clue for each wrong value" {
   var given = Puzzle {}
   (high, answer) = each((1000, 370), (5000, 1850))
   add_number(edit given, high, answer)
   given.add_cap(:of_kind("giveaway"), 0)
-  selection = quick_selection(given, each(0..6))
+  selection = selection_for(given, each(0..6), max_steps)
   expect positions(selection) == [1, 2] and selection.cost == 10 and selection.set_aside == []
 }
 
@@ -50,7 +47,7 @@ test "five numbers that share one giveaway cost little" {
   var given = Puzzle {}
   for _ in 0..5 { add_number(edit given, 100, 37) }
   given.add_cap(:of_kind("giveaway"), 1)
-  expect quick_selection(given, each(0..6)).cost <= 60
+  expect selection_for(given, each(0..6), max_steps).cost <= 60
 }
 
 test "a giveaway is left for the number that has no other clue, and the rest get bounds" {
@@ -58,7 +55,7 @@ test "a giveaway is left for the number that has no other clue, and the rest get
   add_number(edit given, 5000, 1850)
   add_number(edit given, 2, 1, bound_cost: none, has_weak_clues: false)
   given.add_cap(:of_kind("giveaway"), 1)
-  expect quick_selection(given, each(0..3)).cost == 11
+  expect selection_for(given, each(0..3), max_steps).cost == 11
 }
 
 test "a pool that needs a banned clue isn't called insufficient" (seed: Int) {
@@ -108,6 +105,6 @@ test "a cap on a kind does about as well as the best way of deleting clues by ha
     else => {}
   }
 
-  capped = quick_selection(given, seed)
+  capped = selection_for(given, seed, max_steps)
   expect capped.cost <= 2 * best.cost + 10 and capped.clues.size <= 2 * best.clues.size + 15
 }

@@ -2,11 +2,11 @@
 
 import random
 
-import clues { Options, Outcome, Puzzle }
+import clues { Puzzle }
 import clues/condition { Condition, Variable }
 import clues/span
 
-import ./controls { positions }
+import ./helpers/outcomes { outcome_for, positions, selection_for }
 
 // That's about a second's worth in a built program.
 const max_steps = 10_000_000
@@ -22,10 +22,6 @@ fn receipt(counts: [Int], total: Int) -> Condition {
   condition.weighted_sum(terms, span.exactly(total))
 }
 
-fn quick_outcome(given: Puzzle, seed: Int) -> Outcome {
-  clues.choose(given, Options { seed, max_steps })
-}
-
 test "six prices up to 1,000 are settled by five of six receipts" {
   var given = priced([199, 350, 125, 480, 275, 640], 1000)
   given.add_clue("", receipt([2, 1, 3, 1, 4, 2], 3983))
@@ -34,7 +30,7 @@ test "six prices up to 1,000 are settled by five of six receipts" {
   given.add_clue("", receipt([4, 1, 2, 3, 1, 3], 5031))
   given.add_clue("", receipt([1, 4, 3, 1, 2, 2], 4284))
   given.add_clue("", receipt([2, 2, 4, 3, 3, 1], 4503))
-  expect quick_outcome(given, each(0..3)) is :unique(selection)
+  expect outcome_for(given, each(0..3), max_steps) is :unique(selection)
     and positions(selection) == [0, 1, 2, 3, 4]
 }
 
@@ -46,10 +42,10 @@ test "five prices up to 10,000 need all five receipts" {
   given.add_clue("", receipt([3, 5, 4, 1, 2], 45497))
   given.add_clue("", receipt([4, 3, 5, 2, 1], 44846))
   seed = each(0..3)
-  expect quick_outcome(given, seed) is :unique(selection) and selection.clues.size == 5
+  expect outcome_for(given, seed, max_steps) is :unique(selection) and selection.clues.size == 5
 
   given.pool.pop()
-  expect quick_outcome(given, seed) is :insufficient(shortfall)
+  expect outcome_for(given, seed, max_steps) is :insufficient(shortfall)
     and shortfall.rival != given.answer()
     and given.pool.all(clue => clue.condition.holds(shortfall.rival.values))
 }
@@ -73,7 +69,7 @@ test "any exercise of that size is quick, however its totals are given" (seed: I
     }
   }
 
-  expect quick_outcome(given, seed) is :unique(_) | :insufficient(_)
+  expect outcome_for(given, seed, max_steps) is :unique(_) | :insufficient(_)
 }
 
 test "three required receipts are all spare if any two give the third" (seed: Int) {
@@ -82,7 +78,7 @@ test "three required receipts are all spare if any two give the third" (seed: In
   given.add_clue("", receipt([1, 2, 3], 1274), is_required: true)
   given.add_clue("", receipt([2, 3, 4], 1948), is_required: true)
   given.add_clue("", receipt([2, 1, 1], 873))
-  :unique(selection) = quick_outcome(given, seed) else panic("the receipts are enough")
+  selection = selection_for(given, seed, max_steps)
   expect positions(selection) == [0, 1, 2, 3]
   expect selection.clues[..3].all(clue => clue.is_spare())
 

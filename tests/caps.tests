@@ -1,66 +1,11 @@
-// Required clues, kinds and caps, as a caller sees them.
+// Kinds and caps, and how required clues count toward them, as a caller sees them.
 
-import clues { InvalidPuzzle, Options, Outcome, Puzzle, Selection, Shortfall, Solution }
-import clues/condition { Variable, has_value, negation }
+import clues { Options, Puzzle, Shortfall, Solution }
+import clues/condition { has_value }
 import clues/span
 
-const x = Variable { index: 0 }
-
-// A number from 1 to 4, which is meant to be 1.
-pub fn one_of_four(required: [Size] = [], tied: [Size] = [], favorites: [Size] = []) -> Puzzle {
-  var given = Puzzle {}
-  _ = given.add_variable("x", 1, 4, answer: 1)
-  for wrong in 2..=4 {
-    given.add_clue("x isn't {wrong}", negation(has_value(x, wrong)), kinds: ["negative"])
-  }
-
-  given.add_clue("x is at most 2", condition.within(x, span.at_most(2)), cost: 5)
-  given.add_clue("x is 1", has_value(x, 1), cost: 9, kinds: ["direct"])
-  for position in required { given.pool[position].is_required = true }
-  for position in tied { given.pool[position].tie = 1 }
-  for position in favorites { given.pool[position].is_favorite = true }
-  given
-}
-
-pub fn outcome_for(given: Puzzle, seed: Int) -> Outcome { clues.choose(given, Options { seed }) }
-
-pub fn selection_for(given: Puzzle, seed: Int) -> Selection {
-  :unique(selection) = outcome_for(given, seed) else panic("some allowed choice is enough")
-  selection
-}
-
-pub fn positions(selection: Selection) -> List<Size> { selection.clues.map(clue => clue.position) }
-
-// The value of x in each clue's rival.
-pub fn rival_values(selection: Selection) -> List<Int?> {
-  selection.clues.map(clue => clue.rival.map(rival => rival.value(x)))
-}
-
-test "a required clue is kept, and is marked if it's spare" (seed: Int) {
-  selection = selection_for(one_of_four(required: [1, 4]), seed)
-  expect positions(selection) == [1, 4] and selection.cost == 10
-  expect selection.clues.map(clue => clue.is_spare()) == [true, false]
-  expect rival_values(selection) is [none, some(2 | 4)]
-}
-
-test "a required clue brings its tie, and has a rival if it's needed" (seed: Int) {
-  selection = selection_for(one_of_four(required: [1], tied: [1, 2]), seed)
-  expect positions(selection) == [0, 1, 2] and selection.cost == 3
-  expect rival_values(selection) is [some(2), some(3 | 4), some(3 | 4)]
-  expect selection.clues[1].rival == selection.clues[2].rival
-}
-
-test "required clues that each make the others spare are all marked" (seed: Int) {
-  selection = selection_for(one_of_four(required: [0, 3, 4]), seed)
-  expect positions(selection) == [0, 3, 4] and selection.clues.all(clue => clue.is_spare())
-}
-
-test "a required clue that's tied to a false one is refused" {
-  var given = one_of_four(required: [2], tied: [2])
-  given.add_clue("x is 3", has_value(x, 3), tie: 1)
-  expect clues.choose(given) fails InvalidPuzzle.false_required_clue(2)
-  expect clues.choose(given, Options { max_steps: 0 }) fails InvalidPuzzle.false_required_clue(2)
-}
+import ./helpers/outcomes { outcome_for, positions, selection_for }
+import ./helpers/small_puzzle { impasse_for, one_of_four, rival_values, x }
 
 test "a pool that isn't enough is reported as such, whatever the caps" (seed: Int) {
   var given = one_of_four(required: [0])
@@ -68,12 +13,6 @@ test "a pool that isn't enough is reported as such, whatever the caps" (seed: In
   if each(true, false) { given.add_cap(:all_clues, 0) }
   expect outcome_for(given, seed)
     == :insufficient(Shortfall { rival: Solution { values: [4] }, set_aside: [] })
-}
-
-// The values of x in the rivals that show that the caps can't be met.
-pub fn impasse_for(given: Puzzle, seed: Int) -> List<Int> {
-  :caps_unmet(impasse) = outcome_for(given, seed) else panic("no allowed choice is enough")
-  impasse.rivals.map(rival => rival.value(x)).sorted()
 }
 
 test "caps on kinds are kept" (seed: Int) {
