@@ -1,10 +1,10 @@
 // Compares favorites with what a writer would do by hand, on small random puzzles: require them,
 // and strike out those that come back marked as spare.
 
-import ./capping { is_kept, puzzle_with_favorites, usable_and_compulsory }
 import ./clues { Options, Outcome }
-import ./samples
+import ./tests/helpers/model { compulsory_clues, is_within, solutions, usable_clues }
 import ./tests/helpers/outcomes { positions }
+import ./tests/helpers/samples { puzzle_with_favorites }
 
 fn without_favorites(take given: Puzzle) -> Puzzle {
   for edit clue in given.pool { clue.is_favorite = false }
@@ -12,7 +12,7 @@ fn without_favorites(take given: Puzzle) -> Puzzle {
 }
 
 fn with_favorites_required(take given: Puzzle) -> Puzzle {
-  (usable, _) = usable_and_compulsory(given)
+  usable = usable_clues(given)
   for position in usable {
     if given.pool[position].is_favorite { given.pool[position].is_required = true }
   }
@@ -23,7 +23,7 @@ fn with_favorites_required(take given: Puzzle) -> Puzzle {
 // Whether the clues that the seed gives with no caps keep them anyway.
 fn fits_already(given: Puzzle, seed: Int) -> Bool {
   clues.choose(Puzzle { ..given, caps: [] }, Options { seed }) is :unique(selection)
-    and given.caps.all(cap => is_kept(cap, given, positions(selection)))
+    and given.caps.all(cap => is_within(cap, given, positions(selection)))
 }
 
 // The clues before and after striking out. Returns none if requiring the favorites gives no choice.
@@ -32,12 +32,12 @@ fn by_hand(given: Puzzle, seed: Int) -> (List<Int>, List<Int>)? {
   if fits_already(given, seed) { insisting.caps.clear() }
   outcome = clues.choose(insisting, Options { seed })
   :unique(selection) = outcome else return none
-  (_, compulsory) = usable_and_compulsory(given)
+  compulsory = compulsory_clues(given)
   left = selection.clues.filter(clue => not clue.is_spare() or compulsory.has(clue.position))
   (positions(selection), left.map(clue => Int(clue.position)))
 }
 
-fn is_enough(given: Puzzle, choice: [Int]) -> Bool { samples.solutions(given, choice).size == 1 }
+fn is_enough(given: Puzzle, choice: [Int]) -> Bool { solutions(given, choice).size == 1 }
 
 test "favorites are chosen as if they were required, less those that are spare" (seed: Int) {
   set_time_limit(120s)
@@ -61,7 +61,7 @@ test "caps never change a choice that already keeps them, with favorites or with
   uncapped = clues.choose(Puzzle { ..given, caps: [] }, Options { seed })
   :unique(selection) = uncapped else return
   for edit cap in given.caps {
-    while not is_kept(cap, marked, positions(selection)) { cap.limit += 1 }
+    while not is_within(cap, marked, positions(selection)) { cap.limit += 1 }
   }
 
   expect clues.choose(given, Options { seed }) == uncapped

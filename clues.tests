@@ -1,9 +1,10 @@
 import random
 
 import ./condition { Condition, Variable }
-import ./samples { go_together, random_puzzle, solutions }
 import ./span { Span }
+import ./tests/helpers/model { go_together, set_aside_clues, solutions, usable_clues }
 import ./tests/helpers/outcomes { selection_for }
+import ./tests/helpers/samples { random_puzzle }
 import ./pruning
 import ./picking
 
@@ -142,16 +143,11 @@ test "a user's test isn't called on an answer that's out of range" {
 test "the outcome stands up to trying every assignment" (seed: Int) {
   given = random_puzzle(seed)
   answer = given.answer().values
-  everything = List.filled_by(given.pool.size, position => position)
-  usable = everything.filter(a => {
-    everything.all(b => not go_together(given, a, b) or given.pool[b].condition.holds(answer))
-  })
-
-  unusable = everything.filter(position => not usable.has(position))
+  (usable, unusable) = (usable_clues(given), set_aside_clues(given))
   match choose(given, Options { seed }) {
     :insufficient(Shortfall { rival, set_aside }) => {
       expect rival.values != answer and solutions(given, usable).has(rival.values)
-      expect set_aside.map(position => Int(position)) == unusable
+      expect set_aside == unusable
     }
     :caps_unmet(_) => panic("there are no caps")
     :unique(Selection { clues, cost, set_aside }) => {
@@ -159,7 +155,7 @@ test "the outcome stands up to trying every assignment" (seed: Int) {
       expect solutions(given, chosen) == [answer]
       expect chosen == usable.filter(a => chosen.any(b => go_together(given, a, b)))
       expect cost == chosen.sum(position => Int(given.pool[position].cost))
-      expect set_aside.map(position => Int(position)) == unusable
+      expect set_aside == unusable
       for ChosenClue { position, text, rival } in clues {
         others = chosen.filter(other => not go_together(given, other, position))
         expect rival is some(Solution { values })

@@ -1,4 +1,4 @@
-import ./samples
+import ./tests/helpers/samples
 
 const x = Variable { index: 0 }
 const y = Variable { index: 1 }

@@ -1,7 +1,8 @@
 import random
 
 import ../condition
-import ../samples
+import ../tests/helpers/model
+import ../tests/helpers/samples
 
 test "a pair leaves exactly the values that have a partner" (seed: Int, holes: (u64, u64)) {
   var rng = random.new(seed)
@@ -12,7 +13,7 @@ test "a pair leaves exactly the values that have a partner" (seed: Int, holes: (
     Domain.of(ranges[1]).intersection(Domain.of_bits(1, ~holes.1)) else return,
   ]
 
-  fitting = samples.assignments(ranges).filter(values => {
+  fitting = model.assignments(ranges).filter(values => {
     domains[0].has(values[0]) and domains[1].has(values[1]) and rule.holds(values)
   })
 

@@ -1,6 +1,7 @@
 import random
 
-import ../samples
+import ../tests/helpers/model
+import ../tests/helpers/samples
 
 const x = Variable { index: 0 }
 const y = Variable { index: 1 }
@@ -95,7 +96,7 @@ test "reasoning never loses an assignment that fits" (seed: Int) {
   wanted = rng.chance(0.5)
   var found = List<Deduction>()
   is_possible = deduce(goal, wanted, domains, edit found)
-  for values in samples.assignments(ranges) {
+  for values in model.assignments(ranges) {
     if not indexes(values).all(index => domains[index].has(values[index])) { continue }
     expect verdict is none or verdict == goal.holds(values)
     if goal.holds(values) == wanted {

@@ -1,7 +1,8 @@
 import random
 
 import ../condition { Variable }
-import ../samples
+import ../tests/helpers/model
+import ../tests/helpers/samples
 
 fn rival_of(ranges: [Span], answer: [Int], conditions: [Condition], aim: Aim) -> List<Int>? {
   var effort = Effort.new(0, none)
@@ -13,7 +14,7 @@ test "a rival is found exactly when trying everything finds one" (seed: Int, aim
   ranges = samples.random_ranges(edit rng)
   answer = ranges.map(range => samples.random_value(edit rng, range))
   conditions = List.filled_by(rng.below(4), _ => samples.random_condition(edit rng, ranges))
-  rivals = samples.assignments(ranges).filter(values => {
+  rivals = model.assignments(ranges).filter(values => {
     values != answer and conditions.all(rule => rule.holds(values))
   })
 

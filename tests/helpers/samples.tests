@@ -1,10 +1,12 @@
-// Small random puzzles, and a plain way to solve them, for the other tests.
+// Small random conditions and puzzles.
 
 import random { Rng }
 
-import ./condition { Condition, Term, Variable }
-import ./puzzle { Puzzle }
-import ./span { Span }
+import clues { Puzzle }
+import clues/condition { Condition, Term, Variable }
+import clues/span { Span }
+
+import ./model { assignments }
 
 // Between one and four ranges. Now and then one is wider than a domain's window.
 pub fn random_ranges(edit rng: Rng) -> List<Span> {
@@ -86,18 +88,6 @@ fn span_near(edit rng: Rng, number: Int) -> Span {
   }
 }
 
-// Every way to give each variable a value from its range.
-pub fn assignments(ranges: [Span]) -> List<List<Int>> {
-  var all: List<List<Int>> = [[]]
-  for range in ranges {
-    all = all.flat_map(
-      start => List.filled_by(range.high - range.low + 1, k => start + [range.low + k])
-    )
-  }
-
-  all
-}
-
 pub fn random_puzzle(seed: Int) -> Puzzle {
   var rng = random.new(seed), given = Puzzle {}
   ranges = random_ranges(edit rng)
@@ -121,14 +111,47 @@ pub fn random_puzzle(seed: Int) -> Puzzle {
   given
 }
 
-// Every solution that the rules and these clues allow, found by trying everything.
-pub fn solutions(given: Puzzle, positions: [Int]) -> List<List<Int>> {
-  assignments(given.unknowns.map(unknown => unknown.range)).filter(values => {
-    given.rules.all(rule => rule.holds(values))
-      and positions.all(position => given.pool[position].condition.holds(values))
-  })
+pub const kinds: List<Text> = ["a", "b", "c"]
+
+// Most of its clues rule out a few assignments each, so that it takes several to leave one.
+pub fn capped_puzzle(seed: Int) -> Puzzle {
+  var rng = random.new(seed), given = Puzzle {}
+  for _ in 0..2 + rng.below(2) {
+    _ = given.add_variable("", 0, 1 + rng.below(2), rng.below(2))
+  }
+
+  ranges = given.unknowns.map(unknown => unknown.range)
+  variables = List.filled_by(ranges.size, index => Variable { index })
+  answer = given.answer().values
+  rule = random_condition(edit rng, ranges)
+  if rule.holds(answer) { given.add_rule(rule) }
+  for _ in 0..6 + rng.below(4) {
+    rows = assignments(ranges).filter(row => rng.chance(if row == answer { 0.95 } else { 0.35 }))
+    given.add_clue(
+      "",
+      condition.one_of_rows(variables, rows),
+      cost: u32(rng.below(6)),
+      tie: if rng.chance(0.3) { rng.below(2) } else { none },
+      is_required: rng.chance(0.05),
+      kinds: List.filled_by(rng.below(3), _ => kinds[rng.below(3)]),
+    )
+  }
+
+  for _ in 0..1 + rng.below(4) {
+    match rng.below(4) {
+      0 => given.add_cap(:all_clues, rng.below(6))
+      1 => given.add_cap(:total_cost, rng.below(15))
+      else => given.add_cap(:of_kind(kinds[rng.below(3)]), rng.below(3))
+    }
+  }
+
+  given
 }
 
-pub fn go_together(given: Puzzle, a: Int, b: Int) -> Bool {
-  a == b or given.pool[a].tie is not none and given.pool[a].tie == given.pool[b].tie
+// The same puzzle with some favorites, which may be few of its clues or nearly all.
+pub fn puzzle_with_favorites(seed: Int) -> Puzzle {
+  var rng = random.new(~seed), given = capped_puzzle(seed)
+  share = rng.float()
+  for edit clue in given.pool { clue.is_favorite = rng.chance(share) }
+  given
 }
