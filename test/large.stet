@@ -6,35 +6,8 @@ import random
 import clues/condition { Variable }
 import clues/span
 
-import ../demo/sudoku
-
-fn large_sudoku() -> Puzzle {
-  var rng = random.new(1)
-  sudoku.puzzle_for(sudoku.random_grid(4, edit rng), 4)
-}
-
-// Houses in a row, with as many kinds of thing as houses, and one of each kind in each house.
-fn logic_grid(houses: Int) -> Puzzle {
-  var rng = random.new(1), puzzle = Puzzle {}, things = List<Variable>()
-  for _ in 0..houses {
-    var homes = List.filled_by(houses, home => home)
-    rng.shuffle(edit homes)
-    kind = homes.map(home => puzzle.add_variable("thing", 0, houses - 1, home))
-    puzzle.add_rule(condition.all_different(kind))
-    things.extend(kind)
-  }
-
-  for a in things {
-    for b in things {
-      puzzle.add_clue("same house", condition.same(a, b), cost: 3)
-      puzzle.add_clue("next door", condition.apart(a, b, 1), cost: 2)
-      puzzle.add_clue("to the left", condition.less(a, b), cost: 2)
-      puzzle.add_clue("other house", condition.negation(condition.same(a, b)))
-    }
-  }
-
-  puzzle
-}
+import ../tests/helpers/logic_grids { shuffled_grid }
+import ../tests/helpers/sudokus { shuffled_sudoku }
 
 // Each cell is filled or empty, and a clue counts the filled ones in a 3 by 3 block.
 fn mosaic(side: Int) -> Puzzle {
@@ -97,8 +70,8 @@ fn passes(name: Str, puzzle: Puzzle, most_clues: Int) -> Bool {
 
 fn main() -> u8 {
   results = [
-    passes("16 by 16 sudoku", large_sudoku(), 100),
-    passes("7 by 7 logic grid", logic_grid(7), 70),
+    passes("16 by 16 sudoku", shuffled_sudoku(4), 100),
+    passes("7 by 7 logic grid", shuffled_grid(7), 70),
     passes("15 by 15 mosaic", mosaic(15), 100),
     passes("widest number", widest_number(), 2),
   ]

@@ -6,7 +6,7 @@ import random
 import clues/condition { Condition, Variable, has_value, negation }
 import clues/span
 
-import ../demo/sudoku
+import ../tests/helpers/sudokus { shuffled_sudoku }
 
 const max_steps = 1_000_000
 
@@ -16,11 +16,6 @@ const slack = 4
 
 // Other work on the machine can hold up any one try.
 const tries = 3
-
-fn large_sudoku() -> Puzzle {
-  var rng = random.new(1)
-  sudoku.puzzle_for(sudoku.random_grid(5, edit rng), 5)
-}
 
 // Variables from 0 to `high` that are all meant to be 0.
 fn zeros(edit puzzle: Puzzle, count: Size, high: Int) -> List<Variable> {
@@ -388,7 +383,7 @@ fn passes(name: Str, puzzle: Puzzle, usual: Duration) -> Bool {
 }
 
 fn main() -> u8 {
-  usual = wait_for(large_sudoku()) else panic("a 25 by 25 sudoku takes far more steps")
+  usual = wait_for(shuffled_sudoku(5)) else panic("a 25 by 25 sudoku takes far more steps")
   results = [
     passes("100,000 rows of three", many_rows(3, 99), usual),
     passes("100,000 rows of two", many_rows(2, 63), usual),

@@ -1,5 +1,7 @@
 // The sudokus that tests and scripts share. Each cell's clue is tied to the opposite cell's.
 
+import random
+
 import clues { Puzzle }
 
 import /demo/sudoku
@@ -19,4 +21,10 @@ pub fn spread_sudoku(givens: Size) -> Puzzle {
   for box in 0..9 { puzzle.add_cap(:of_kind("box {box}"), 3) }
   puzzle.add_cap(:all_clues, givens)
   puzzle
+}
+
+// A sudoku whose boxes have this side, so 4 gives 16 by 16. Every call shuffles it the same way.
+pub fn shuffled_sudoku(box: Int) -> Puzzle {
+  var rng = random.new(1)
+  sudoku.puzzle_for(sudoku.random_grid(box, edit rng), box)
 }
