@@ -3,6 +3,7 @@
 import clues { Puzzle, Shortfall, Solution }
 import clues/condition { has_value }
 
+import ./helpers/logic_grids { mixed_grid }
 import ./helpers/outcomes { outcome_for, positions, selection_for }
 import ./helpers/small_puzzle { impasse_for, one_of_four, rival_values, x }
 import ./helpers/sudokus { fixed_sudoku, spread_sudoku }
@@ -135,4 +136,18 @@ test "caps are met around a favorite just as they are if it's required" {
 
   needed = selection_for(requiring, seed).clues.filter(clue => not clue.is_spare())
   expect positions(selection_for(favoring, seed)) == needed.map(clue => Int(clue.position))
+}
+
+// Nor may that try's steps lengthen the search for cheaper clues. A longer one would draw more
+// random numbers, and so change the rivals even if it found nothing.
+test "the other clues get the same rivals around a favorite as they do if it's required" {
+  seed = each(0..5)
+  var favoring = mixed_grid(), requiring = mixed_grid()
+  favoring.pool[0].is_favorite = true
+  requiring.pool[0].is_required = true
+  others = [favoring, requiring].map(given => {
+    selection_for(given, seed).clues.filter(clue => not requiring.pool[clue.position].is_required)
+  })
+
+  expect others[0] == others[1]
 }
