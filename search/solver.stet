@@ -11,9 +11,7 @@ import ./board { Board }
 import ./deduction { Deduction, fits, survives }
 import ./effort { Effort, items_per_step }
 import ./elimination
-import ./hub
-import ./pair { Pair }
-import ./reasoning
+import ./tactic { Tactic }
 import ./workload
 
 // How many dead ends the first try may meet. Each later try may meet twice as many.
@@ -30,8 +28,7 @@ pub type Solver {
   pub readonly ranges: List<Span>,
   pub readonly answer: List<Int>,
   pub readonly conditions: List<Condition>,
-  pairs: List<Pair?>,          // A sharper form of each condition that has one.
-  hubs: List<Variable?>,       // The variable that all of a condition's alternatives name.
+  tactics: List<Tactic>,       // How to reason on each condition.
   scopes: List<List<Size>>,    // The variables of each condition.
   watchers: List<List<Size>>,  // The conditions on each variable.
   look_items: List<Size>,      // The work of looking at each condition.
@@ -55,25 +52,21 @@ pub fn Solver.new(
   claim effort.max_steps == old effort.max_steps and (succeeds or effort.max_steps is not none)
 
   effort.handle(4 * ranges.size)
-  var pairs = List<Pair?>(), scopes = List<List<Size>>(), look_items = List<Size>()
-  var watchers = List.filled(ranges.size, List<Size>()), hubs = List<Variable?>()
+  var tactics = List<Tactic>(), scopes = List<List<Size>>(), look_items = List<Size>()
+  var watchers = List.filled(ranges.size, List<Size>())
   for position, rule in conditions {
     items = workload.to_look_at(rule, ranges)
     effort.handle(workload.to_set_up(items))
     scope = scope_of(rule)
     for index in scope { watchers[index].push(position) }
-    both = Pair.of(rule, scope, ranges, edit effort)
-    shared = if both is none { hub.of(rule) } else { none }
-    look_items.push(
-      if both is not none { 0 } else if shared is not none { 2 * items } else { items }
-    )
-    hubs.push(shared)
-    pairs.push(both)
+    chosen = Tactic.of(rule, scope, ranges, edit effort)
+    look_items.push(chosen.look_items(items))
+    tactics.push(chosen)
     scopes.push(scope)
   }
 
   test_items = conditions.sum(rule => workload.to_test(rule))
-  Solver { ranges, answer, conditions, pairs, hubs, scopes, watchers, look_items, test_items }
+  Solver { ranges, answer, conditions, tactics, scopes, watchers, look_items, test_items }
 }
 
 // The indexes of a condition's variables, each once.
@@ -216,16 +209,8 @@ fn Solver.settle(self, edit state: Board, edit agenda: Agenda, edit effort: Effo
     effort.take_steps(1)
     effort.handle(@look_items[position])
     found.clear()
-    is_possible = match @pairs[position] {
-      some(both) => both.deduce(state.domains, edit found)
-      none => reasoning.deduce(@conditions[position], true, state.domains, edit found)
-    }
-
+    is_possible = @tactics[position].deduce(@conditions[position], state.domains, edit found)
     if not is_possible { return position }
-    if @hubs[position] is some(shared) {
-      hub.deduce(@conditions[position], shared, state.domains, edit found)
-    }
-
     effort.handle(workload.to_apply(found.size))
     for Deduction { variable, allowed } in found {
       match state.narrow(variable.index, allowed) {
@@ -300,16 +285,10 @@ pub spec fn Solver.is_rival(self, values: [Int]) -> Bool {
 // This package uses conditions such as this one, and no `proved require` or claim on a type. An
 // importer would have to prove those again, and couldn't if a test of theirs might panic.
 pub spec fn Solver.is_sound(self) -> Bool {
-  are_in(@answer, @ranges) and are_faithful(@pairs, @conditions, @ranges)
+  are_in(@answer, @ranges) and are_faithful(@tactics, @conditions, @ranges)
 }
 
-// Each pair allows all that its condition does.
-spec fn are_faithful(pairs: [Pair?], conditions: [Condition], ranges: [Span]) -> Bool {
-  pairs.size == conditions.size and every at, rule in conditions {
-    every values: List<Int> {
-      if pairs[at] is some(both) and are_in(values, ranges) and rule.is_true(values) {
-        both.allows(values)
-      }
-    }
-  }
+spec fn are_faithful(tactics: [Tactic], conditions: [Condition], ranges: [Span]) -> Bool {
+  tactics.size == conditions.size
+    and every at, rule in conditions { tactics[at].is_faithful_to(rule, ranges) }
 }
