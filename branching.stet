@@ -12,6 +12,7 @@ import ./progress { Progress, are_good }
 import ./puzzle { Puzzle, is_marked }
 import ./rival_search { fits_all, leaves_no_rival }
 import ./search/effort { Effort }
+import ./search/workload
 
 // `against` has the positions of the bundles that rule it out.
 pub data Rival { values: List<Int>, against: List<Size> }
@@ -167,7 +168,7 @@ fn Branch.narrow(
   claim effort.max_steps == old effort.max_steps and (succeeds or effort.max_steps is not none)
 
   effort.take_steps(1)
-  effort.handle(4 * @is_taken.size)
+  effort.handle(workload.to_split(@is_taken.size))
   for capped in budgets { @bar_what_would_exceed(capped, edit effort) }
   standing = @standing(rivals, edit effort)
   if standing.any(options => options.is_empty()) { return none }
@@ -189,7 +190,7 @@ fn Branch.bar_what_would_exceed(edit self, capped: Budget, edit effort: Effort) 
   claim effort.max_steps == old effort.max_steps and (succeeds or effort.max_steps is not none)
 
   effort.take_steps(1)
-  effort.handle(@is_taken.size + 2 * capped.charges.size)
+  effort.handle(workload.to_measure(@is_taken.size, capped.charges.size))
   room = capped.room(@is_taken)
   amounts = capped.amounts(@is_taken.size)
   for position, amount in amounts {
@@ -224,7 +225,8 @@ fn Branch.has_to_exceed(self, capped: Budget, standing: [List<Size>], edit effor
 
   effort.take_steps(1)
   effort.handle(
-    @is_taken.size + 2 * capped.charges.size + standing.sum(options => 2 + options.size)
+    workload.to_measure(@is_taken.size, capped.charges.size)
+      + standing.sum(options => workload.to_scan(options.size))
   )
   amounts = capped.amounts(@is_taken.size)
   least = least_needed(standing, amounts)
@@ -310,7 +312,7 @@ fn Branch.standing(self, rivals: [Rival], edit effort: Effort) -> List<List<Size
   claim effort.max_steps == old effort.max_steps and (succeeds or effort.max_steps is not none)
 
   var standing = List<List<Size>>()
-  effort.handle(rivals.sum(rival => 8 + rival.against.size))
+  effort.handle(rivals.sum(rival => workload.to_sift(rival.against.size)))
   for rival in rivals {
     if rival.against.any(position => @is_taken[position]) { continue }
     standing.push(rival.against.filter(position => not @is_barred[position]))

@@ -119,6 +119,7 @@ fn shares_of(clue: Clue, edit effort: Effort) -> Map<Quantity, Size> {
 
   claim effort.max_steps == old effort.max_steps and (succeeds or effort.max_steps is not none)
 
+  // Every clue counts toward the two quantities that have no name.
   effort.handle(2 * workload.to_look_up(0) + clue.kinds.sum(name => workload.to_look_up(name.size)))
   var shares = Map<Quantity, Size>()
   shares[:all_clues] = 1
@@ -217,7 +218,7 @@ pub fn affordable(
   var fits = List.filled(bundle_count, true)
   for capped in budgets {
     effort.take_steps(1)
-    effort.handle(2 * (bundle_count + capped.charges.size))
+    effort.handle(workload.to_measure(bundle_count, capped.charges.size) + bundle_count)
     room = capped.room(is_taken)
     for position, amount in capped.amounts(bundle_count) {
       if amount > room { fits[position] = false }

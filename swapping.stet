@@ -13,6 +13,7 @@ import ./progress { Progress, are_good }
 import ./puzzle { Puzzle, is_marked }
 import ./rival_search
 import ./search/effort { Effort }
+import ./search/workload
 
 // The share of the prices that passes to a budget each time that it's exceeded.
 const pressure = 0.01
@@ -85,9 +86,8 @@ pub fn Walk.advance(
 
   effort.take_steps(1)
   effort.handle(
-    8 * bundles.size
-      + 4 * budget.items_in(budgets)
-      + 3 * @threats.sum(threat => 4 + threat.against.size)
+    workload.to_price(bundles.size, budget.items_in(budgets))
+      + @threats.sum(threat => workload.to_weigh(threat.against.size))
   )
   @rates.grow_to(budgets.size, 0.0)
   if budgets.find_where(capped => capped.room(@is_taken) < 0) is some(exceeded) {

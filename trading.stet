@@ -8,6 +8,7 @@ import ./pruning { Needed, positions_of }
 import ./puzzle { Puzzle }
 import ./rival_search
 import ./search/effort { Effort }
+import ./search/workload
 
 // A picked bundle, and all those that rule out the rival that it's needed for.
 data Job { holder: Size, candidates: List<Size> }
@@ -159,4 +160,4 @@ fn savings_from(jobs: [Job], bundles: [Bundle], edit effort: Effort) -> List<Int
   savings
 }
 
-fn items_in(jobs: [Job]) -> Size { jobs.sum(job => 8 + job.candidates.size) }
+fn items_in(jobs: [Job]) -> Size { jobs.sum(job => workload.to_sift(job.candidates.size)) }

@@ -97,7 +97,7 @@ fn eliminate_by(at: Size, edit equations: List<Equation>, ranges: [Span], edit e
 
   source = equations[at]
   pivot = source.terms.max_by(term => value_count(term.variable, ranges)) else return
-  effort.handle(equations.sum(equation => 2 + equation.terms.size))
+  effort.handle(equations.sum(equation => workload.to_scan(equation.terms.size)))
   for other in 0..equations.size {
     if other == at { continue }
     target = equations[other]

@@ -51,7 +51,7 @@ pub fn Solver.new(
   claim if succeeds { identical(result.conditions, old conditions) }
   claim effort.max_steps == old effort.max_steps and (succeeds or effort.max_steps is not none)
 
-  effort.handle(4 * ranges.size)
+  effort.handle(workload.to_start(ranges.size))
   var tactics = List<Tactic>(), scopes = List<List<Size>>(), look_items = List<Size>()
   var watchers = List.filled(ranges.size, List<Size>())
   for position, rule in conditions {

@@ -1,7 +1,8 @@
-// Estimates how much work a condition is, so that a large one counts as many steps.
+// Estimates how much work each job is, so that a large condition or pool counts as many steps.
 //
 // The unit is an *item*: reading one number and acting on it, which takes a few nanoseconds. The
 // estimates are for the worst case, and test/waits.stet checks that they aren't far too low.
+// Steps also decide how long some searches go on, so a new estimate can change a seed's clues.
 
 import ../condition { Condition, Variable }
 import ../span { Span }
@@ -38,6 +39,9 @@ pub fn to_look_at(rule: Condition, ranges: [Span]) -> Size {
 // miss the cache several times.
 pub fn to_apply(deduction_count: Size) -> Size { 16 * deduction_count }
 
+// Giving a new search each variable's two bounds, its answer and an empty list of its conditions.
+pub fn to_start(variable_count: Size) -> Size { 4 * variable_count }
+
 // Copying a rule into a new search and listing its variables, given the work of a look at it.
 pub fn to_set_up(look_items: Size) -> Size { 8 * list_items + 4 * look_items }
 
@@ -49,6 +53,32 @@ pub fn to_hand_out(rival: [Int], clue_count: Size) -> Size { 2 * rival.size * cl
 
 // Copying a name of this many bytes, and finding it in a Map, which may miss the cache.
 pub fn to_look_up(name_size: Size) -> Size { 8 * list_items + name_size / 4 }
+
+// Reading through one of many lists. Even an empty one takes finding its start and its size.
+pub fn to_scan(size: Size) -> Size { 2 + size }
+
+// Reading through one of many lists, and storing what's found in a new list or a set.
+pub fn to_sift(size: Size) -> Size { list_items + size }
+
+// Listing what each bundle would use of a budget, and finding the room that's left in it. Each of
+// those reads all its charges.
+pub fn to_measure(bundle_count: Size, charge_count: Size) -> Size {
+  bundle_count + 2 * charge_count
+}
+
+// Splitting a branch, which goes through the bundles about four times: to count their hits, to keep
+// the options' counts, to find the best buy and to copy the branch.
+pub fn to_split(bundle_count: Size) -> Size { 4 * bundle_count }
+
+// Pricing the bundles on a turn of swapping. That fills five lists with an entry for each bundle,
+// some by arithmetic on floats, and reads each charge up to three times. Both are rounded up.
+pub fn to_price(bundle_count: Size, budget_items: Size) -> Size {
+  8 * bundle_count + 4 * budget_items
+}
+
+// Weighing a rival on such a turn, which loops three times over the bundles against it: to see if
+// it's standing, to count the taken ones and to share out its weight. Starting a loop counts as 4.
+pub fn to_weigh(against_count: Size) -> Size { 3 * (4 + against_count) }
 
 // Working out what follows from a part, which may have to be true or false. Each of the counts
 // that it's inside judges it too, so depth multiplies the work.
