@@ -250,6 +250,15 @@ pub spec fn divide(bundles: [Bundle], pool_size: Int) -> Bool {
   }
 }
 
+// A list in code has room for 2^48 items, but one that a lemma is given has no limit. Lemmas
+// require this, which code always meets, so that each bundle's position is known to be a Size.
+// Without it they need a long search, which an importer's claim may fail to repeat.
+pub spec fn fit_in_a_list(bundles: [Bundle]) -> Bool { bundles.size <= 1 << 48 }
+
+pub spec fn are_positions(taken: [Int], bundles: [Bundle]) -> Bool {
+  every position in taken { 0 <= position < bundles.size }
+}
+
 pub spec fn marks_of(positions: [Int], count: Int) -> [Bool] {
   range_list(0, count).map(at => positions.has(at))
 }
@@ -274,7 +283,7 @@ pub proof fn required_stand_for_least_choice(given: Puzzle, bundles: [Bundle], p
     positions.has(at) == (at < bundles.size and bundles[at].is_required(given.pool))
   }
 
-  require bundles.size <= 1 << 48
+  require fit_in_a_list(bundles)
   claim stand_for(bundles, marks_of(positions, bundles.size), given.least_choice())
 
   // Both sides come down to whether the bundle has a required clue.
@@ -290,8 +299,4 @@ pub proof fn required_stand_for_least_choice(given: Puzzle, bundles: [Bundle], p
       is_marked(marks_of(positions, bundles.size), at) == positions.has(at)
     }
   }
-}
-
-pub spec fn are_positions(taken: [Int], bundles: [Bundle]) -> Bool {
-  every position in taken { 0 <= position < bundles.size }
 }

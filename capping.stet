@@ -148,7 +148,7 @@ proof fn exhausted_rivals_show_impasse(
 ) {
   require shown.size == rivals.size, every at, rival in rivals { shown[at].values == rival.values }
   require are_real(rivals, given, bundles, required)
-  require budget.match_caps(budgets, given, bundles), bundles.size <= 1 << 48
+  require budget.match_caps(budgets, given, bundles), bundle.fit_in_a_list(bundles)
   require within_budgets(budgets, marks_of(required, bundles.size))
   require every is_taken: List<Bool> {
     if within_budgets(budgets, is_taken)

@@ -119,7 +119,7 @@ proof fn impasse_holds_of_clues(
     required.has(at) == (at < bundles.size and bundles[at].is_required(given.pool))
   }
 
-  require bundles.size <= 1 << 48
+  require bundle.fit_in_a_list(bundles)
   require finding.show_impasse(rivals, given, bundles, required)
   claim defeat_every_allowed_choice(given, rivals)
   claim are_fit_to_show(given, rivals)
@@ -158,7 +158,7 @@ proof fn favorites_hold_of_clues(
   }
 
   require every entry in judged { pinned.has(entry.bundle) or entry.is_one_of(needed) }
-  require are_members(chosen, judged, bundles), bundles.size <= 1 << 48
+  require are_members(chosen, judged, bundles), bundle.fit_in_a_list(bundles)
   claim if choosing.only_fill_gaps(needed, given, bundles, pinned) {
     puts_favorites_first(given, chosen)
   }
