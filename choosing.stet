@@ -1,9 +1,9 @@
 // Puts the searches in order: it picks bundles, prunes them and then meets the caps. It does that
 // around the favorites if it can.
 
-import ./bundle { Bundle, are_positions, marks_of }
+import ./bundle { Bundle, are_positions }
 import ./capping
-import ./finding { Finding }
+import ./finding { Finding, within_caps }
 import ./picking
 import ./pruning { Needed, are_pruned, positions_of }
 import ./puzzle { Puzzle, is_marked }
@@ -61,8 +61,6 @@ fn around(
 
   // In the pool's order, a seed gives the same search as if they really were required.
   pinned = (required + favorites).sorted()
-  prove marks_of(pinned, bundles.size) == marks_of(required + favorites, bundles.size)
-
   started_at = effort.steps
   var picked = List<Size>()
   survivor = picking.pick(given, bundles, [], pinned, edit picked, edit effort)
@@ -73,52 +71,46 @@ fn around(
   prove if is_ready { are_pruned(given, bundles, required + favorites, uncapped) }
 
   // Meeting the caps counts every favorite, so first see if it's enough to drop the spare ones.
-  if not favorites.is_empty() {
-    fitting = effort.tentatively(
-      (edit trial) => with_helpful_within_caps(
-        given,
-        bundles,
-        required,
-        favorites,
-        uncapped,
-        edit trial,
-      )
-    )
-    if fitting is some(needed) { return :unique(needed) }
-  }
+  fitting = try_uncapped(given, bundles, required, favorites, uncapped, edit effort)
+  if fitting is some(needed) { return :unique(needed) }
 
   found = capping.meet_caps(given, bundles, pinned, uncapped, uncapped_steps, edit effort)
-  :unique(others) = found else return found
-  prove if is_ready { are_pruned(given, bundles, required + favorites, others) }
-
-  spec with_every_favorite = pinned + positions_of(others)
-  capped = with_helpful(given, bundles, required, favorites, others, edit effort)
-  prove if is_ready {
-    finding.within_caps(given, bundles, required + positions_of(capped))
-  } by {
-    capping.fewer_are_within_caps(
-      given,
-      bundles,
-      required + positions_of(capped),
-      with_every_favorite,
-    )
+  prove if is_ready { found.is_sound(given, bundles, required + favorites) } by {
+    finding.order_is_ignored(found, given, bundles, pinned, required + favorites)
   }
 
-  :unique(capped)
+  :unique(others) = found else return found
+  :unique(with_helpful(given, bundles, required, favorites, others, edit effort))
 }
 
-// Like `with_helpful`, but returns none if that would exceed a cap.
-fn with_helpful_within_caps(
+// Returns the uncapped bundles with the favorites that aren't spare, if those keep the caps. If
+// they don't, meeting the caps has to go just as it would for required clues, so this is tentative.
+fn try_uncapped(
   given: Puzzle,
   bundles: [Bundle],
   required: [Size],
   favorites: [Size],
-  others: [Needed],
+  uncapped: [Needed],
   edit effort: Effort,
 ) -> List<Needed>? {
-  needed = with_helpful(given, bundles, required, favorites, others, edit effort)
-  chosen = required + needed.map(entry => entry.bundle)
-  if capping.are_within_caps(given, bundles, chosen, edit effort) { needed } else { none }
+  spec is_ready =
+    given.has_answer_in_range() and are_pruned(given, bundles, required + favorites, uncapped)
+
+  claim if is_ready and succeeds and result is some(entries) {
+    are_pruned(given, bundles, required, entries)
+      and within_caps(given, bundles, required + positions_of(entries))
+      and only_fill_gaps(entries, given, bundles, required + favorites)
+  }
+
+  claim effort.max_steps == old effort.max_steps and (succeeds or effort.max_steps is not none)
+
+  // There's nothing to drop, and `meet_caps` makes the same check.
+  if favorites.is_empty() { return none }
+  effort.tentatively((edit trial) => {
+    needed = with_helpful(given, bundles, required, favorites, uncapped, edit trial)
+    taken = required + needed.map(entry => entry.bundle)
+    if capping.are_within_caps(given, bundles, taken, edit trial) { some(needed) } else { none }
+  })
 }
 
 // Adds the favorites that aren't spare to the other bundles that were needed when they were pinned.
@@ -132,8 +124,14 @@ fn with_helpful(
 ) -> List<Needed> {
   spec pinned = required + favorites
   spec is_ready = given.has_answer_in_range() and are_pruned(given, bundles, pinned, old others)
+  spec before = pinned + positions_of(old others)
+  spec was_within_caps =
+    bundle.divide(bundles, given.pool.size) and within_caps(given, bundles, before)
 
   claim if is_ready and succeeds { are_pruned(given, bundles, required, result) }
+  claim if succeeds and was_within_caps {
+    within_caps(given, bundles, required + positions_of(result))
+  }
 
   claim if succeeds {
     every entry in result { favorites.has(entry.bundle) or (old others).has(entry) }
@@ -147,6 +145,11 @@ fn with_helpful(
   helpful = pruning.prune(given, bundles, settled, favorites, edit effort)
   prove if is_ready { are_pruned(given, bundles, required, others + helpful) } by {
     both_are_pruned(given, bundles, required, pinned, others, helpful)
+  }
+
+  spec after = required + positions_of(others + helpful)
+  prove if was_within_caps { within_caps(given, bundles, after) } by {
+    capping.fewer_are_within_caps(given, bundles, after, before)
   }
 
   others + helpful

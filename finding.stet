@@ -62,3 +62,23 @@ pub spec fn slips_past(values: [Int], is_taken: [Bool], given: Puzzle, bundles: 
     if is_marked(is_taken, at) { tied.is_true(given.pool, values) }
   }
 }
+
+// A finding depends on which bundles are required, and not on their order.
+pub proof fn order_is_ignored(
+  found: Finding,
+  given: Puzzle,
+  bundles: [Bundle],
+  required: [Int],
+  reordered: [Int],
+) {
+  require every position: Int { required.has(position) == reordered.has(position) }
+  require found.is_sound(given, bundles, required), bundle.fit_in_a_list(bundles)
+  claim found.is_sound(given, bundles, reordered)
+
+  // The caps only see them as a combination, which has no order.
+  prove marks_of(required, bundles.size) == marks_of(reordered, bundles.size)
+  prove if found is :unique(needed) {
+    marks_of(required + positions_of(needed), bundles.size)
+      == marks_of(reordered + positions_of(needed), bundles.size)
+  }
+}
