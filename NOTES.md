@@ -17,15 +17,29 @@ None.
 11. Caps never change a choice that already keeps them. That's the choice that the seed gives with no caps, once any spare favorites are left out.
 
 ## Other rules
-- Two solutions are different if any variable differs. There are no helper variables that don't count.
+Choosing
 - A cost of 0 is allowed, and a free clue or tie is still dropped if it's spare, unless it's required.
 - Spare clues and ties are dropped dearest first, with every favorite in place. Spare favorites go next, and of two that cost the same, the earlier in the pool goes first.
-- A tie is a favorite if any of its clues is.
-- A negative cap is the caller's mistake, and panics.
-- Two kinds are the same only if their names match exactly, including case.
-- The rivals that show that the caps can't be met needn't be the fewest that would.
-- `apart` ignores the sign of its distance.
+- Required clues are judged last, each against all the other clues that remain, so two that say the same are both marked as spare.
 - If the rules alone leave one answer, the outcome is `:unique` with just the required clues and their ties, all spare, so long as they keep the caps.
-- `max_steps` can only turn an outcome into `OutOfSteps`. It does so even if the steps ran out while pruning clues that were already enough, or while looking for cheaper ones that keep the caps.
-- Work is counted before it's done, so one very large rule can give `OutOfSteps` at once. A puzzle with a mistake fails with `InvalidPuzzle`, whatever the limit.
+
+Caps
+- A negative cap is the caller's mistake, and panics.
+- Two kinds are the same only if their names match exactly, including case. A kind that a clue gives twice counts once, and each clue of a tie counts toward its own kinds.
+- Two caps on the same thing both apply, and one on a kind that no clue has restricts nothing.
+- The rivals that show that the caps can't be met needn't be the fewest that would.
+
+Favorites
+- A tie is a favorite if any of its clues is. A favorite that's also required, or is tied to a required clue, is simply required.
+- When favorites give way to the caps, the clues needn't be those that the seed gives with no favorites. Otherwise the other chosen clues are the very ones that the seed gives with the favorites required. That's with no caps if rule 11 applies, and with them if not.
+
+Conditions and mistakes
+- `apart` ignores the sign of its distance.
 - A function given to `satisfies` may be called with values that the rules forbid.
+- A sum is measured by adding up each term at its largest, without signs, and taking each variable to reach at least 1. The conditions on two variables are sums too, so their two ranges mustn't reach beyond 10^18 together.
+- Each condition that holds others adds a level of nesting, or two for `equivalent` and for the premise of `implies`. `apart` is a level too.
+- A required clue that would be set aside is reported only if the puzzle has no other mistake, and the failure names the first such clue.
+
+Steps
+- `max_steps` can only turn an outcome into `OutOfSteps`. It does so even if the steps ran out while pruning clues that were already enough, or while looking for cheaper ones that keep the caps. A puzzle with a mistake fails with `InvalidPuzzle`, whatever the limit.
+- Work is counted by its worst case, and before it's done, so one very large rule can give `OutOfSteps` at once. A call of a `satisfies` function is counted as if it were quick.
