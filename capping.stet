@@ -6,8 +6,9 @@
 // - *Swapping* (swapping.stet) changes one combination a bundle at a time. If the caps can be met,
 //   that's often far quicker.
 // - *Rationing* (rationing.stet) picks as if there were no caps, from the bundles that there's room
-//   for. It can get stuck. But the other two judge a bundle by a rival or two, and so would take a
-//   thousand weak ones where two dearer ones would do.
+//   for, and then trades that room to where it saves the most (trading.stet). It can get stuck. But
+//   the other two judge a bundle by a rival or two, and so would take a thousand weak ones where
+//   two dearer ones would do.
 //
 // Branching and swapping always run together, in a *race* (racing.stet). Where a cap on a kind
 // could bring many weak bundles, rationing goes first, and runs the race only if it gets stuck.

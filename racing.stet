@@ -20,8 +20,7 @@ pub fn Race.new(bundles: [Bundle], required: [Size], start: [Size]) -> Race {
 // Has the walk go on from these bundles and the required ones.
 pub fn Race.walk_from(edit self, taken: [Size]) { @walk.move_to(taken) }
 
-// Returns a combination that keeps the budgets and leaves no rival, or none if there's no such
-// combination.
+// Returns bundles that are within the budgets and leave no rival, or none if there aren't any.
 pub fn Race.settle(
   edit self,
   given: Puzzle,

@@ -24,9 +24,8 @@ pub fn is_called_for(caps: [Cap], uncapped_clues: Int) -> Bool {
     and not caps.any(cap => cap.on == :all_clues and cap.limit <= tight_limit)
 }
 
-// Returns bundles that are within the budgets and leave no rival, or none if there are no such
-// bundles. The race is run only if picking gets stuck, and is left ready to bargain from the
-// result.
+// Returns bundles that are within the budgets and leave no rival, or none if there aren't any.
+// The race is run only if picking gets stuck, and is left ready to bargain from the result.
 pub fn ration(
   given: Puzzle,
   bundles: [Bundle],
