@@ -135,6 +135,7 @@ proof fn exceeding_shows_impasse(
       not within_budgets(budgets, is_taken)
     }
   } by {
+    // If more bundles were within the budgets, the required ones alone would be too.
     budget.fewer_are_within(budgets, marks_of(required, bundles.size), is_taken)
   }
 }

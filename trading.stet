@@ -44,6 +44,7 @@ pub fn trade(
   had_room = budget.affordable(budgets, bundles.size, good, edit effort)
   var market = Market.new(needed, had_room, given, bundles, edit effort)
   for entry in needed {
+    // A trade is only accepted if the picks are still good.
     invariant if is_good {
       are_good(given, bundles, budgets, required, required + market.picked)
     }
